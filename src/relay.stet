@@ -1,0 +1,30 @@
+// Answers the devices' datagrams, one at a time.
+import net
+import ./link { Link }
+import ./protocol { Micros }
+
+pub data SocketFailed {}
+
+// Runs until it's canceled.
+pub fn serve(socket: net.Socket, settings: link.Settings) {
+  started = Clock.monotonic()
+  var state = Link(settings), datagram = List<u8>()
+  loop {
+    datagram.clear()
+    sender = match Udp.receive(socket, edit datagram, protocol.max_datagram_size) {
+      :ok(_, peer) => peer
+      :refused | :timed_out => continue
+      :canceled => return
+      :closed | :malformed => fail SocketFailed {}
+    }
+
+    request = protocol.decode_request(datagram) else continue
+    now = Micros((Clock.monotonic() - started).micros())
+    reply = state.receive(request, now, random_ticket())
+
+    // A reply that can't be sent is like one that the network lost, and the next replaces it.
+    _ = Udp.reply(socket, sender, reply.encode())
+  }
+}
+
+fn random_ticket() -> u64 { Random.bytes(8).be64(0) else panic("a u64 has eight bytes") }
