@@ -7,17 +7,19 @@ import tasks
 import ./link
 import ./protocol { Micros }
 import ./relay
+import ./target { Percent }
 
 type Timeout = Duration where 1ms <= it <= 1h, "must be from 1ms to 1h"
 
 // Relays motions and forces between a handle and an arm.
 data Options is cli.Cli {
-  listen: net.Address,           // where the handle and the arm dial in, over UDP
-  stale_after: Timeout = 500ms,  // how old a packet may be, and how long a device may be silent
+  listen: net.Address,            // where the handle and the arm dial in, over UDP
+  motion_percent: Percent = 100,  // how far the arm moves, for each 100 that the handle does
+  stale_after: Timeout = 500ms,   // how old a packet may be, and how long a device may be silent
 }
 
 fn Options.settings(self) -> link.Settings {
-  link.Settings { stale_after: Micros(@stale_after.micros()) }
+  link.Settings { motion_percent: @motion_percent, stale_after: Micros(@stale_after.micros()) }
 }
 
 // The exit code is 2 for a bad option, and 1 for any other failure.

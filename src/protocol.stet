@@ -3,6 +3,7 @@
 // No reply is larger than the request that it answers, so a forged sender's address can't turn the
 // relay into an amplifier.
 import cursor { Cursor }
+import ./vector { Vector }
 
 const magic = "FFR"
 
@@ -13,10 +14,42 @@ pub type Micros = u64
 
 pub type Role = handle | arm
 
-// A device picks a nonce each time that it dials in, which lets the relay recognize a repeat.
-pub type Request = hello(role: Role, nonce: u64)
+// What a device measured at one moment.
+pub data Sample {
+  ticket: u64,
+  sequence: u64,  // Counts up from 1 after each welcome.
+  echo: Micros,   // The time in the latest reply that the device has seen.
+  position: Vector,
+  force: Vector,  // What the handle put on the hand, or the world on the arm.
+}
 
-pub type Reply = welcome(nonce: u64, ticket: u64, time: Micros) | busy(nonce: u64)
+// The handle numbers its grips, so that a release shows even if every sample of it is lost.
+pub type Grip = u32
+
+pub const disengaged: Grip = 0
+
+pub type Request =
+  | hello(role: Role, nonce: u64)  // A new nonce for each dial-in tells it from a repeat.
+  | handle(Sample, Grip)
+  | arm(Sample)
+
+// Says which sample a reply answers, and when.
+pub data Stamp { ticket: u64, sequence: u64, time: Micros }
+
+// Why the handle gets the force that it does.
+pub table Feel | code: u8 {
+  unchanged    | 0
+  softened     | 1
+  disengaged   | 2
+  no_arm       | 3
+}
+
+pub type Reply =
+  | welcome(nonce: u64, ticket: u64, time: Micros)
+  | busy(nonce: u64)
+  | unseated(ticket: u64)
+  | force(Stamp, Vector, Feel)
+  | target(Stamp, Vector)
 
 pub data Malformed {}
 
@@ -28,6 +61,12 @@ pub fn Request.encode(self) -> List<u8> {
     :hello(role, nonce) => {
       packet(if role is :handle { 'H' } else { 'A' }, [nonce]) + List.filled(hello_padding, u8(0))
     }
+    :handle(sample, grip) => {
+      var bytes = sample_packet('h', sample)
+      bytes.put_be32(grip)
+      bytes
+    }
+    :arm(sample) => sample_packet('a', sample)
   }
 }
 
@@ -35,13 +74,27 @@ pub fn Reply.encode(self) -> List<u8> {
   match self {
     :welcome(nonce, ticket, time) => packet('W', [nonce, ticket, time])
     :busy(nonce) => packet('B', [nonce])
+    :unseated(ticket) => packet('U', [ticket])
+    :force(stamp, force, feel) => stamped_packet('F', stamp, force) + [feel.code]
+    :target(stamp, target) => stamped_packet('T', stamp, target)
   }
 }
 
-fn packet(kind: u8, numbers: [u64]) -> List<u8> {
+fn sample_packet(kind: u8, sample: Sample) -> List<u8> {
+  packet(kind, [sample.ticket, sample.sequence, sample.echo], [sample.position, sample.force])
+}
+
+fn stamped_packet(kind: u8, stamp: Stamp, value: Vector) -> List<u8> {
+  packet(kind, [stamp.ticket, stamp.sequence, stamp.time], [value])
+}
+
+fn packet(kind: u8, numbers: [u64], vectors: [Vector] = []) -> List<u8> {
   var bytes = copy magic.bytes
   bytes.push(kind)
   for number in numbers { bytes.put_be64(number) }
+  for value in vectors {
+    for part in [value.x, value.y, value.z] { bytes.put_be32(u32.wrap(part)) }
+  }
 
   bytes
 }
@@ -64,6 +117,8 @@ fn read_request(edit input: Cursor) -> Request {
   match input.u8() {
     'H' => read_hello(edit input, :handle)
     'A' => read_hello(edit input, :arm)
+    'h' => :handle(read_sample(edit input), input.be32())
+    'a' => :arm(read_sample(edit input))
     else => fail Malformed {}
   }
 }
@@ -78,6 +133,32 @@ fn read_reply(edit input: Cursor) -> Reply {
   match input.u8() {
     'W' => :welcome(input.be64(), input.be64(), input.be64())
     'B' => :busy(input.be64())
+    'U' => :unseated(input.be64())
+    'F' => :force(read_stamp(edit input), read_vector(edit input), read_feel(edit input))
+    'T' => :target(read_stamp(edit input), read_vector(edit input))
     else => fail Malformed {}
   }
+}
+
+fn read_sample(edit input: Cursor) -> Sample {
+  Sample {
+    ticket: input.be64(),
+    sequence: input.be64(),
+    echo: input.be64(),
+    position: read_vector(edit input),
+    force: read_vector(edit input),
+  }
+}
+
+fn read_stamp(edit input: Cursor) -> Stamp {
+  Stamp { ticket: input.be64(), sequence: input.be64(), time: input.be64() }
+}
+
+fn read_vector(edit input: Cursor) -> Vector {
+  Vector { x: i32.wrap(input.be32()), y: i32.wrap(input.be32()), z: i32.wrap(input.be32()) }
+}
+
+fn read_feel(edit input: Cursor) -> Feel {
+  code = input.u8()
+  Feel.all.first_where(feel => feel.code == code) else fail Malformed {}
 }

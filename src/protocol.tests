@@ -1,3 +1,5 @@
+import codec
+
 test "a request reads back, but not with a byte more or less" (request: Request) {
   bytes = request.encode()
   expect bytes.size <= max_datagram_size
@@ -11,6 +13,21 @@ test "a reply reads back, and is never taken for a request" (reply: Reply) {
   expect decode_request(reply.encode()) is none
 }
 
-test "a welcome is no larger than a hello" {
+test "no reply is larger than its request" (sample: Sample, stamp: Stamp, value: Vector) {
   expect Reply.welcome(1, 2, 3).encode().size <= Request.hello(:arm, 1).encode().size
+  expect Reply.force(stamp, value, :softened).encode().size
+    <= Request.handle(sample, 1).encode().size
+  expect Reply.target(stamp, value).encode().size <= Request.arm(sample).encode().size
+}
+
+test "a sample and its reply have the documented layout" {
+  (position, force) = (Vector { x: 4, y: 5, z: -6 }, Vector { x: 7, y: 8, z: 9 })
+  header = "0000000000000001" + "0000000000000002" + "0000000000000003"
+  sample = Sample { ticket: 1, sequence: 2, echo: 3, position, force }
+  expect codec.hex(Request.handle(sample, 10).encode())
+    == "46465268{header}0000000400000005fffffffa0000000700000008000000090000000a"
+
+  stamp = Stamp { ticket: 1, sequence: 2, time: 3 }
+  expect codec.hex(Reply.force(stamp, force, :softened).encode())
+    == "46465246{header}00000007000000080000000901"
 }

@@ -1,10 +1,11 @@
 // The relay has one seat for the handle and one for the arm. A device keeps its seat for as long as
 // it keeps talking.
-import ./protocol { Micros }
+import ./protocol { Micros, Sample }
 
 pub type Seat {
   pub readonly nonce: u64,
   pub readonly ticket: u64,
+  pub readonly sequence: u64 = 0,  // Of the latest sample that was accepted.
   pub readonly heard_at: Micros,
   pub readonly stale_after: Micros,
 }
@@ -14,6 +15,16 @@ pub fn Seat.new(nonce: u64, ticket: u64, now: Micros, stale_after: Micros) -> Se
 }
 
 pub fn Seat.is_held(self, now: Micros) -> Bool { @is_recent(@heard_at, now) }
+
+// Returns false for a duplicate, for a sample that a later one has overtaken, and for one that may
+// be too old. A sample was made after the reply that it echoes, which bounds its age with no need
+// for the two clocks to agree.
+pub fn Seat.accept(edit self, sample: Sample, now: Micros) -> Bool {
+  if sample.sequence <= @sequence or not @is_recent(sample.echo, now) { return false }
+  @sequence = sample.sequence
+  @heard_at = now
+  true
+}
 
 fn Seat.is_recent(self, time: Micros, now: Micros) -> Bool {
   time <= now and now - time <= @stale_after
