@@ -2,3 +2,37 @@
 pub data Vector { x: i32 = 0, y: i32 = 0, z: i32 = 0 }
 
 pub const zero = Vector {}
+
+// In nanojoules, which is a millinewton times a micrometer.
+pub type Energy = i128
+
+// The energy that a force gives to something as that moves. It's negative if the motion is against
+// the force.
+pub fn work(force: Vector, from: Vector, to: Vector) -> Energy {
+  i128(force.x) * (i128(to.x) - from.x)
+    + i128(force.y) * (i128(to.y) - from.y)
+    + i128(force.z) * (i128(to.z) - from.z)
+}
+
+// A share of a force, in ten-thousandths.
+pub type Gain = Int where 0 <= it <= full_gain
+
+pub const full_gain = 10_000
+
+// Rounds each part toward zero.
+pub fn Vector.dimmed(self, gain: Gain) -> Vector {
+  Vector { x: dim(@x, gain), y: dim(@y, gain), z: dim(@z, gain) }
+}
+
+fn dim(part: i32, gain: Gain) -> i32 {
+  claim min(part, 0) <= result <= max(part, 0)
+
+  i32(Int(part) * gain / full_gain)
+}
+
+// Whether no part is stronger than the original's, or points the other way.
+pub fn Vector.is_within(self, original: Vector) -> Bool {
+  min(original.x, 0) <= @x <= max(original.x, 0)
+    and min(original.y, 0) <= @y <= max(original.y, 0)
+    and min(original.z, 0) <= @z <= max(original.z, 0)
+}

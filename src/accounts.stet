@@ -1,0 +1,129 @@
+// The energy that has crossed the link, and what a force may cost.
+//
+// Delay makes a link give out more energy than it was given, and that's what shakes a handle. So
+// each force is paid for before it's sent, out of what the link has received.
+import ./protocol { Role }
+import ./vector { Energy, Gain, Vector, full_gain, work }
+
+pub type Accounts {
+  pub readonly allowance: u64,
+  pub readonly from_handle: Energy = 0,
+  pub readonly to_arm: Energy = 0,
+  pub readonly from_arm: Energy = 0,
+  pub readonly to_handle: Energy = 0,
+
+  // What a device has reported taking, and the balance hasn't yet been able to pay.
+  pub readonly owed_for_handle: Energy = 0,
+  pub readonly owed_for_arm: Energy = 0,
+
+  // What was paid for forces, and the handle hasn't yet reported taking. It keeps that energy from
+  // being counted twice.
+  pub readonly prepaid: Energy = 0,
+}
+  // **Passivity.** Energy delivered never exceeds energy received plus the allowance.
+  claim @to_handle + @to_arm <= @from_handle + @from_arm + @allowance
+
+  // While anything is owed, there's nothing to spend.
+  claim if @owed_for_handle + @owed_for_arm > 0 {
+    @to_handle + @to_arm == @from_handle + @from_arm + @allowance
+  }
+  claim @from_handle >= 0 and @from_arm >= 0 and @to_arm >= 0 and 0 <= @prepaid <= @to_handle
+  claim @owed_for_handle >= 0 and @owed_for_arm >= 0
+
+pub fn Accounts.new(allowance: u64) -> Accounts { Accounts { allowance } }
+
+pub fn Accounts.received(self) -> Energy { @from_handle + @from_arm }
+
+pub fn Accounts.delivered(self) -> Energy { @to_handle + @to_arm }
+
+pub fn Accounts.owed(self) -> Energy { @owed_for_handle + @owed_for_arm }
+
+pub fn Accounts.balance(self) -> Energy { @received() + @allowance - @delivered() }
+
+// What the balance would be if only the devices' own reports were counted.
+pub spec fn reported_balance(accounts: Accounts) -> Int {
+  accounts.allowance
+    + accounts.from_handle
+    + accounts.from_arm
+    + accounts.prepaid
+    - (accounts.to_handle + accounts.to_arm + accounts.owed_for_handle + accounts.owed_for_arm)
+}
+
+// Enters the energy that a device reports having taken from the link, which is negative if it gave.
+pub fn Accounts.book(edit self, role: Role, taken: Energy) {
+  // Every report counts in full, and nothing else is ever received.
+  claim reported_balance(self) == reported_balance(old self) - taken
+  claim @from_handle == old @from_handle + if role is :handle { max(-taken, 0) } else { 0 }
+  claim @from_arm == old @from_arm + if role is :arm { max(-taken, 0) } else { 0 }
+  claim @to_handle >= old @to_handle and @to_arm >= old @to_arm and @allowance == old @allowance
+
+  match role {
+    :handle if taken < 0 => @from_handle -= taken
+    :arm if taken < 0 => @from_arm -= taken
+    :handle => {
+      covered = min(taken, @prepaid)
+      @prepaid -= covered
+      @owed_for_handle += taken - covered
+    }
+    :arm => @owed_for_arm += taken
+  }
+
+  available = @from_handle + @from_arm + @allowance - @to_handle - @to_arm
+  for_handle = min(@owed_for_handle, available)
+  for_arm = min(@owed_for_arm, available - for_handle)
+  @owed_for_handle -= for_handle
+  @to_handle += for_handle
+  @owed_for_arm -= for_arm
+  @to_arm += for_arm
+}
+
+// Returns as much of a force as the balance can pay for, and pays for it. A force costs the work
+// that it would do over the handle's latest step, so one that resists the motion is free.
+pub fn Accounts.pay_for(edit self, force: Vector, from: Vector, to: Vector) -> Vector {
+  // **Transparency.** The force is unchanged exactly when the balance covers it.
+  claim (result == force) == (work(force, from, to) <= old @balance())
+  claim result.is_within(force)
+
+  // What's sent is paid for in full.
+  claim @to_handle == old @to_handle + max(work(result, from, to), 0)
+  claim @received() == old @received() and @to_arm == old @to_arm and @allowance == old @allowance
+  claim reported_balance(self) == reported_balance(old self)
+
+  // No force gives the hand energy that the devices' own reports say the link doesn't have.
+  claim work(result, from, to) <= max(reported_balance(old self), 0)
+
+  sent = force.dimmed(affordable_gain(force, from, to, @balance()))
+  cost = max(work(sent, from, to), 0)
+  @to_handle += cost
+  @prepaid += cost
+  sent
+}
+
+// This searches, because dividing the balance by the cost isn't safe. Rounding down a part of the
+// force that resists the motion makes the whole cost more.
+fn affordable_gain(force: Vector, from: Vector, to: Vector, balance: Energy) -> Gain {
+  require balance >= 0
+  claim work(force.dimmed(result), from, to) <= balance
+  claim (result == full_gain) == (work(force, from, to) <= balance)
+
+  // One step stronger would cost too much.
+  claim if result < full_gain { work(force.dimmed(result + 1), from, to) > balance }
+
+  if work(force, from, to) <= balance { return full_gain }
+
+  var affordable: Gain = 0, too_much: Gain = full_gain
+  while too_much - affordable > 1 {
+    invariant affordable < too_much
+    invariant work(force.dimmed(affordable), from, to) <= balance
+    invariant work(force.dimmed(too_much), from, to) > balance
+
+    middle = (affordable + too_much) / 2
+    if work(force.dimmed(middle), from, to) <= balance {
+      affordable = middle
+    } else {
+      too_much = middle
+    }
+  }
+
+  affordable
+}
