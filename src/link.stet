@@ -1,28 +1,37 @@
 // The relay's rules: what each request does, and how it's answered. Nothing here waits or uses a
 // port.
+import ./accounts { Accounts }
 import ./protocol { Grip, Micros, Reply, Request, Role, Sample, Stamp, disengaged }
 import ./seat { Seat }
-import ./target { Percent, Target }
-import ./vector { Vector }
+import ./target { Target }
+import ./vector { Energy, Percent, Vector, work }
 
-pub data Settings { motion_percent: Percent, stale_after: Micros }
+pub data Settings {
+  motion_percent: Percent,
+  force_percent: Percent,
+  allowance: u64,
+  stale_after: Micros,
+}
 
 // What's known of each device, from the latest sample that was accepted.
 data Handle { position: Vector, grip: Grip }
-data Arm { target: Target }
+data Arm { position: Vector, scaled_force: Vector, target: Target }
 
 pub type Link {
   pub readonly settings: Settings,
+  pub readonly accounts: Accounts,
   handle_seat: Seat? = none,
   arm_seat: Seat? = none,
   handle: Handle? = none,
   arm: Arm? = none,
 }
 
-pub fn Link.new(settings: Settings) -> Link { Link { settings } }
+pub fn Link.new(settings: Settings) -> Link {
+  Link { settings, accounts: Accounts(settings.allowance) }
+}
 
-// Returns none for a duplicate or stale sample. `new_ticket` is a random number, which is used if
-// the request is given a seat.
+// Returns none for a sample that's a duplicate, is stale, or has a force too large to scale.
+// `new_ticket` is a random number, which is used if the request is given a seat.
 pub fn Link.receive(edit self, request: Request, now: Micros, new_ticket: u64) -> Reply? {
   match request {
     :hello(role, nonce) => @greet(role, nonce, now, new_ticket)
@@ -32,7 +41,8 @@ pub fn Link.receive(edit self, request: Request, now: Micros, new_ticket: u64) -
     }
     :arm(sample) => {
       if not @is_seated(:arm, sample.ticket, now) { return :unseated(sample.ticket) }
-      @follow_arm(sample, try @accept(:arm, sample, now))
+      scaled_force = try sample.force.scaled(@settings.force_percent)
+      @follow_arm(sample.position, scaled_force, try @accept(:arm, sample, now))
     }
   }
 }
@@ -75,6 +85,9 @@ fn Link.follow_handle(edit self, sample: Sample, grip: Grip, stamp: Stamp) -> Re
   previous = @handle else latest
   @handle = latest
 
+  // Forces reach the handle late, so only its own report says what it really took or gave.
+  @accounts.book(:handle, work(sample.force, previous.position, latest.position))
+
   if grip == disengaged { return :force(stamp, vector.zero, :disengaged) }
   if @seat(:arm, stamp.time) is none { return :force(stamp, vector.zero, :no_arm) }
   edit arm = @arm else return :force(stamp, vector.zero, :no_arm)
@@ -85,12 +98,23 @@ fn Link.follow_handle(edit self, sample: Sample, grip: Grip, stamp: Stamp) -> Re
     arm.target = moved
   }
 
-  :force(stamp, vector.zero, :unchanged)
+  sent = @accounts.pay_for(arm.scaled_force, previous.position, latest.position)
+  :force(stamp, sent, if sent == arm.scaled_force { :unchanged } else { :softened })
 }
 
-// An arm's first target is where it already is.
-fn Link.follow_arm(edit self, sample: Sample, stamp: Stamp) -> Reply {
-  goal = @arm?.target else Target.at(sample.position)
-  @arm = Arm { target: goal }
-  :target(stamp, goal.position())
+fn Link.follow_arm(edit self, position: Vector, scaled_force: Vector, stamp: Stamp) -> Reply {
+  // An arm's first target is where it already is.
+  previous = @arm else Arm { position, scaled_force, target: Target.at(position) }
+  @arm = Arm { ..previous, position, scaled_force }
+  given = at_handle_scale(work(scaled_force, previous.position, position), @settings.motion_percent)
+  @accounts.book(:arm, -given)
+  :target(stamp, previous.target.position())
+}
+
+// The accounts are in the handle's units, so that scaling up isn't mistaken for making energy. This
+// rounds down, so that rounding makes none either.
+fn at_handle_scale(arm_work: Energy, motion_percent: Percent) -> Energy {
+  claim result * motion_percent <= arm_work * 100 < (result + 1) * motion_percent
+
+  (arm_work * 100).floor_div(motion_percent)
 }

@@ -1,6 +1,14 @@
+import ./protocol { Feel }
+
 const handle_ticket: u64 = 11
 const arm_ticket: u64 = 22
-const plain = Settings { motion_percent: 100, stale_after: 1000 }
+
+const plain = Settings {
+  motion_percent: 100,
+  force_percent: 100,
+  allowance: 1000,
+  stale_after: 1000,
+}
 
 fn along_x(x: i32) -> Vector { Vector { x } }
 
@@ -36,9 +44,16 @@ fn Bench.move_through(edit self, xs: [i32], grip: Grip = 1) {
 }
 
 // Reports the arm's position, and returns where it's told to go.
-fn Bench.target(edit self, x: i32 = 0) -> i32 {
-  some(:target(_, goal)) = @send(:arm(@sample(arm_ticket, x))) else panic("no target")
+fn Bench.target(edit self, x: i32 = 0, force: i32 = 0) -> i32 {
+  some(:target(_, goal)) = @send(:arm(@sample(arm_ticket, x, force))) else panic("no target")
   goal.x
+}
+
+// Reports the handle's position, and returns the force that it's told to apply.
+fn Bench.force(edit self, x: i32, felt: i32 = 0, grip: Grip = 1) -> (i32, Feel) {
+  some(:force(_, sent, feel)) =
+    @send(:handle(@sample(handle_ticket, x, felt), grip)) else panic("no force")
+  (sent.x, feel)
 }
 
 test "the arm follows the handle's motion at its scale, and small steps aren't rounded away" {
@@ -115,4 +130,63 @@ test "a step that would take the target out of range leaves it where it is" {
   var bench = Bench()
   bench.move_through([-1, i32.max_value()])
   expect bench.target() == 0
+}
+
+test "a wall gives back what the hand put in and the allowance, and no more" {
+  var bench = Bench()
+  _ = bench.target(force: -100)
+  expect bench.force(0) == (-100, :unchanged)
+  expect bench.force(10, felt: -100) == (-100, :unchanged)
+
+  // The arm's force arrives late, so it's stronger on the way out than it was on the way in.
+  // The hand takes 500 from the force that it already had, which leaves 1,500 for the new one.
+  _ = bench.target(force: -400)
+  expect bench.force(5, felt: -100) == (-300, :softened)
+  expect bench.force(0, felt: -300) == (0, :softened)
+  expect bench.link.accounts.from_handle == 1000 and bench.link.accounts.to_handle == 2000
+  expect bench.force(0) == (-400, :unchanged)
+}
+
+test "an arm that's pushed can push the hand, by the same energy at any scale" {
+  var bench = Bench(Settings { ..plain, motion_percent: 10, force_percent: 300, allowance: 0 })
+  _ = bench.force(0)
+  _ = bench.target(5, force: 20)
+  expect bench.link.accounts.from_arm == 3000
+  expect bench.force(50) == (60, :unchanged)
+  expect bench.force(51) == (0, :softened)
+}
+
+test "work that the arm does isn't there to be given back" {
+  var bench = Bench()
+  _ = bench.force(0)
+  _ = bench.target(8, force: -100)
+  expect bench.link.accounts.to_arm == 800
+  expect bench.force(-4) == (-50, :softened)
+}
+
+test "a disengaged handle feels nothing, and nor does one whose arm has gone silent" {
+  var bench = Bench()
+  _ = bench.target(force: 40)
+  expect bench.force(0, grip: disengaged) == (0, :disengaged)
+  bench.now = 1000
+  expect bench.force(0) == (40, :unchanged)
+  bench.now = 1001
+  expect bench.force(0) == (0, :no_arm)
+}
+
+test "dialing in again doesn't refill the allowance" {
+  var bench = Bench()
+  _ = bench.target(10, force: -100)
+  bench.now = 5000
+  for role in Role.all { bench.dial(role) }
+
+  _ = bench.target(force: 100)
+  _ = bench.force(0)
+  expect bench.force(1) == (0, :softened)
+}
+
+test "a force that's too large to scale is refused" {
+  var bench = Bench(Settings { ..plain, force_percent: 200 })
+  expect bench.send(:arm(bench.sample(arm_ticket, 0, i32.max_value()))) is none
+  expect bench.force(0) == (0, :unchanged)
 }

@@ -1,8 +1,5 @@
 // Where the arm has been told to go.
-import ./vector { Vector }
-
-// How many units leave the relay for each hundred that enter.
-pub type Percent = Int where 1 <= it <= 10_000
+import ./vector { Percent, Vector }
 
 // In hundredths of a micrometer, so that scaled steps add up with no rounding. It has the range of
 // a position.

@@ -3,6 +3,18 @@ pub data Vector { x: i32 = 0, y: i32 = 0, z: i32 = 0 }
 
 pub const zero = Vector {}
 
+// How many units leave the relay for each hundred that enter.
+pub type Percent = Int where 1 <= it <= 10_000
+
+// Rounds each part toward zero. Returns none if one is out of range.
+pub fn Vector.scaled(self, scale: Percent) -> Vector? {
+  Vector {
+    x: try i32.of(scale * @x / 100),
+    y: try i32.of(scale * @y / 100),
+    z: try i32.of(scale * @z / 100),
+  }
+}
+
 // In nanojoules, which is a millinewton times a micrometer.
 pub type Energy = i128
 
