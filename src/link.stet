@@ -1,7 +1,8 @@
 // The relay's rules: what each request does, and how it's answered. Nothing here waits or uses a
 // port.
 import ./accounts { Accounts }
-import ./protocol { Grip, Micros, Reply, Request, Role, Sample, Stamp, disengaged }
+import ./intervention { Intervention }
+import ./protocol { Feel, Grip, Micros, Reply, Request, Role, Sample, Stamp, disengaged }
 import ./seat { Seat }
 import ./target { Target }
 import ./vector { Energy, Percent, Vector, work }
@@ -26,26 +27,32 @@ pub type Link {
   arm: Arm? = none,
 }
 
+pub data Answer { reply: Reply, intervention: Intervention? = none }
+
 pub fn Link.new(settings: Settings) -> Link {
   Link { settings, accounts: Accounts(settings.allowance) }
 }
 
 // Returns none for a sample that's a duplicate, is stale, or has a force too large to scale.
 // `new_ticket` is a random number, which is used if the request is given a seat.
-pub fn Link.receive(edit self, request: Request, now: Micros, new_ticket: u64) -> Reply? {
+pub fn Link.receive(edit self, request: Request, now: Micros, new_ticket: u64) -> Answer? {
   match request {
-    :hello(role, nonce) => @greet(role, nonce, now, new_ticket)
+    :hello(role, nonce) => Answer { reply: @greet(role, nonce, now, new_ticket) }
     :handle(sample, grip) => {
-      if not @is_seated(:handle, sample.ticket, now) { return :unseated(sample.ticket) }
+      if not @is_seated(:handle, sample.ticket, now) { return unseated(sample) }
       @follow_handle(sample, grip, try @accept(:handle, sample, now))
     }
     :arm(sample) => {
-      if not @is_seated(:arm, sample.ticket, now) { return :unseated(sample.ticket) }
+      if not @is_seated(:arm, sample.ticket, now) { return unseated(sample) }
       scaled_force = try sample.force.scaled(@settings.force_percent)
-      @follow_arm(sample.position, scaled_force, try @accept(:arm, sample, now))
+      Answer { reply: @follow_arm(sample.position, scaled_force, try @accept(:arm, sample, now)) }
     }
   }
 }
+
+fn unseated(sample: Sample) -> Answer { Answer { reply: :unseated(sample.ticket) } }
+
+fn no_force(stamp: Stamp, why: Feel) -> Answer { Answer { reply: :force(stamp, vector.zero, why) } }
 
 // The seat, if a device holds it now.
 pub fn Link.seat(self, role: Role, now: Micros) -> Seat? {
@@ -80,26 +87,31 @@ fn Link.accept(edit self, role: Role, sample: Sample, now: Micros) -> Stamp? {
   Stamp { ticket: sample.ticket, sequence: sample.sequence, time: now }
 }
 
-fn Link.follow_handle(edit self, sample: Sample, grip: Grip, stamp: Stamp) -> Reply {
-  latest = Handle { position: sample.position, grip }
-  previous = @handle else latest
-  @handle = latest
+fn Link.follow_handle(edit self, sample: Sample, grip: Grip, stamp: Stamp) -> Answer {
+  (from, to) = (@handle?.position else sample.position, sample.position)
+  is_same_grip = @handle?.grip == grip
+  @handle = Handle { position: to, grip }
 
   // Forces reach the handle late, so only its own report says what it really took or gave.
-  @accounts.book(:handle, work(sample.force, previous.position, latest.position))
+  @accounts.book(:handle, work(sample.force, from, to))
 
-  if grip == disengaged { return :force(stamp, vector.zero, :disengaged) }
-  if @seat(:arm, stamp.time) is none { return :force(stamp, vector.zero, :no_arm) }
-  edit arm = @arm else return :force(stamp, vector.zero, :no_arm)
+  if grip == disengaged { return no_force(stamp, :disengaged) }
+  if @seat(:arm, stamp.time) is none { return no_force(stamp, :no_arm) }
+  edit arm = @arm else return no_force(stamp, :no_arm)
 
-  if grip == previous.grip
-      and arm.target.moved(previous.position, latest.position, @settings.motion_percent)
-        is some(moved) {
+  if is_same_grip and arm.target.moved(from, to, @settings.motion_percent) is some(moved) {
     arm.target = moved
   }
 
-  sent = @accounts.pay_for(arm.scaled_force, previous.position, latest.position)
-  :force(stamp, sent, if sent == arm.scaled_force { :unchanged } else { :softened })
+  asked = arm.scaled_force
+  sent = @accounts.pay_for(asked, from, to)
+  if sent == asked { return Answer { reply: :force(stamp, sent, :unchanged) } }
+
+  withheld = work(asked, from, to) - work(sent, from, to)
+  Answer {
+    reply: :force(stamp, sent, :softened),
+    intervention: Intervention { sequence: sample.sequence, asked, sent, withheld },
+  }
 }
 
 fn Link.follow_arm(edit self, position: Vector, scaled_force: Vector, stamp: Stamp) -> Reply {

@@ -1,5 +1,3 @@
-import ./protocol { Feel }
-
 const handle_ticket: u64 = 11
 const arm_ticket: u64 = 22
 
@@ -23,11 +21,11 @@ fn Bench.new(settings: Settings = plain) -> Bench {
   bench
 }
 
-fn Bench.send(edit self, request: Request) -> Reply? { @link.receive(request, @now, 99) }
+fn Bench.send(edit self, request: Request) -> Reply? { @link.receive(request, @now, 99)?.reply }
 
 fn Bench.dial(edit self, role: Role) {
   ticket = if role is :handle { handle_ticket } else { arm_ticket }
-  expect @link.receive(:hello(role, 1), @now, ticket) == :welcome(1, ticket, @now)
+  expect @link.receive(:hello(role, 1), @now, ticket)?.reply == :welcome(1, ticket, @now)
 }
 
 fn Bench.sample(edit self, ticket: u64, x: i32, force: i32 = 0) -> Sample {
@@ -189,4 +187,12 @@ test "a force that's too large to scale is refused" {
   var bench = Bench(Settings { ..plain, force_percent: 200 })
   expect bench.send(:arm(bench.sample(arm_ticket, 0, i32.max_value()))) is none
   expect bench.force(0) == (0, :unchanged)
+}
+
+test "a softened force comes with what was asked, what was sent and the energy withheld" {
+  var bench = Bench()
+  _ = bench.target(force: 400)
+  bench.move_through([0])
+  expect bench.link.receive(bench.motion(10), 0, 99)?.intervention
+    == Intervention { sequence: 4, asked: along_x(400), sent: along_x(100), withheld: 3000 }
 }

@@ -20,10 +20,10 @@ pub fn serve(socket: net.Socket, settings: link.Settings) {
 
     request = protocol.decode_request(datagram) else continue
     now = Micros((Clock.monotonic() - started).micros())
-    reply = state.receive(request, now, random_ticket()) else continue
+    answer = state.receive(request, now, random_ticket()) else continue
 
     // A reply that can't be sent is like one that the network lost, and the next replaces it.
-    _ = Udp.reply(socket, sender, reply.encode())
+    _ = Udp.reply(socket, sender, answer.reply.encode())
   }
 }
 

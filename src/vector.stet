@@ -3,6 +3,11 @@ pub data Vector { x: i32 = 0, y: i32 = 0, z: i32 = 0 }
 
 pub const zero = Vector {}
 
+pub fn distance(a: Vector, b: Vector) -> F64 {
+  (x, y, z) = (F64(Int(a.x) - b.x), F64(Int(a.y) - b.y), F64(Int(a.z) - b.z))
+  (x * x + y * y + z * z).sqrt()
+}
+
 // How many units leave the relay for each hundred that enter.
 pub type Percent = Int where 1 <= it <= 10_000
 

@@ -1,0 +1,23 @@
+// A force that the relay softened, and how much feel that cost.
+import ./vector { Energy, Vector }
+
+pub data Intervention {
+  sequence: u64,  // Of the handle's sample that it answered.
+  asked: Vector,  // The arm's force, at the handle's scale.
+  sent: Vector,
+  withheld: Energy,  // How much less work the force does over the handle's step.
+}
+
+// The force that the hand didn't feel, in millinewtons.
+pub fn Intervention.lost_force(self) -> F64 { vector.distance(@asked, @sent) }
+
+// That's from 0 to 100. A force of zero is free, so it's never softened.
+pub fn Intervention.lost_percent(self) -> F64 {
+  100.0 * @lost_force() / vector.distance(@asked, vector.zero)
+}
+
+test "the feel that's lost is the size of the missing force" {
+  (asked, sent) = (Vector { x: 600, y: -800 }, Vector { x: 150, y: -200 })
+  intervention = Intervention { sequence: 1, asked, sent, withheld: 450 }
+  expect intervention.lost_force() == 750.0 and intervention.lost_percent() == 75.0
+}
