@@ -36,6 +36,74 @@ pub fn Link.new(settings: Settings) -> Link {
 // Returns none for a sample that's a duplicate, is stale, or has a force too large to scale.
 // `new_ticket` is a random number, which is used if the request is given a seat.
 pub fn Link.receive(edit self, request: Request, now: Micros, new_ticket: u64) -> Answer? {
+  // **Duplicates.** A sample that isn't fresh changes nothing, and is given no force or target.
+  claim match request {
+    :hello(_, _) => true
+    :handle(sample, _) =>
+      is_fresh(old self, :handle, sample, now) or is_ignored(old self, self, result)
+    :arm(sample) => is_fresh(old self, :arm, sample, now) or is_ignored(old self, self, result)
+  }
+
+  // Once a handle's sample has been accepted, neither it nor an earlier one is fresh again under
+  // that ticket. A seat's number never goes back, and only a hello brings a new ticket.
+  claim if request is :handle(sample, grip) and is_fresh(old self, :handle, sample, now) {
+    @handle_seat is some(held)
+      and held.sequence == sample.sequence
+      and @handle == Handle { position: sample.position, grip }
+  }
+
+  claim if old @handle_seat is some(before) {
+    @handle_seat is some(after)
+      and ((after.ticket == before.ticket and after.sequence >= before.sequence)
+        or (request is :hello(:handle, _) and after.ticket == new_ticket and @handle is none))
+  }
+
+  // **Repositioning.** The target moves only for a handle that's still in the grip of its last
+  // sample.
+  claim if old @arm is some(before) and @arm is some(after) and after.target != before.target {
+    request is :handle(sample, grip)
+      and grip != disengaged
+      and old @handle is some(last)
+      and last.grip == grip
+      and after.target
+        == before.target.moved(last.position, sample.position, @settings.motion_percent)
+  }
+
+  // What's known of a device changes only by its own packets, apart from that target.
+  claim request is :handle(_, _) | :hello(:handle, _) or @handle == old @handle
+  claim request is :arm(_) | :hello(:arm, _) or @arm?.scaled_force == old @arm?.scaled_force
+  claim if request is :arm(sample) and result?.reply is some(:target(_, _)) {
+    @arm?.scaled_force == sample.force.scaled(@settings.force_percent)
+  }
+
+  // The arm is sent its target, which starts where the arm is.
+  claim if result?.reply is some(:target(_, goal)) {
+    request is :arm(sample)
+      and @arm is some(after)
+      and goal == after.target.position()
+      and (old @arm is not none or goal == sample.position)
+  }
+
+  // **Forces.** While both devices are there, an engaged handle gets the arm's force, unless the
+  // accounts can't pay for it, and then there's an intervention that says so.
+  claim if request is :handle(sample, grip) and is_fresh(old self, :handle, sample, now) {
+    result is some(answer)
+      and answer.reply is :force(_, sent, _)
+      and if grip != disengaged
+          and (old self).seat(:arm, now) is not none
+          and old @arm is some(arm) {
+            is_paid_for(old self, self, sample, arm.scaled_force, sent)
+              and is_reported(answer.intervention, arm.scaled_force, sent)
+          } else {
+            sent == vector.zero and answer.intervention is none
+          }
+  }
+
+  claim if result?.reply is some(:force(_, _, _)) { request is :handle(_, _) }
+
+  // Nothing refills the allowance.
+  claim @accounts.allowance == old @accounts.allowance
+
   match request {
     :hello(role, nonce) => Answer { reply: @greet(role, nonce, now, new_ticket) }
     :handle(sample, grip) => {
@@ -47,6 +115,41 @@ pub fn Link.receive(edit self, request: Request, now: Micros, new_ticket: u64) -
       scaled_force = try sample.force.scaled(@settings.force_percent)
       Answer { reply: @follow_arm(sample.position, scaled_force, try @accept(:arm, sample, now)) }
     }
+  }
+}
+
+spec fn is_fresh(link: Link, role: Role, sample: Sample, now: Micros) -> Bool {
+  held = (if role is :handle { link.handle_seat } else { link.arm_seat }) else return false
+  held.ticket == sample.ticket
+    and sample.sequence > held.sequence
+    and now - held.stale_after <= sample.echo <= now
+    and now - held.stale_after <= held.heard_at <= now
+}
+
+spec fn is_ignored(before: Link, after: Link, answer: Answer?) -> Bool {
+  after == before and (answer is none or answer?.reply is some(:unseated(_)))
+}
+
+spec fn is_paid_for(
+  before: Link,
+  after: Link,
+  sample: Sample,
+  asked: Vector,
+  sent: Vector,
+) -> Bool {
+  from = before.handle?.position else sample.position
+  cost = max(work(sent, from, sample.position), 0)
+  available = after.accounts.balance() + cost
+  (sent == asked) == (work(asked, from, sample.position) <= available)
+    and sent.is_within(asked)
+    and after.accounts.to_handle >= before.accounts.to_handle + cost
+    and (cost == 0 or after.accounts.owed() == 0)
+}
+
+spec fn is_reported(intervention: Intervention?, asked: Vector, sent: Vector) -> Bool {
+  match intervention {
+    some(made) => sent != asked and made.asked == asked and made.sent == sent
+    none => sent == asked
   }
 }
 

@@ -196,3 +196,67 @@ test "a softened force comes with what was asked, what was sent and the energy w
   expect bench.link.receive(bench.motion(10), 0, 99)?.intervention
     == Intervention { sequence: 4, asked: along_x(400), sent: along_x(100), withheld: 3000 }
 }
+
+// ## Against plain models
+
+type Small = Int where -40 <= it <= 40
+data Gesture { step: Small, is_engaged: Bool }
+
+// `arrivals` picks from the handle's samples, so they're lost, repeated and reordered. The model
+// knows what the hand did in the lost ones, and nothing of grips.
+test "whatever the network does, the arm gets only motion that was made while engaged" (
+  gestures: List<Gesture>,
+  arrivals: List<u8>,
+) {
+  var bench = Bench(), requests = List<Request>(), positions = List<Int>(), grip: Grip = 0
+  for i, gesture in gestures {
+    if gesture.is_engaged and (i == 0 or not gestures[i - 1].is_engaged) { grip += 1 }
+    positions.push((positions.last() else 0) + gesture.step)
+    requests.push(
+      bench.motion(i32(positions[i]), if gesture.is_engaged { grip } else { disengaged })
+    )
+  }
+
+  if requests.is_empty() { return }
+  var newest: Int? = none, expected = 0
+  for arrival in arrivals {
+    i = Int(arrival) % requests.size
+    is_new = i > (newest else -1)
+    expect (bench.send(requests[i]) is not none) == is_new
+    if is_new {
+      if newest is some(last) and gestures[last..i + 1].all(gesture => gesture.is_engaged) {
+        expected += positions[i] - positions[last]
+      }
+
+      newest = i
+    }
+
+    expect bench.target() == expected
+  }
+}
+
+data Tick { hand_step: Small, felt: Small, arm_step: Small, arm_force: Small }
+
+// The handle is charged what its forces cost or what it says that it took, whichever is more.
+test "forces and balances agree with a plain tally" (ticks: List<Tick>) {
+  var bench = Bench(), hand = 0, arm = 0, funds = 1000, costs = 0, taken = 0
+  bench.move_through([0])
+  for tick in ticks {
+    arm += tick.arm_step
+    _ = bench.target(i32(arm), i32(tick.arm_force))
+    funds += tick.arm_force * tick.arm_step
+
+    hand += tick.hand_step
+    (sent, feel) = bench.force(i32(hand), i32(tick.felt))
+    funds += max(-tick.felt * tick.hand_step, 0)
+    costs = max(costs, taken + max(tick.felt * tick.hand_step, 0))
+    taken += max(tick.felt * tick.hand_step, 0)
+
+    var expected: Int = tick.arm_force
+    while expected * tick.hand_step > max(funds - costs, 0) { expected -= expected.sign() }
+    expect sent == expected and (feel is :softened) == (expected != tick.arm_force)
+
+    costs += max(expected * tick.hand_step, 0)
+    expect bench.link.accounts.balance() - bench.link.accounts.owed() == funds - costs
+  }
+}
