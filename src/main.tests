@@ -1,7 +1,11 @@
 // These tests run the real main on a simulated network and clock.
 import tasks
-import server/scenarios { checkpoint, send_sigterm, udp_connect_to, wait, write_bytes }
-import ./protocol { Reply, Request, Role }
+import server/scenarios {
+  checkpoint, power_loss, send_sigterm, set_disk_fault, start, udp_connect_to, wait, write_bytes,
+}
+import server/scenarios_disk { disk_store_rows }
+import ./protocol { Reply, Request, Role, Sample }
+import ./vector { Vector }
 
 with scenarios
 
@@ -9,11 +13,15 @@ const relay_port: net.Port = 8090
 
 // Each exchange takes a scene 100 ms, so packets are given longer than usual to go stale.
 fn with_relay(scenario: fn()) {
-  scenarios.run(main, settings: ["--listen", "127.0.0.1:8090", "--stale-after", "10s"], () => {
-    for name in ["handle", "arm", "stranger"] { udp_connect_to(name, relay_port) }
+  scenarios.run(
+    main,
+    settings: ["--listen", "127.0.0.1:8090", "--stale-after", "10s", "--allowance", "1000"],
+    () => {
+      for name in ["handle", "arm", "stranger"] { udp_connect_to(name, relay_port) }
 
-    scenario()
-  })
+      scenario()
+    },
+  )
 }
 
 fn send(client: Str, request: Request) -> Reply? {
@@ -64,5 +72,105 @@ test "a shutdown is prompt" {
     since = checkpoint()
     send_sigterm()
     expect since.exit_codes() == [0] and checkpoint().at - since.at < 1000
+  })
+}
+
+// A client that has dialed in.
+type Device { role: Role, ticket: u64, time: Micros, sequence: u64 = 0 }
+
+fn Device.new(role: Role) -> Device {
+  some(:welcome(_, ticket, time)) = send(role.name, :hello(role, 1)) else panic("no welcome")
+  Device { role, ticket, time }
+}
+
+fn Device.request(edit self, x: i32, force: i32 = 0) -> Request {
+  @sequence += 1
+  sample = Sample {
+    ticket: @ticket,
+    sequence: @sequence,
+    echo: @time,
+    position: Vector { x },
+    force: Vector { x: force },
+  }
+
+  if @role is :handle { :handle(sample, 1) } else { :arm(sample) }
+}
+
+// Returns the force or the target that comes back.
+fn Device.report(edit self, x: i32, force: i32 = 0) -> i32 {
+  match send(@role.name, @request(x, force)) {
+    some(:force(stamp, value, _)) | some(:target(stamp, value)) => {
+      expect stamp.sequence == @sequence
+      @time = stamp.time
+      value.x
+    }
+    else => panic("the sample wasn't accepted")
+  }
+}
+
+// Returns a handle at 0 that the arm is pushing with 400 mN, so each step forward is softened.
+fn pushed_handle() -> Device {
+  var arm = Device(:arm), handle = Device(:handle)
+  _ = arm.report(0, 400)
+  expect handle.report(0) == 400
+  handle
+}
+
+test "both devices can talk at once, and two copies of a sample move the arm once" {
+  with_relay(() => {
+    var arm = Device(:arm), handle = Device(:handle)
+    _ = (arm.report(50), handle.report(0))
+    requests = [handle.request(7), arm.request(50)]
+    replies = simulate(only: [], () => {
+      tasks.map(
+        [("handle", 0), ("stranger", 0), ("arm", 1)],
+        ((name, i)) => send(name, requests[i]),
+      )
+    })
+
+    expect replies.count(reply => reply is some(:force(_, _, _))) == 1
+    expect arm.report(50) == 57
+  })
+}
+
+test "interventions are saved within moments, and a new run keeps the earlier ones" {
+  with_relay(() => {
+    for run in 1..=2 {
+      var handle = pushed_handle()
+      expect handle.report(10) == 100
+      wait(200ms)
+      power_loss()
+      start([])
+      expect disk_store_rows("records").size == run
+    }
+  })
+}
+
+test "a full disk doesn't hold up forces, and the record catches up" {
+  with_relay(() => {
+    var handle = pushed_handle()
+    since = checkpoint()
+    set_disk_fault(:full)
+    expect [handle.report(10), handle.report(20), handle.report(20)] == [100, 0, 400]
+    expect scenarios.becomes_true(5s, () => since.was_logged("can't save the record"))
+
+    set_disk_fault(:ok)
+    wait(5s)
+    expect disk_store_rows("records").size == 2
+  })
+}
+
+test "a shutdown saves the backlog" {
+  with_relay(() => {
+    var handle = pushed_handle()
+    set_disk_fault(:slow(300ms))
+    for x in [i32(10), 20, 30] { _ = handle.report(x) }
+
+    since = checkpoint()
+    send_sigterm()
+    expect since.exit_codes() == [0]
+    set_disk_fault(:ok)
+    start([])
+    expect disk_store_rows("records").size == 3
   })
 }

@@ -1,14 +1,13 @@
 // Answers the devices' datagrams, one at a time.
 import net
-import ./link { Link }
 import ./protocol { Micros }
+import ./run { Current }
 
 pub data SocketFailed {}
 
 // Runs until it's canceled.
-pub fn serve(socket: net.Socket, settings: link.Settings) {
-  started = Clock.monotonic()
-  var state = Link(settings), datagram = List<u8>()
+pub fn serve(socket: net.Socket, started: MonotonicTime) {
+  var datagram = List<u8>()
   loop {
     datagram.clear()
     sender = match Udp.receive(socket, edit datagram, protocol.max_datagram_size) {
@@ -20,10 +19,10 @@ pub fn serve(socket: net.Socket, settings: link.Settings) {
 
     request = protocol.decode_request(datagram) else continue
     now = Micros((Clock.monotonic() - started).micros())
-    answer = state.receive(request, now, random_ticket()) else continue
+    reply = Current.receive(request, now, Clock.now(), random_ticket()) else continue
 
     // A reply that can't be sent is like one that the network lost, and the next replaces it.
-    _ = Udp.reply(socket, sender, answer.reply.encode())
+    _ = Udp.reply(socket, sender, reply.encode())
   }
 }
 

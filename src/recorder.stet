@@ -1,0 +1,36 @@
+// Moves interventions from the run's backlog to the store.
+import logging
+import tasks
+import ./records
+import ./run { Current }
+
+const interval = 100ms
+
+// The relay waits while a batch is put together, so each is kept small.
+const batch_size = 250
+
+// Runs until it's canceled. What can't be saved stays in the backlog, and is tried again.
+pub fn keep_saving() {
+  var is_failing = false
+  while tasks.sleep(interval) is :woke {
+    save_backlog() catch e {
+      if not is_failing and not tasks.is_canceled() { logging.error("can't save the record: {e}") }
+      is_failing = true
+      continue
+    }
+
+    if is_failing { logging.info("the record is being saved again") }
+    is_failing = false
+  }
+}
+
+// Saves at least what was waiting when it was called.
+pub fn save_backlog() {
+  loop {
+    batch = Current.oldest_unsaved(batch_size)
+    (newest, _) = batch.last() else return
+    records.save(batch)
+    Current.mark_saved(newest)
+    if batch.size < batch_size { return }
+  }
+}
