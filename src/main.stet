@@ -2,10 +2,11 @@
 // protocol.
 import cli
 import net
-import serving
 import tasks
+import server/listener
 import server/saved_state
 import server/saved_state_disk
+import ./console
 import ./link
 import ./protocol { Micros }
 import ./recorder
@@ -19,6 +20,7 @@ type Timeout = Duration where 1ms <= it <= 1h, "must be from 1ms to 1h"
 // Relays motions and forces between a handle and an arm.
 data Options is cli.Cli {
   listen: net.Address,            // where the handle and the arm dial in, over UDP
+  console: net.Address,           // where engineers read the accounts and the record, over TCP
   data: cli.File?,                // the folder that holds the record (data by default)
   motion_percent: Percent = 100,  // how far the arm moves, for each 100 that the handle does
   force_percent: Percent = 100,   // the force on the handle, for each 100 on the arm
@@ -45,15 +47,26 @@ fn main() {
   }
 }
 
+// The console's listener returns at a shutdown, which stops the relay too.
 fn serve(options: Options) {
-  _serving = serving.begin()
   socket = net.listen_udp(options.listen.host, options.listen.port)
-  with Current = Run(records.begin_run(), options.settings()) {
-    Console.line("relaying on {options.listen}")
-    tasks.cancel_when(
-      () => relay.serve(socket, Clock.monotonic()),
-      () => tasks.cancel_when(recorder.keep_saving, () => { _ = Signal.wait_for_term() }),
-    )
+  with Current = Run(records.begin_run(), Clock.monotonic(), options.settings()) {
+    tasks.cancel_when(() => relay.serve(socket), () => serve_console(options))
     recorder.save_backlog()
   }
+}
+
+fn serve_console(options: Options) {
+  has_listened = listener.serve(
+    options.console.host,
+    options.console.port,
+    console.options,
+    port => Console.line(
+      "relaying on {options.listen}, console on {options.console.line_with_port(port)}"
+    ),
+    connection => console.handle_connection(edit connection),
+    console.send_goodbye,
+    background: recorder.keep_saving,
+  )
+  if not has_listened { tasks.quit(1) }
 }

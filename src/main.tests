@@ -3,19 +3,21 @@ import tasks
 import server/scenarios {
   checkpoint, power_loss, send_sigterm, set_disk_fault, start, udp_connect_to, wait, write_bytes,
 }
-import server/scenarios_disk { disk_store_rows }
 import ./protocol { Reply, Request, Role, Sample }
 import ./vector { Vector }
 
 with scenarios
 
-const relay_port: net.Port = 8090
+const relay_port: net.Port = 9000
 
 // Each exchange takes a scene 100 ms, so packets are given longer than usual to go stale.
 fn with_relay(scenario: fn()) {
   scenarios.run(
     main,
-    settings: ["--listen", "127.0.0.1:8090", "--stale-after", "10s", "--allowance", "1000"],
+    settings: [
+      "--listen", "127.0.0.1:9000", "--console", "127.0.0.1:8090", "--stale-after", "10s",
+      "--allowance", "1000",
+    ],
     () => {
       for name in ["handle", "arm", "stranger"] { udp_connect_to(name, relay_port) }
 
@@ -26,6 +28,18 @@ fn with_relay(scenario: fn()) {
 
 fn send(client: Str, request: Request) -> Reply? {
   protocol.decode_reply(write_bytes(client, request.encode(), 100ms).bytes())
+}
+
+// Returns the lines of the console's answer.
+fn ask(command: Str) -> List<Text> {
+  reply = scenarios.write_bytes_until("console", "{command}\n", 30s, so_far => so_far.is_closed())
+  scenarios.close("console")
+  reply.bytes().utf8_lossy().lines().map(line => copy line)
+}
+
+// The run and the number of each record.
+fn recorded(command: Str = "records") -> List<Text> {
+  ask(command)[1..].map(line => line.split(',').list()[..2].join("."))
 }
 
 fn ticket_for(client: Str, role: Role, nonce: u64) -> u64 {
@@ -141,8 +155,11 @@ test "interventions are saved within moments, and a new run keeps the earlier on
       wait(200ms)
       power_loss()
       start([])
-      expect disk_store_rows("records").size == run
+      expect recorded("records {run}") == ["{run}.1"]
     }
+
+    expect recorded() == ["1.1", "2.1"]
+    expect recorded("records 1") == ["1.1"] and recorded("records 3").is_empty()
   })
 }
 
@@ -156,7 +173,7 @@ test "a full disk doesn't hold up forces, and the record catches up" {
 
     set_disk_fault(:ok)
     wait(5s)
-    expect disk_store_rows("records").size == 2
+    expect recorded() == ["1.1", "1.2"]
   })
 }
 
@@ -171,6 +188,59 @@ test "a shutdown saves the backlog" {
     expect since.exit_codes() == [0]
     set_disk_fault(:ok)
     start([])
-    expect disk_store_rows("records").size == 3
+    expect recorded() == ["1.1", "1.2", "1.3"]
+  })
+}
+
+test "the console shows the accounts, and what each intervention cost" {
+  with_relay(() => {
+    var handle = pushed_handle()
+    _ = (handle.report(-1, 400), handle.report(9))
+    handle.sequence = 0
+    expect send("handle", handle.request(9)) is none
+
+    expect ask("status").join(", ")
+      == "run 1, handle present, arm present, allowance_nj 1000, from_handle_nj 400, to_arm_nj 0, "
+        + "from_arm_nj 0, to_handle_nj 1400, balance_nj 0, owed_nj 0, ignored_samples 1, "
+        + "unchanged_forces 2, interventions 1, feel_lost_percent 21.67, unsaved 0, unrecorded 0"
+
+    [header, row] = ask("records")[..] else panic("there should be one record")
+    expect row.starts_with("1,1,") and row.ends_with("Z,3,400,0,0,140,0,0,260.0,65.00,2600")
+    expect header.count(",") == row.count(",")
+
+    wait(10s)
+    expect ask("status")[1..3] == ["handle absent", "arm absent"]
+  })
+}
+
+test "the console refuses what isn't a command" {
+  with_relay(() => {
+    for line in ["", "record", "records -1", "records 99999999999999999999", "x".repeat(100)] {
+      expect ask(line)[0].starts_with("error: ")
+    }
+  })
+}
+
+test "whatever fails, the record has nothing twice, and keeps what it has shown" {
+  with_relay(() => {
+    var handle = pushed_handle()
+    _ = handle.report(10)
+    wait(200ms)
+    expect recorded() == ["1.1"]
+
+    request = handle.request(20)
+    simulate(() => {
+      _ = send("handle", request)
+      wait(300ms)
+    })
+
+    wait(10s)
+    (status, saved) = (ask("status"), recorded())
+    if status.has("run 1") {
+      // The sample itself may have been lost, and then there was nothing to soften.
+      expect saved.join(" ") == if status.has("interventions 2") { "1.1 1.2" } else { "1.1" }
+    } else {
+      expect saved == ["1.1", "1.2"] or saved == ["1.1"]
+    }
   })
 }

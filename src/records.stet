@@ -32,3 +32,11 @@ pub fn save(batch: [(Key, Record)]) {
     for (key, record) in batch { state.records.put(key, record) }
   })
 }
+
+// Returns up to `limit` records that come after a key, in order.
+pub fn read_page(after: Key, only_run: Int?, limit: Size) -> List<(Key, Record)> {
+  store.read_state(database.state(), state => {
+    last_run = only_run else state.runs
+    state.records.all().after(after).through(last_run).limit(limit).to_list()
+  })
+}

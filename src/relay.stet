@@ -1,12 +1,12 @@
 // Answers the devices' datagrams, one at a time.
 import net
-import ./protocol { Micros }
+import ./protocol
 import ./run { Current }
 
 pub data SocketFailed {}
 
 // Runs until it's canceled.
-pub fn serve(socket: net.Socket, started: MonotonicTime) {
+pub fn serve(socket: net.Socket) {
   var datagram = List<u8>()
   loop {
     datagram.clear()
@@ -18,8 +18,7 @@ pub fn serve(socket: net.Socket, started: MonotonicTime) {
     }
 
     request = protocol.decode_request(datagram) else continue
-    now = Micros((Clock.monotonic() - started).micros())
-    reply = Current.receive(request, now, Clock.now(), random_ticket()) else continue
+    reply = Current.receive(request, Clock.monotonic(), Clock.now(), random_ticket()) else continue
 
     // A reply that can't be sent is like one that the network lost, and the next replaces it.
     _ = Udp.reply(socket, sender, reply.encode())
