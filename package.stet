@@ -5,3 +5,6 @@ limits src/main.stet
   may listen on $--listen, $--console
   may read $BACKUP_SENT
   may edit $--data, data
+
+limits src/bench/main.stet
+  may connect to $--relay
