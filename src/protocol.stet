@@ -2,6 +2,8 @@
 //
 // No reply is larger than the request that it answers, so a forged sender's address can't turn the
 // relay into an amplifier.
+must not panic
+
 import cursor { Cursor }
 import ./vector { Vector }
 
