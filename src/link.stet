@@ -58,6 +58,17 @@ pub fn Link.receive(edit self, request: Request, now: Micros, new_ticket: u64) -
         or (request is :hello(:handle, _) and after.ticket == new_ticket and @handle is none))
   }
 
+  // The same goes for the arm's samples.
+  claim if request is :arm(sample) and result?.reply is some(:target(_, _)) {
+    @arm_seat?.sequence == sample.sequence
+  }
+
+  claim if old @arm_seat is some(before) {
+    @arm_seat is some(after)
+      and ((after.ticket == before.ticket and after.sequence >= before.sequence)
+        or (request is :hello(:arm, _) and after.ticket == new_ticket and @arm is none))
+  }
+
   // **Repositioning.** The target moves only for a handle that's still in the grip of its last
   // sample.
   claim if old @arm is some(before) and @arm is some(after) and after.target != before.target {

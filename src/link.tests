@@ -80,6 +80,14 @@ test "a duplicate, an overtaken sample and an old one get no reply, and don't mo
   expect bench.target() == 30
 }
 
+test "an overtaken sample from the arm doesn't bring back its force" {
+  var bench = Bench()
+  overtaken = bench.sample(arm_ticket, 5, 900)
+  _ = bench.target(force: 40)
+  expect bench.send(:arm(overtaken)) is none
+  expect bench.force(0) == (40, :unchanged)
+}
+
 test "repositioning doesn't move the arm, even if every disengaged sample is lost" {
   var bench = Bench()
   bench.move_through([0, 100])
