@@ -9,6 +9,11 @@
   would no longer be where the hand put it.
 - **Is there one allowance, or one for each direction?** One. Each direction has its own totals, and
   both draw on the same balance, so what a hand pushes into a wall can come back out of it.
+- **May a force that costs nothing be softened too?** Not here, since the spec has forces pass
+  whenever the allowance permits. Doing so is what it would take to calm a handle that's far from the
+  relay, where a force that resisted its last known motion can be helping it by the time it arrives.
+- **Should the relay stop if it can't record?** It doesn't, since that would drop the force in
+  someone's hand. So rule 6 has two exceptions, a crash and a long disk failure, which are below.
 
 ## Rules that must always hold
 1. In the relay's accounts, energy delivered never exceeds energy received plus the starting
@@ -18,3 +23,22 @@
 4. A duplicate or stale packet never moves the arm.
 5. Repositioning a disengaged handle never moves the arm, even if the packets that said so were lost.
 6. Every softened force is in the record, with how much feel it cost.
+
+## Other rules
+- Each start of the relay is a new run, with fresh accounts. Dialing in again doesn't refill them.
+- A repeated hello gets the same ticket, and doesn't keep a seat alive. Only accepted samples do.
+- A device's first sample moves nothing and costs nothing. Motion of the handle while there's no arm
+  is dropped, and isn't caught up later.
+- While the handle is disengaged or absent, the arm keeps its target. The handle feels a silent arm's
+  last force until the arm's seat lapses, and then none. A zero force for those reasons isn't an
+  intervention.
+- A step that would take the target outside an i32 is dropped, and so is an arm's sample whose scaled
+  force wouldn't fit one.
+- The handle is charged what its forces cost or what it reports taking, whichever total is larger.
+  Nothing is refunded if its motor couldn't produce a force.
+- Scaled forces round toward zero, and the arm's energy rounds against the balance.
+- A reply never waits for the disk. Interventions are saved every 100 ms and at a shutdown, and
+  `records` shows only the saved ones. A crash loses those that `status` counts as `unsaved`.
+- If the disk fails, the relay carries on, and keeps up to 600,000 interventions in memory. Beyond
+  that they're counted as `unrecorded`, and leave a gap in the record's numbers.
+- Records are never removed. To start afresh, stop the relay and delete its data folder.

@@ -1,3 +1,98 @@
 # Force feedback without shaking
 
-A UDP relay between a force-feedback handle and a simulated robot arm. So far, each can dial in.
+A UDP relay between a force-feedback handle and a simulated robot arm. Delay can make such a link
+give out more energy than it was given, and then the handle shakes. The relay totals the energy that
+enters and leaves at each end, softens a force that would return too much, and records each time
+that it does.
+
+## Try it
+
+    stet build -o tmp/relay
+    stet build src/bench/main.stet -o tmp/bench
+    tmp/relay --listen 127.0.0.1:9000 --console 127.0.0.1:9001
+
+In another terminal, have a simulated hand press a simulated arm against a wall, 20 ms away:
+
+    tmp/bench --relay 127.0.0.1:9000 --arm-delay 20ms
+
+The handle settles to within a tenth of a millimeter. To see it swing by half a meter instead, start
+the relay with `--allowance 1000000000000000`, which is too much ever to run out.
+
+| Option | Default | |
+|-|-|-|
+| `--motion-percent` | 100 | How far the arm moves, for each 100 that the handle does. From 1 to 10,000 |
+| `--force-percent` | 100 | The force on the handle, for each 100 on the arm. From 1 to 10,000 |
+| `--allowance` | 2000000 | The energy that the accounts start with, in nanojoules |
+| `--stale-after` | 500ms | How old a sample may be, and how long a device may be silent |
+| `--data` | data | The folder that holds the record |
+
+**Run the relay close to the handle.** It prices a force by the handle's latest motion, which has to
+be recent. The bench is steady with 100 ms each way to the arm, or 10 ms each way to the handle. With
+15 ms to the handle it still shakes, though less. And while the balance is empty, the force comes
+and goes as the hand changes direction, which may be felt as a buzz.
+
+There's no sign-in, so listen only on a network that you trust.
+
+## The accounts and the record
+
+The console takes one line over TCP, answers it and closes.
+
+    echo status | nc 127.0.0.1 9001
+    echo records | nc 127.0.0.1 9001 > interventions.csv
+
+`status` gives this run's energy in each direction (`from_handle` and `to_arm`, `from_arm` and
+`to_handle`), the balance, and the share of all force that was lost to softening. Energy is force
+times motion, in nanojoules at the handle's scale.
+
+- Energy is received when a device reports a motion in which it worked against the link.
+- A force for the handle is paid for before it's sent. It costs the work that it would do over the
+  handle's latest step, so one that resists the motion is free. If the balance can't cover it, the
+  whole force is scaled down until it can.
+- The arm's work, and any that the handle took beyond what was paid, is known only afterward. What
+  the balance can't cover is `owed`, and later receipts go to that before any force.
+
+`records` gives a CSV row for each softened force, and `records 3` just those of the third run. A row
+has the time, the handle's sequence number, the force that was asked for and the one that was sent,
+the feel that was lost (`lost_mn` and `lost_percent`), and the energy that was withheld.
+
+## The protocol
+
+A datagram is `FFR`, a letter, and its fields. Numbers are big-endian, and are u64 unless the table
+says otherwise. A position (in micrometers) or a force (in millinewtons) is three i32s: x, y and z.
+
+| A device sends | Fields | The relay answers |
+|-|-|-|
+| `H` or `A`, to dial in as the handle or the arm | nonce, 16 bytes of padding | `W` nonce, ticket, time. Or `B` nonce, if another device has the seat |
+| `h`, a sample of the handle | ticket, sequence, echo, position, force, grip (u32) | `F` ticket, sequence, time, force, feel (u8) |
+| `a`, a sample of the arm | ticket, sequence, echo, position, force | `T` ticket, sequence, time, target position |
+
+- Pick a new **nonce** for each dial-in, and repeat the hello until it's answered. Then send samples
+  steadily, as at 1 kHz. The answer `U` ticket means that the ticket is void, so dial in again.
+- **sequence** counts up from 1, and **echo** is the latest time that the relay has sent you. A sample
+  gets no answer if its sequence isn't the highest so far, or its echo is older than `--stale-after`.
+- **force** is what the handle really put on the hand during the step, or what the world puts on the
+  arm. The position is the measured one.
+- **grip** is 0 while the handle is disengaged, and a new number each time that it's engaged.
+- **feel** is 0 for an unchanged force, 1 for a softened one, 2 if disengaged and 3 if there's no arm.
+- Replies can be reordered and lost too. So ignore one for another ticket, or whose sequence isn't
+  the highest so far, and have the handle drop its force if they stop.
+
+src/bench/rig.stet has a small client.
+
+## What's proved, and what's tested
+
+These are proved of the relay's rules, for every request:
+- In the accounts, energy delivered never exceeds energy received plus the allowance. That leaves
+  out what's `owed`, but no force that costs energy is sent while anything is.
+- While the arm is there, an engaged handle gets its scaled force unchanged exactly when the balance
+  covers it. Otherwise no part of the force is stronger or reversed, and an intervention is produced
+  with both forces.
+- A duplicate, overtaken or old sample changes nothing in the link, and gets no force or target.
+- The arm's target starts where the arm is, and moves only between two accepted samples of the same
+  engaged grip.
+
+It's also proved that decoding a datagram can't panic.
+
+The rest is only tested: the formulas for work and scaling, which reports go to the accounts, the
+datagrams' layout, dialing in, the cost in feel, saving the record, the console, and that the shaking
+stops. Overflow is checked at run time, and the totals have 128 bits.
