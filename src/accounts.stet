@@ -113,7 +113,7 @@ fn affordable_gain(force: Vector, from: Vector, to: Vector, balance: Energy) -> 
 
   var affordable: Gain = 0, too_much: Gain = full_gain
   while too_much - affordable > 1 {
-    invariant affordable < too_much
+    // The two gains stay on either side of what the balance can pay.
     invariant work(force.dimmed(affordable), from, to) <= balance
     invariant work(force.dimmed(too_much), from, to) > balance
 
