@@ -63,6 +63,20 @@ test "the arm follows the handle's motion at its scale, and small steps aren't r
   expect bench.target() == 101
 }
 
+test "motion and force each have their own scale, on all three axes" {
+  var bench = Bench(Settings { ..plain, motion_percent: 50, force_percent: 300 })
+  bench.move_through([0])
+  pushed = Sample { ..bench.sample(arm_ticket, 0), force: Vector { x: -1, y: 2, z: -3 } }
+  _ = bench.send(:arm(pushed))
+
+  moved = Sample { ..bench.sample(handle_ticket, 0), position: Vector { x: 20, y: -40, z: 60 } }
+  some(:force(_, sent, _)) = bench.send(:handle(moved, 1)) else panic("no force")
+  expect sent == Vector { x: -3, y: 6, z: -9 }
+
+  some(:target(_, goal)) = bench.send(:arm(bench.sample(arm_ticket, 0))) else panic("no target")
+  expect goal == Vector { x: 10, y: -20, z: 30 }
+}
+
 test "a duplicate, an overtaken sample and an old one get no reply, and don't move the arm" {
   var bench = Bench()
   (first, overtaken, latest) = (bench.motion(0), bench.motion(10), bench.motion(30))

@@ -13,6 +13,9 @@ pub type Percent = Int where 1 <= it <= 10_000
 
 // Rounds each part toward zero. Returns none if one is out of range.
 pub fn Vector.scaled(self, scale: Percent) -> Vector? {
+  claim (result is not none) == @fits_at(scale)
+  claim if result is some(value) { value.is_fraction_of(self, scale, 100) }
+
   Vector {
     x: try i32.of(scale * @x / 100),
     y: try i32.of(scale * @y / 100),
@@ -26,6 +29,8 @@ pub type Energy = i128
 // The energy that a force gives to something as that moves. It's negative if the motion is against
 // the force.
 pub fn work(force: Vector, from: Vector, to: Vector) -> Energy {
+  claim result == force.x * (to.x - from.x) + force.y * (to.y - from.y) + force.z * (to.z - from.z)
+
   i128(force.x) * (i128(to.x) - from.x)
     + i128(force.y) * (i128(to.y) - from.y)
     + i128(force.z) * (i128(to.z) - from.z)
@@ -38,6 +43,8 @@ pub const full_gain = 10_000
 
 // Rounds each part toward zero.
 pub fn Vector.dimmed(self, gain: Gain) -> Vector {
+  claim result.is_fraction_of(self, gain, full_gain)
+
   Vector { x: dim(@x, gain), y: dim(@y, gain), z: dim(@z, gain) }
 }
 
@@ -47,8 +54,36 @@ fn dim(part: i32, gain: Gain) -> i32 {
   i32(Int(part) * gain / full_gain)
 }
 
+// ## Terms for claims
+
+// Whether each part is that fraction of the same part of the original, rounded toward zero.
+pub spec fn Vector.is_fraction_of(
+  self,
+  original: Vector,
+  numerator: Int,
+  denominator: Int,
+) -> Bool {
+  is_rounded(@x, original.x * numerator, denominator)
+    and is_rounded(@y, original.y * numerator, denominator)
+    and is_rounded(@z, original.z * numerator, denominator)
+}
+
+// Whether `whole` is the quotient, rounded toward zero.
+pub spec fn is_rounded(whole: Int, dividend: Int, divisor: Int) -> Bool {
+  remainder = dividend - whole * divisor
+  if dividend >= 0 { 0 <= remainder < divisor } else { -divisor < remainder <= 0 }
+}
+
+pub spec fn Vector.fits_at(self, scale: Int) -> Bool {
+  part_fits_at(@x, scale) and part_fits_at(@y, scale) and part_fits_at(@z, scale)
+}
+
+spec fn part_fits_at(part: Int, scale: Int) -> Bool {
+  100 * (Int(i32.min_value()) - 1) < part * scale < 100 * (Int(i32.max_value()) + 1)
+}
+
 // Whether no part is stronger than the original's, or points the other way.
-pub fn Vector.is_within(self, original: Vector) -> Bool {
+pub spec fn Vector.is_within(self, original: Vector) -> Bool {
   min(original.x, 0) <= @x <= max(original.x, 0)
     and min(original.y, 0) <= @y <= max(original.y, 0)
     and min(original.z, 0) <= @z <= max(original.z, 0)
