@@ -29,6 +29,9 @@ data Options is cli.Cli {
 }
 
 fn Options.settings(self) -> link.Settings {
+  claim result.motion_percent == @motion_percent and result.force_percent == @force_percent
+  claim result.allowance == @allowance and result.stale_after == @stale_after.micros()
+
   link.Settings {
     motion_percent: @motion_percent,
     force_percent: @force_percent,

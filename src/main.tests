@@ -4,26 +4,22 @@ import server/scenarios {
   checkpoint, power_loss, send_sigterm, set_disk_fault, start, udp_connect_to, wait, write_bytes,
 }
 import ./protocol { Reply, Request, Role, Sample }
-import ./vector { Vector }
+import ./vector { Vector, zero }
 
 with scenarios
 
 const relay_port: net.Port = 9000
 
-// Each exchange takes a scene 100 ms, so packets are given longer than usual to go stale.
-fn with_relay(scenario: fn()) {
-  scenarios.run(
-    main,
-    settings: [
-      "--listen", "127.0.0.1:9000", "--console", "127.0.0.1:8090", "--stale-after", "10s",
-      "--allowance", "1000",
-    ],
-    () => {
-      for name in ["handle", "arm", "stranger"] { udp_connect_to(name, relay_port) }
+// An unanswered packet takes a scene 100 ms, so packets are given longer than usual to go stale.
+fn with_relay(scenario: fn()) { with_options("--stale-after 10s --allowance 1000", scenario) }
 
-      scenario()
-    },
-  )
+fn with_options(options: Str, scenario: fn()) {
+  line = "--listen 127.0.0.1:9000 --console 127.0.0.1:8090 {options}"
+  scenarios.run(main, settings: line.words().list(), () => {
+    for name in ["handle", "arm", "stranger"] { udp_connect_to(name, relay_port) }
+
+    scenario()
+  })
 }
 
 fn send(client: Str, request: Request) -> Reply? {
@@ -98,25 +94,26 @@ fn Device.new(role: Role) -> Device {
 }
 
 fn Device.request(edit self, x: i32, force: i32 = 0) -> Request {
-  @sequence += 1
-  sample = Sample {
-    ticket: @ticket,
-    sequence: @sequence,
-    echo: @time,
-    position: Vector { x },
-    force: Vector { x: force },
-  }
+  @request_at(Vector { x }, Vector { x: force })
+}
 
+fn Device.request_at(edit self, position: Vector, force: Vector) -> Request {
+  @sequence += 1
+  sample = Sample { ticket: @ticket, sequence: @sequence, echo: @time, position, force }
   if @role is :handle { :handle(sample, 1) } else { :arm(sample) }
 }
 
-// Returns the force or the target that comes back.
 fn Device.report(edit self, x: i32, force: i32 = 0) -> i32 {
-  match send(@role.name, @request(x, force)) {
+  @report_at(Vector { x }, Vector { x: force }).x
+}
+
+// Returns the force or the target that comes back.
+fn Device.report_at(edit self, position: Vector, force: Vector = zero) -> Vector {
+  match send(@role.name, @request_at(position, force)) {
     some(:force(stamp, value, _)) | some(:target(stamp, value)) => {
       expect stamp.sequence == @sequence
       @time = stamp.time
-      value.x
+      value
     }
     else => panic("the sample wasn't accepted")
   }
@@ -128,6 +125,35 @@ fn pushed_handle() -> Device {
   _ = arm.report(0, 400)
   expect handle.report(0) == 400
   handle
+}
+
+test "each scale reaches the link from its own option" {
+  (options, motion, force) = each(
+    ("--motion-percent 50 --force-percent 300", i32(5), i32(30)),
+    ("--motion-percent 200", 20, 10),
+    ("--force-percent 20", 10, 2),
+  )
+  with_options("--stale-after 10s {options}", () => {
+    var arm = Device(:arm), handle = Device(:handle)
+    _ = arm.report_at(zero, Vector { x: 10, y: -20, z: 30 })
+    expect handle.report_at(zero) == Vector { x: force, y: -2 * force, z: 3 * force }
+
+    _ = handle.report_at(Vector { x: -30, y: 20, z: 10 })
+    expect arm.report_at(zero) == Vector { x: -3 * motion, y: 2 * motion, z: motion }
+  })
+}
+
+test "with no options, the allowance is 2 mJ and a sample is stale after half a second" {
+  with_options("", () => {
+    expect ask("status").has("allowance_nj 2000000")
+
+    // Both samples echo the welcome, which is by then 450 ms and 550 ms old.
+    var handle = Device(:handle)
+    wait(450ms)
+    expect send("handle", handle.request(0)) is some(:force(_, _, _))
+    wait(100ms)
+    expect send("handle", handle.request(0)) is none
+  })
 }
 
 test "both devices can talk at once, and two copies of a sample move the arm once" {
