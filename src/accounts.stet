@@ -3,6 +3,7 @@
 // Delay makes a link give out more energy than it was given, and that's what shakes a handle. So
 // each force is paid for before it's sent, out of what the link has received.
 import ./protocol { Role }
+import ./tally { Tally }
 import ./vector { Energy, Gain, Vector, full_gain, work }
 
 pub type Accounts {
@@ -30,15 +31,39 @@ pub type Accounts {
   claim @from_handle >= 0 and @from_arm >= 0 and @to_arm >= 0 and 0 <= @prepaid <= @to_handle
   claim @owed_for_handle >= 0 and @owed_for_arm >= 0
 
-pub fn Accounts.new(allowance: u64) -> Accounts { Accounts { allowance } }
+pub fn Accounts.new(allowance: u64) -> Accounts {
+  claim result.tally() == Tally { allowance }
+
+  Accounts { allowance }
+}
 
 pub fn Accounts.received(self) -> Energy { @from_handle + @from_arm }
 
 pub fn Accounts.delivered(self) -> Energy { @to_handle + @to_arm }
 
-pub fn Accounts.owed(self) -> Energy { @owed_for_handle + @owed_for_arm }
+pub fn Accounts.owed(self) -> Energy {
+  claim result == max(-@tally().funds(), 0)
 
-pub fn Accounts.balance(self) -> Energy { @received() + @allowance - @delivered() }
+  @owed_for_handle + @owed_for_arm
+}
+
+pub fn Accounts.balance(self) -> Energy {
+  claim result == @tally().spendable()
+
+  @received() + @allowance - @delivered()
+}
+
+// The totals as a plain tally has them, with no regard to whether they've been paid or are owed.
+pub spec fn Accounts.tally(self) -> Tally {
+  Tally {
+    allowance: @allowance,
+    from_handle: @from_handle,
+    from_arm: @from_arm,
+    taken_by_arm: @to_arm + @owed_for_arm,
+    taken_by_handle: @to_handle + @owed_for_handle - @prepaid,
+    charged_to_handle: @to_handle + @owed_for_handle,
+  }
+}
 
 // What the balance would be if only the devices' own reports were counted.
 pub spec fn reported_balance(accounts: Accounts) -> Int {
@@ -52,6 +77,7 @@ pub spec fn reported_balance(accounts: Accounts) -> Int {
 // Enters the energy that a device reports having taken from the link, which is negative if it gave.
 pub fn Accounts.book(edit self, role: Role, taken: Energy) {
   // Every report counts in full, and nothing else is ever received.
+  claim @tally() == (old self).tally().with_report(role, taken)
   claim reported_balance(self) == reported_balance(old self) - taken
   claim @from_handle == old @from_handle + if role is :handle { max(-taken, 0) } else { 0 }
   claim @from_arm == old @from_arm + if role is :arm { max(-taken, 0) } else { 0 }
@@ -85,6 +111,7 @@ pub fn Accounts.pay_for(edit self, force: Vector, from: Vector, to: Vector) -> V
   claim result.is_within(force)
 
   // What's sent is paid for in full.
+  claim @tally() == (old self).tally().with_force(work(result, from, to))
   claim @to_handle == old @to_handle + max(work(result, from, to), 0)
   claim @received() == old @received() and @to_arm == old @to_arm and @allowance == old @allowance
   claim reported_balance(self) == reported_balance(old self)

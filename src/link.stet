@@ -4,6 +4,7 @@ import ./accounts { Accounts }
 import ./intervention { Intervention }
 import ./protocol { Feel, Grip, Micros, Reply, Request, Role, Sample, Stamp, disengaged }
 import ./seat { Seat }
+import ./tally { Tally }
 import ./target { Target }
 import ./vector { Energy, Percent, Vector, work }
 
@@ -30,6 +31,9 @@ pub type Link {
 pub data Answer { reply: Reply, intervention: Intervention? = none }
 
 pub fn Link.new(settings: Settings) -> Link {
+  claim result.settings == settings
+  claim result.accounts.tally() == Tally { allowance: settings.allowance }
+
   Link { settings, accounts: Accounts(settings.allowance) }
 }
 
@@ -82,9 +86,11 @@ pub fn Link.receive(edit self, request: Request, now: Micros, new_ticket: u64) -
 
   // What's known of a device changes only by its own packets, apart from that target.
   claim request is :handle(_, _) | :hello(:handle, _) or @handle == old @handle
-  claim request is :arm(_) | :hello(:arm, _) or @arm?.scaled_force == old @arm?.scaled_force
+  claim request is :arm(_) | :hello(:arm, _)
+    or (@arm?.scaled_force == old @arm?.scaled_force and @arm?.position == old @arm?.position)
   claim if request is :arm(sample) and result?.reply is some(:target(_, _)) {
     @arm?.scaled_force == sample.force.scaled(@settings.force_percent)
+      and @arm?.position == sample.position
   }
 
   // The arm is sent its target, which starts where the arm is.
@@ -112,8 +118,17 @@ pub fn Link.receive(edit self, request: Request, now: Micros, new_ticket: u64) -
 
   claim if result?.reply is some(:force(_, _, _)) { request is :handle(_, _) }
 
-  // Nothing refills the allowance.
-  claim @accounts.allowance == old @accounts.allowance
+  // Nothing refills the allowance, or changes a scale.
+  claim @accounts.allowance == old @accounts.allowance and @settings == old @settings
+
+  // **Energy.** The accounts hold the work in each accepted sample and the cost of each force
+  // that's sent, and nothing else.
+  claim match (request, result?.reply) {
+    (:handle(sample, _), some(:force(_, sent, _))) => @accounts.tally()
+      == with_handle_report(old self, sample).with_force(work_over_step(old self, sample, sent))
+    (:arm(sample), some(:target(_, _))) => @accounts.tally() == with_arm_report(old self, sample)
+    else => @accounts == old @accounts
+  }
 
   match request {
     :hello(role, nonce) => Answer { reply: @greet(role, nonce, now, new_ticket) }
@@ -139,6 +154,24 @@ spec fn is_fresh(link: Link, role: Role, sample: Sample, now: Micros) -> Bool {
 
 spec fn is_ignored(before: Link, after: Link, answer: Answer?) -> Bool {
   after == before and (answer is none or answer?.reply is some(:unseated(_)))
+}
+
+// The work that a force does over the step that ends at a handle's sample. Its first has no step.
+spec fn work_over_step(link: Link, sample: Sample, force: Vector) -> Int {
+  if link.handle is some(last) { work(force, last.position, sample.position) } else { 0 }
+}
+
+spec fn with_handle_report(link: Link, sample: Sample) -> Tally {
+  link.accounts.tally().with_report(:handle, work_over_step(link, sample, sample.force))
+}
+
+// The arm's force and its step are both put at the handle's scale.
+spec fn with_arm_report(link: Link, sample: Sample) -> Tally {
+  last = link.arm else return link.accounts.tally()
+  force = sample.force.scaled(link.settings.force_percent) else return link.accounts.tally()
+  given =
+    (100 * work(force, last.position, sample.position)).floor_div(link.settings.motion_percent)
+  link.accounts.tally().with_report(:arm, -given)
 }
 
 spec fn is_paid_for(

@@ -1,0 +1,41 @@
+// A plain model of the accounts, which the claims compare them with. None of this is built.
+import ./protocol { Role }
+
+pub spec data Tally {
+  allowance: Int,
+
+  // What the devices have reported.
+  from_handle: Int = 0,
+  from_arm: Int = 0,
+  taken_by_handle: Int = 0,
+  taken_by_arm: Int = 0,
+
+  // What the handle's forces cost, topped up whenever it reports having taken more than that.
+  charged_to_handle: Int = 0,
+}
+
+// This is negative while energy is owed.
+pub spec fn Tally.funds(self) -> Int {
+  @allowance + @from_handle + @from_arm - @charged_to_handle - @taken_by_arm
+}
+
+pub spec fn Tally.spendable(self) -> Int { max(@funds(), 0) }
+
+// `taken` is negative if the device gave energy.
+pub spec fn Tally.with_report(self, role: Role, taken: Int) -> Tally {
+  match role {
+    :arm if taken < 0 => Tally { ..self, from_arm: @from_arm - taken }
+    :arm => Tally { ..self, taken_by_arm: @taken_by_arm + taken }
+    :handle if taken < 0 => Tally { ..self, from_handle: @from_handle - taken }
+    :handle => Tally {
+      ..self,
+      taken_by_handle: @taken_by_handle + taken,
+      charged_to_handle: max(@charged_to_handle, @taken_by_handle + taken),
+    }
+  }
+}
+
+// A force that resists the motion is free, and earns nothing until the handle reports it.
+pub spec fn Tally.with_force(self, work: Int) -> Tally {
+  Tally { ..self, charged_to_handle: @charged_to_handle + max(work, 0) }
+}
