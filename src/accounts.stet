@@ -4,7 +4,7 @@
 // each force is paid for before it's sent, out of what the link has received.
 import ./protocol { Role }
 import ./tally { Tally }
-import ./vector { Energy, Gain, Vector, full_gain, work }
+import ./vector { Energy, Gain, Vector, axis_distance, full_gain, work }
 
 pub type Accounts {
   pub readonly allowance: u64,
@@ -110,6 +110,10 @@ pub fn Accounts.pay_for(edit self, force: Vector, from: Vector, to: Vector) -> V
   claim (result == force) == (work(force, from, to) <= old @balance())
   claim result.is_within(force)
 
+  // Otherwise it's softened no further than it has to be.
+  claim result == force
+    or is_softened_to_fit(force, result, from, to, (old self).tally().spendable())
+
   // What's sent is paid for in full.
   claim @tally() == (old self).tally().with_force(work(result, from, to))
   claim @to_handle == old @to_handle + max(work(result, from, to), 0)
@@ -124,6 +128,41 @@ pub fn Accounts.pay_for(edit self, force: Vector, from: Vector, to: Vector) -> V
   @to_handle += cost
   @prepaid += cost
   sent
+}
+
+// Whether `sent` is one share of the force on every axis, and the next share up would cost too
+// much.
+pub spec fn is_softened_to_fit(
+  asked: Vector,
+  sent: Vector,
+  from: Vector,
+  to: Vector,
+  balance: Int,
+) -> Bool {
+  work(sent, from, to) <= balance and any gain in 0..full_gain {
+    sent == asked.dimmed(gain) and work(asked.dimmed(gain + 1), from, to) > balance
+  }
+}
+
+// Softening never takes feel away for nothing. What it leaves unspent wouldn't pay for another
+// ten-thousandth of the force, and a millinewton more on each axis for rounding.
+pub proof fn softening_spends_the_balance(
+  asked: Vector,
+  sent: Vector,
+  from: Vector,
+  to: Vector,
+  balance: Int,
+) {
+  require is_softened_to_fit(asked, sent, from, to, balance)
+  claim balance - work(sent, from, to)
+    <= work(asked, from, to) / full_gain + axis_distance(from, to)
+
+  prove every gain in 0..full_gain {
+    full_gain * (work(asked.dimmed(gain + 1), from, to) - work(asked.dimmed(gain), from, to))
+      <= work(asked, from, to) + full_gain * axis_distance(from, to)
+  } by {
+    vector.one_share_costs_little(asked, gain, from, to)
+  }
 }
 
 // This searches, because dividing the balance by the cost isn't safe. Rounding down a part of the

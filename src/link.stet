@@ -1,6 +1,6 @@
 // The relay's rules: what each request does, and how it's answered. Nothing here waits or uses a
 // port.
-import ./accounts { Accounts }
+import ./accounts { Accounts, is_softened_to_fit }
 import ./intervention { Intervention }
 import ./protocol { Feel, Grip, Micros, Reply, Request, Role, Sample, Stamp, disengaged }
 import ./seat { Seat }
@@ -105,18 +105,22 @@ pub fn Link.receive(edit self, request: Request, now: Micros, new_ticket: u64) -
   // accounts can't pay for it, and then there's an intervention that says so.
   claim if request is :handle(sample, grip) and is_fresh(old self, :handle, sample, now) {
     result is some(answer)
-      and answer.reply is :force(_, sent, _)
-      and if grip != disengaged
-          and (old self).seat(:arm, now) is not none
-          and old @arm is some(arm) {
-            is_paid_for(old self, self, sample, arm.scaled_force, sent)
-              and is_reported(answer.intervention, arm.scaled_force, sent)
-          } else {
-            sent == vector.zero and answer.intervention is none
-          }
+      and answer.reply is :force(stamp, sent, feel)
+      and stamp == stamp_for(sample, now)
+      and if grip != disengaged and present_arm(old self, now) is some(arm) {
+        is_paid_for(old self, self, sample, arm.scaled_force, sent)
+          and is_all_that_can_be_paid(old self, sample, arm.scaled_force, sent)
+          and is_reported(old self, sample, arm.scaled_force, sent, answer.intervention)
+          and feel == if sent == arm.scaled_force { :unchanged } else { :softened }
+      } else {
+        sent == vector.zero
+          and answer.intervention is none
+          and feel == if grip == disengaged { :disengaged } else { :no_arm }
+      }
   }
 
   claim if result?.reply is some(:force(_, _, _)) { request is :handle(_, _) }
+  claim (result?.intervention is not none) == (result?.reply is some(:force(_, _, :softened)))
 
   // Nothing refills the allowance, or changes a scale.
   claim @accounts.allowance == old @accounts.allowance and @settings == old @settings
@@ -150,6 +154,15 @@ spec fn is_fresh(link: Link, role: Role, sample: Sample, now: Micros) -> Bool {
     and sample.sequence > held.sequence
     and now - held.stale_after <= sample.echo <= now
     and now - held.stale_after <= held.heard_at <= now
+}
+
+spec fn present_arm(link: Link, now: Micros) -> Arm? {
+  held = link.arm_seat else return none
+  if now - held.stale_after <= held.heard_at <= now { link.arm } else { none }
+}
+
+spec fn stamp_for(sample: Sample, now: Micros) -> Stamp {
+  Stamp { ticket: sample.ticket, sequence: sample.sequence, time: now }
 }
 
 spec fn is_ignored(before: Link, after: Link, answer: Answer?) -> Bool {
@@ -190,9 +203,28 @@ spec fn is_paid_for(
     and (cost == 0 or after.accounts.owed() == 0)
 }
 
-spec fn is_reported(intervention: Intervention?, asked: Vector, sent: Vector) -> Bool {
+// The balance here is worked out from the reports alone, and not from what the code left of it.
+spec fn is_all_that_can_be_paid(link: Link, sample: Sample, asked: Vector, sent: Vector) -> Bool {
+  balance = with_handle_report(link, sample).spendable()
+  if work_over_step(link, sample, asked) <= balance { return sent == asked }
+  link.handle is some(last)
+    and is_softened_to_fit(asked, sent, last.position, sample.position, balance)
+}
+
+spec fn is_reported(
+  link: Link,
+  sample: Sample,
+  asked: Vector,
+  sent: Vector,
+  intervention: Intervention?,
+) -> Bool {
   match intervention {
-    some(made) => sent != asked and made.asked == asked and made.sent == sent
+    some(made) => sent != asked
+      and made.asked == asked
+      and made.sent == sent
+      and made.sequence == sample.sequence
+      and made.withheld == work_over_step(link, sample, asked) - work_over_step(link, sample, sent)
+      and made.withheld > 0
     none => sent == asked
   }
 }

@@ -88,3 +88,30 @@ pub spec fn Vector.is_within(self, original: Vector) -> Bool {
     and min(original.y, 0) <= @y <= max(original.y, 0)
     and min(original.z, 0) <= @z <= max(original.z, 0)
 }
+
+// How far apart two positions are along each axis, added up.
+pub spec fn axis_distance(a: Vector, b: Vector) -> Int {
+  max(a.x - b.x, b.x - a.x) + max(a.y - b.y, b.y - a.y) + max(a.z - b.z, b.z - a.z)
+}
+
+// One more share of a force adds that share of its work, give or take a millinewton on each axis.
+pub proof fn one_share_costs_little(force: Vector, gain: Gain, from: Vector, to: Vector) {
+  require gain < full_gain
+  claim full_gain * (work(force.dimmed(gain + 1), from, to) - work(force.dimmed(gain), from, to))
+    <= work(force, from, to) + full_gain * axis_distance(from, to)
+
+  (weaker, stronger) = (force.dimmed(gain), force.dimmed(gain + 1))
+  one_share_on_an_axis(force.x, gain, weaker.x, stronger.x, to.x - from.x)
+  one_share_on_an_axis(force.y, gain, weaker.y, stronger.y, to.y - from.y)
+  one_share_on_an_axis(force.z, gain, weaker.z, stronger.z, to.z - from.z)
+}
+
+proof fn one_share_on_an_axis(part: Int, gain: Gain, weaker: Int, stronger: Int, step: Int) {
+  require is_rounded(weaker, part * gain, full_gain),
+    is_rounded(stronger, part * (gain + 1), full_gain)
+  claim full_gain * (stronger * step - weaker * step) <= part * step + full_gain * max(step, -step)
+
+  error = full_gain * (stronger - weaker) - part
+  prove -full_gain <= error <= full_gain
+  prove error * step <= full_gain * max(step, -step)
+}
