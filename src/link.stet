@@ -1,5 +1,7 @@
 // The relay's rules: what each request does, and how it's answered. Nothing here waits or uses a
 // port.
+part link_terms
+
 import ./accounts { Accounts, is_softened_to_fit }
 import ./intervention { Intervention }
 import ./protocol { Feel, Grip, Micros, Reply, Request, Role, Sample, Stamp, disengaged }
@@ -145,87 +147,6 @@ pub fn Link.receive(edit self, request: Request, now: Micros, new_ticket: u64) -
       scaled_force = try sample.force.scaled(@settings.force_percent)
       Answer { reply: @follow_arm(sample.position, scaled_force, try @accept(:arm, sample, now)) }
     }
-  }
-}
-
-spec fn is_fresh(link: Link, role: Role, sample: Sample, now: Micros) -> Bool {
-  held = (if role is :handle { link.handle_seat } else { link.arm_seat }) else return false
-  held.ticket == sample.ticket
-    and sample.sequence > held.sequence
-    and now - held.stale_after <= sample.echo <= now
-    and now - held.stale_after <= held.heard_at <= now
-}
-
-spec fn present_arm(link: Link, now: Micros) -> Arm? {
-  held = link.arm_seat else return none
-  if now - held.stale_after <= held.heard_at <= now { link.arm } else { none }
-}
-
-spec fn stamp_for(sample: Sample, now: Micros) -> Stamp {
-  Stamp { ticket: sample.ticket, sequence: sample.sequence, time: now }
-}
-
-spec fn is_ignored(before: Link, after: Link, answer: Answer?) -> Bool {
-  after == before and (answer is none or answer?.reply is some(:unseated(_)))
-}
-
-// The work that a force does over the step that ends at a handle's sample. Its first has no step.
-spec fn work_over_step(link: Link, sample: Sample, force: Vector) -> Int {
-  if link.handle is some(last) { work(force, last.position, sample.position) } else { 0 }
-}
-
-spec fn with_handle_report(link: Link, sample: Sample) -> Tally {
-  link.accounts.tally().with_report(:handle, work_over_step(link, sample, sample.force))
-}
-
-// The arm's force and its step are both put at the handle's scale.
-spec fn with_arm_report(link: Link, sample: Sample) -> Tally {
-  last = link.arm else return link.accounts.tally()
-  force = sample.force.scaled(link.settings.force_percent) else return link.accounts.tally()
-  given =
-    (100 * work(force, last.position, sample.position)).floor_div(link.settings.motion_percent)
-  link.accounts.tally().with_report(:arm, -given)
-}
-
-spec fn is_paid_for(
-  before: Link,
-  after: Link,
-  sample: Sample,
-  asked: Vector,
-  sent: Vector,
-) -> Bool {
-  from = before.handle?.position else sample.position
-  cost = max(work(sent, from, sample.position), 0)
-  available = after.accounts.balance() + cost
-  (sent == asked) == (work(asked, from, sample.position) <= available)
-    and sent.is_within(asked)
-    and after.accounts.to_handle >= before.accounts.to_handle + cost
-    and (cost == 0 or after.accounts.owed() == 0)
-}
-
-// The balance here is worked out from the reports alone, and not from what the code left of it.
-spec fn is_all_that_can_be_paid(link: Link, sample: Sample, asked: Vector, sent: Vector) -> Bool {
-  balance = with_handle_report(link, sample).spendable()
-  if work_over_step(link, sample, asked) <= balance { return sent == asked }
-  link.handle is some(last)
-    and is_softened_to_fit(asked, sent, last.position, sample.position, balance)
-}
-
-spec fn is_reported(
-  link: Link,
-  sample: Sample,
-  asked: Vector,
-  sent: Vector,
-  intervention: Intervention?,
-) -> Bool {
-  match intervention {
-    some(made) => sent != asked
-      and made.asked == asked
-      and made.sent == sent
-      and made.sequence == sample.sequence
-      and made.withheld == work_over_step(link, sample, asked) - work_over_step(link, sample, sent)
-      and made.withheld > 0
-    none => sent == asked
   }
 }
 
