@@ -29,12 +29,16 @@ pub type Link {
   handle: Handle? = none,
   arm: Arm? = none,
 }
+  // Each seat goes by the link's own limit.
+  claim if @handle_seat is some(held) { held.stale_after == @settings.stale_after }
+  claim if @arm_seat is some(held) { held.stale_after == @settings.stale_after }
 
 pub data Answer { reply: Reply, intervention: Intervention? = none }
 
 pub fn Link.new(settings: Settings) -> Link {
   claim result.settings == settings
   claim result.accounts.tally() == Tally { allowance: settings.allowance }
+  claim result.handle_seat is none and result.arm_seat is none
 
   Link { settings, accounts: Accounts(settings.allowance) }
 }
@@ -42,6 +46,28 @@ pub fn Link.new(settings: Settings) -> Link {
 // Returns none for a sample that's a duplicate, is stale, or has a force too large to scale.
 // `new_ticket` is a random number, which is used if the request is given a seat.
 pub fn Link.receive(edit self, request: Request, now: Micros, new_ticket: u64) -> Answer? {
+  // **Seats.** A hello takes a seat that's free, and changes nothing if it isn't.
+  claim if request is :hello(role, nonce) {
+    match held_seat(old self, role, now) {
+      some(held) => self == old self
+        and result?.reply
+          == if held.nonce == nonce {
+            Reply.welcome(nonce, held.ticket, now)
+          } else {
+            Reply.busy(nonce)
+          }
+      none => is_newly_seated(self, role, nonce, new_ticket, now)
+        and result?.reply == Reply.welcome(nonce, new_ticket, now)
+    }
+  }
+
+  // A sample without the seat's ticket is told so, and one that's accepted keeps the seat.
+  claim match request {
+    :hello(_, _) => true
+    :handle(sample, _) => is_seat_checked(old self, self, :handle, sample, now, result)
+    :arm(sample) => is_seat_checked(old self, self, :arm, sample, now, result)
+  }
+
   // **Duplicates.** A sample that isn't fresh changes nothing, and is given no force or target.
   claim match request {
     :hello(_, _) => true
@@ -86,8 +112,16 @@ pub fn Link.receive(edit self, request: Request, now: Micros, new_ticket: u64) -
         == before.target.moved(last.position, sample.position, @settings.motion_percent)
   }
 
+  // **Following.** And it does move for every such step that the arm is there for, unless that
+  // would take it out of range.
+  claim if request is :handle(sample, grip) and is_fresh(old self, :handle, sample, now) {
+    @arm?.target == (followed_target(old self, sample, grip, now) else old @arm?.target)
+  }
+
   // What's known of a device changes only by its own packets, apart from that target.
-  claim request is :handle(_, _) | :hello(:handle, _) or @handle == old @handle
+  claim request is :handle(_, _) | :hello(:handle, _)
+    or (@handle == old @handle and @handle_seat == old @handle_seat)
+  claim request is :arm(_) | :hello(:arm, _) or @arm_seat == old @arm_seat
   claim request is :arm(_) | :hello(:arm, _)
     or (@arm?.scaled_force == old @arm?.scaled_force and @arm?.position == old @arm?.position)
   claim if request is :arm(sample) and result?.reply is some(:target(_, _)) {
@@ -95,12 +129,21 @@ pub fn Link.receive(edit self, request: Request, now: Micros, new_ticket: u64) -
       and @arm?.position == sample.position
   }
 
+  // Each fresh sample of the arm is answered, unless its force is too large to scale.
+  claim if request is :arm(sample) and is_fresh(old self, :arm, sample, now) {
+    if sample.force.fits_at(@settings.force_percent) {
+      result?.reply is some(:target(stamp, _)) and stamp == stamp_for(sample, now)
+    } else {
+      result is none and self == old self
+    }
+  }
+
   // The arm is sent its target, which starts where the arm is.
   claim if result?.reply is some(:target(_, goal)) {
     request is :arm(sample)
       and @arm is some(after)
       and goal == after.target.position()
-      and (old @arm is not none or goal == sample.position)
+      and (old @arm is not none or (goal == sample.position and after.target == Target.at(goal)))
   }
 
   // **Forces.** While both devices are there, an engaged handle gets the arm's force, unless the
@@ -156,6 +199,8 @@ fn no_force(stamp: Stamp, why: Feel) -> Answer { Answer { reply: :force(stamp, v
 
 // The seat, if a device holds it now.
 pub fn Link.seat(self, role: Role, now: Micros) -> Seat? {
+  claim result == held_seat(self, role, now)
+
   held = try if role is :handle { @handle_seat } else { @arm_seat }
   if held.is_held(now) { held } else { none }
 }

@@ -2,17 +2,59 @@
 // link's own helpers, so that one slip can't change both a rule and its claim.
 part of link
 
-spec fn is_fresh(link: Link, role: Role, sample: Sample, now: Micros) -> Bool {
-  held = (if role is :handle { link.handle_seat } else { link.arm_seat }) else return false
-  held.ticket == sample.ticket
-    and sample.sequence > held.sequence
-    and now - held.stale_after <= sample.echo <= now
-    and now - held.stale_after <= held.heard_at <= now
+// A seat is held until its device has been silent for longer than the limit.
+spec fn held_seat(link: Link, role: Role, now: Micros) -> Seat? {
+  held = (if role is :handle { link.handle_seat } else { link.arm_seat }) else return none
+  if now - link.settings.stale_after <= held.heard_at <= now { held } else { none }
 }
 
+spec fn is_fresh(link: Link, role: Role, sample: Sample, now: Micros) -> Bool {
+  held = held_seat(link, role, now) else return false
+  held.ticket == sample.ticket
+    and sample.sequence > held.sequence
+    and now - link.settings.stale_after <= sample.echo <= now
+}
+
+// An arm is there from its first sample until its seat lapses.
 spec fn present_arm(link: Link, now: Micros) -> Arm? {
-  held = link.arm_seat else return none
-  if now - held.stale_after <= held.heard_at <= now { link.arm } else { none }
+  if held_seat(link, :arm, now) is none { none } else { link.arm }
+}
+
+// Nothing is remembered of the device that had the seat before.
+spec fn is_newly_seated(link: Link, role: Role, nonce: u64, ticket: u64, now: Micros) -> Bool {
+  held = held_seat(link, role, now) else return false
+  held.nonce == nonce
+    and held.ticket == ticket
+    and held.sequence == 0
+    and held.heard_at == now
+    and if role is :handle { link.handle is none } else { link.arm is none }
+}
+
+spec fn is_seat_checked(
+  before: Link,
+  after: Link,
+  role: Role,
+  sample: Sample,
+  now: Micros,
+  answer: Answer?,
+) -> Bool {
+  if held_seat(before, role, now)?.ticket != sample.ticket {
+    return answer?.reply == Reply.unseated(sample.ticket)
+  }
+
+  if answer is none { return after == before }
+  answer?.reply is some(:force(_, _, _)) | some(:target(_, _))
+    and held_seat(after, role, now) is some(held)
+    and held.heard_at == now
+    and held.nonce == held_seat(before, role, now)?.nonce
+}
+
+// Where a step of the handle takes the target, if it's one that the arm should follow.
+spec fn followed_target(link: Link, sample: Sample, grip: Grip, now: Micros) -> Target? {
+  last = link.handle else return none
+  arm = present_arm(link, now) else return none
+  if grip == disengaged or grip != last.grip { return none }
+  arm.target.moved(last.position, sample.position, link.settings.motion_percent)
 }
 
 spec fn stamp_for(sample: Sample, now: Micros) -> Stamp {
