@@ -1,5 +1,5 @@
 // One run of the relay: its link, its totals, and the interventions that are waiting to be saved.
-import ./link { Link }
+import ./link { Answer, Link }
 import ./protocol { Micros, Reply, Request, Role }
 import ./records { Key, Record }
 import ./vector { distance, zero }
@@ -8,6 +8,8 @@ import ./vector { distance, zero }
 const usual_max_backlog = 600_000
 
 pub shared port Current = Run { receive, status, oldest_unsaved, mark_saved }
+
+type Backlog = Deque<(Key, Record)>
 
 pub type Run {
   number: Int,
@@ -21,10 +23,24 @@ pub type Run {
   force_asked: F64 = 0.0,
   force_lost: F64 = 0.0,
 
-  backlog: Deque<(Key, Record)> = Deque(),
+  backlog: Backlog = Deque(),
   max_backlog: Size,
   unrecorded: Int = 0,
 }
+  // Each record that's waiting has a number of its own in this run, and the oldest is first.
+  claim every i in 0..@backlog.size {
+    @backlog[i].0.0 == @number and 1 <= @backlog[i].0.1 <= @interventions
+  }
+  claim every i in 0..@backlog.size {
+    every j in 0..i { @backlog[j].0.1 < @backlog[i].0.1 }
+  }
+  claim @interventions >= 0 and @backlog.size <= @max_backlog
+
+  // Only a request changes the link, so nothing else can move the arm or refill the accounts.
+  claim every method except [receive] { @link == old @link }
+  claim every method {
+    @number == old @number and @started == old @started and @max_backlog == old @max_backlog
+  }
 
 pub fn Run.new(
   number: Int,
@@ -32,10 +48,18 @@ pub fn Run.new(
   settings: link.Settings,
   max_backlog: Size = usual_max_backlog,
 ) -> Run {
+  claim result.number == number and result.started == started and result.link == Link(settings)
+  claim result.max_backlog == max_backlog and result.backlog.size == 0
+  claim result.interventions == 0 and result.unrecorded == 0
+
   Run { number, started, link: Link(settings), max_backlog }
 }
 
-fn Run.age(self, now: MonotonicTime) -> Micros { Micros((now - @started).micros()) }
+fn Run.age(self, now: MonotonicTime) -> Micros {
+  claim result == (now - @started).micros()
+
+  Micros((now - @started).micros())
+}
 
 pub fn Run.receive(
   edit self,
@@ -44,6 +68,27 @@ pub fn Run.receive(
   time: Moment,
   new_ticket: u64,
 ) -> Reply? {
+  spec outcome = tried((old self).link, request, (old self).age(now), new_ticket)
+
+  // The link decides, by the time since the run began, and its reply is passed on as it is.
+  claim @link == outcome.0 and result == outcome.1?.reply
+
+  // **The record.** Each intervention gets the next number, and joins the backlog unless that's
+  // full. Then it's counted.
+  claim match outcome.1?.intervention {
+    some(intervention) => @interventions == old @interventions + 1
+      and if (old @backlog).size < @max_backlog {
+        waiting(self)
+            == waiting(old self) + [((@number, @interventions), Record { time, intervention })]
+          and @unrecorded == old @unrecorded
+      } else {
+        waiting(self) == waiting(old self) and @unrecorded == old @unrecorded + 1
+      }
+    none => waiting(self) == waiting(old self)
+      and @interventions == old @interventions
+      and @unrecorded == old @unrecorded
+  }
+
   answer = @link.receive(request, @age(now), new_ticket) else {
     @ignored_samples += 1
     return none
@@ -56,6 +101,17 @@ pub fn Run.receive(
 
   if answer.intervention is some(intervention) { @add(Record { time, intervention }) }
   answer.reply
+}
+
+// What a copy of the link does with a request. This is for claims, which can't make an edit.
+fn tried(link: Link, request: Request, now: Micros, new_ticket: u64) -> (Link, Answer?) {
+  var after = copy link
+  answer = after.receive(request, now, new_ticket)
+  (after, answer)
+}
+
+spec fn waiting(run: Run) -> [(Key, Record)] {
+  range_list(0, run.backlog.size).map(i => run.backlog[i])
 }
 
 // A reply never waits for the disk, since delay is what makes a handle shake. If the disk has been
@@ -100,9 +156,27 @@ fn Run.presence(self, role: Role, now: MonotonicTime) -> Str {
 }
 
 pub fn Run.oldest_unsaved(self, limit: Size) -> List<(Key, Record)> {
+  claim result == waiting(self)[..min(limit, @backlog.size)]
+
   List.filled_by(min(limit, @backlog.size), i => @backlog[i])
 }
 
 pub fn Run.mark_saved(edit self, through: Key) {
-  while @backlog.first() is some((key, _)) and key <= through { _ = @backlog.pop_front() }
+  // It drops the records up to that key, and no others.
+  claim is_left_after_saving(old @backlog, @backlog, through)
+  claim every i in 0..@backlog.size { @backlog[i].0 > through }
+  claim @interventions == old @interventions and @unrecorded == old @unrecorded
+
+  while @backlog.first() is some((key, _)) and key <= through {
+    invariant is_left_after_saving(old @backlog, @backlog, through)
+
+    _ = @backlog.pop_front()
+  }
+}
+
+spec fn is_left_after_saving(before: Backlog, after: Backlog, through: Key) -> Bool {
+  dropped = before.size - after.size
+  dropped >= 0
+    and (every i in 0..dropped { before[i].0 <= through })
+    and (every i in 0..after.size { after[i] == before[dropped + i] })
 }
