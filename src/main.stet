@@ -40,6 +40,11 @@ fn Options.settings(self) -> link.Settings {
   }
 }
 
+// There's no other way to the link, the devices or the backlog than those that have claims.
+claim never uses Current.receive except [relay.serve]
+claim never uses Udp.reply except [relay.serve]
+claim never uses Current.mark_saved except [recorder.save_backlog]
+
 // The exit code is 2 for a bad option, 3 if the data is in use, 4 if it's damaged, and 1 for any
 // other failure.
 fn main() {
@@ -52,6 +57,11 @@ fn main() {
 
 // The console's listener returns at a shutdown, which stops the relay too.
 fn serve(options: Options) {
+  // The run has a number of its own, and the settings that were asked for.
+  claim before Run.new(number, _, settings, _) {
+    last records.begin_run() returned begun and number == begun and settings == options.settings()
+  }
+
   socket = net.listen_udp(options.listen.host, options.listen.port)
   with Current = Run(records.begin_run(), Clock.monotonic(), options.settings()) {
     tasks.cancel_when(() => relay.serve(socket), () => serve_console(options))

@@ -26,6 +26,22 @@ pub fn keep_saving() {
 
 // Saves at least what was waiting when it was called.
 pub fn save_backlog() {
+  // A record leaves the backlog only once the store has taken it.
+  claim before Current.mark_saved(through) {
+    last Current.oldest_unsaved(_) returned batch
+      and last records.save(saved) returned _
+      and saved == batch
+      and batch.last()?.0 == through
+  }
+
+  // It succeeds only once it has reached the end of the backlog, with no save failing on the way.
+  claim if succeeds {
+    records.save never failed
+      and last Current.oldest_unsaved(limit) returned batch
+      and batch.size < limit
+      and (batch.size == 0 or (last records.save(saved) returned _ and saved == batch))
+  }
+
   loop {
     batch = Current.oldest_unsaved(batch_size)
     (newest, _) = batch.last() else return

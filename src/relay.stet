@@ -7,6 +7,22 @@ pub data SocketFailed {}
 
 // Runs until it's canceled.
 pub fn serve(socket: net.Socket) {
+  // The run is given just the requests that were decoded, with the time that's read for each.
+  claim before Current.receive(request, now, _, _) {
+    last protocol.decode_request(_) returned decoded
+      and decoded == request
+      and last Clock.monotonic() returned time
+      and time == now
+  }
+
+  // Only the run's reply is sent, and only to whoever asked.
+  claim before Udp.reply(_, peer, bytes) {
+    last Current.receive(_, _, _, _) returned some(reply)
+      and bytes == reply.encode()
+      and last Udp.receive(_, _, _) returned :ok(_, sender)
+      and peer == sender
+  }
+
   var datagram = List<u8>()
   loop {
     datagram.clear()
