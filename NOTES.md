@@ -37,8 +37,9 @@
 - The handle is charged what its forces cost or what it reports taking, whichever total is larger.
   Nothing is refunded if its motor couldn't produce a force.
 - Scaled forces round toward zero, and the arm's energy rounds against the balance.
-- A reply never waits for the disk. Interventions are saved every 100 ms and at a shutdown, and
-  `records` shows only the saved ones. A crash loses those that `status` counts as `unsaved`.
+- A reply never waits for the disk. Interventions are saved every 100 ms, at a shutdown and if the
+  socket fails, and `records` shows only the saved ones. A crash loses those that `status` counts as
+  `unsaved`, and so does stopping while the disk is failing.
 - If the disk fails, the relay carries on, and keeps up to 600,000 interventions in memory. Beyond
   that they're counted as `unrecorded`, and leave a gap in the record's numbers.
 - Records are never removed. To start afresh, stop the relay and delete its data folder.

@@ -64,7 +64,11 @@ fn serve(options: Options) {
 
   socket = net.listen_udp(options.listen.host, options.listen.port)
   with Current = Run(records.begin_run(), Clock.monotonic(), options.settings()) {
-    tasks.cancel_when(() => relay.serve(socket), () => serve_console(options))
+    tasks.cancel_when(() => relay.serve(socket), () => serve_console(options)) catch e {
+      recorder.save_backlog()
+      fail e
+    }
+
     recorder.save_backlog()
   }
 }

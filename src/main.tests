@@ -13,9 +13,9 @@ const relay_port: net.Port = 9000
 // An unanswered packet takes a scene 100 ms, so packets are given longer than usual to go stale.
 fn with_relay(scenario: fn()) { with_options("--stale-after 10s --allowance 1000", scenario) }
 
-fn with_options(options: Str, scenario: fn()) {
+fn with_options(options: Str, program: concurrent fn() -> u8 = main, scenario: fn()) {
   line = "--listen 127.0.0.1:9000 --console 127.0.0.1:8090 {options}"
-  scenarios.run(main, settings: line.words().list(), () => {
+  scenarios.run(program, settings: line.words().list(), () => {
     for name in ["handle", "arm", "stranger"] { udp_connect_to(name, relay_port) }
 
     scenario()
@@ -215,6 +215,60 @@ test "a shutdown saves the backlog" {
     set_disk_fault(:ok)
     start([])
     expect recorded() == ["1.1", "1.2", "1.3"]
+  })
+}
+
+test "a shutdown that can't save the backlog says so" {
+  with_relay(() => {
+    var handle = pushed_handle()
+    set_disk_fault(:full)
+    _ = handle.report(10)
+
+    since = checkpoint()
+    send_sigterm()
+    expect since.exit_codes() == [1]
+  })
+}
+
+// The relay's socket fails when it's sent this word.
+const poison = "fail"
+
+type FragileUdp {}
+
+FragileUdp is Udp {
+  fn receive(self, socket: net.Socket, edit into: List<u8>, max_bytes: Int) -> Udp.receive {
+    received = Udp.receive(socket, edit into, max_bytes)
+    if into == poison.bytes { :closed } else { received }
+  }
+
+  forward listen,
+    connect,
+    connect_public,
+    write,
+    write_all,
+    send,
+    send_public,
+    receive_now,
+    reply,
+    reply_all,
+    close
+}
+
+fn main_with_fragile_socket() -> u8 {
+  with Udp = FragileUdp {} { main() }
+}
+
+test "a socket that fails doesn't take the backlog with it" {
+  with_options("--stale-after 10s --allowance 1000", program: main_with_fragile_socket, () => {
+    var handle = pushed_handle()
+    since = checkpoint()
+    expect handle.report(10) == 100
+    _ = write_bytes("stranger", poison, 100ms)
+    wait(10s)
+    expect since.exit_codes() == [1]
+
+    start([])
+    expect recorded() == ["1.1"]
   })
 }
 
