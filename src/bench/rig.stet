@@ -39,6 +39,7 @@ type Client {
   ticket: u64,
   time: Micros,
   sequence: u64 = 0,
+  answered: u64 = 0,  // The highest sequence in a reply so far.
   delay: Size,
   outgoing: Deque<Request> = Deque(),
   incoming: Deque<Reply?> = Deque(),
@@ -69,7 +70,8 @@ fn Client.report(edit self, meters: F64, newtons: F64, exchange: fn(Request) -> 
   if @incoming.size <= @delay { return none }
   match try try @incoming.pop_front() {
     :force(stamp, value, _) | :target(stamp, value) => {
-      @time = stamp.time
+      if stamp.ticket != @ticket or stamp.sequence <= @answered { return none }
+      (@answered, @time) = (stamp.sequence, stamp.time)
       value.x
     }
     :welcome(_, _, _) | :busy(_) | :unseated(_) => fail NotSeated { role: @role }

@@ -1,21 +1,55 @@
 // These tests close the loop around the real link, to see whether the accounts stop the shaking.
+import random
 import /src/link { Link, Settings }
+import /src/protocol { Stamp }
+import /src/vector { Percent }
 
 const usual_allowance: u64 = 2_000_000
 
 data Outcome { shake: F64, mean_force: F64, interventions: Int }
 
+data Scales { motion: Percent = 100, force: Percent = 100 }
+
+// Of each hundred packets, in each direction, how many are lost, held back and repeated.
+data Faults { lost: Int = 0, late: Int = 0, repeated: Int = 0, seed: u64 = 0 }
+
+// One direction of a device's line. A packet that's held arrives in place of a later one.
+type Lane<T> { held: T? = none }
+
+fn Lane.carry<T: Copy + Owned>(edit self, packet: T, faults: Faults, edit dice: random.Rng) -> T? {
+  roll = dice.below(100)
+  if roll < faults.lost { return none }
+  if roll < faults.lost + faults.late { return replace(edit @held, packet) }
+  if roll < faults.lost + faults.late + faults.repeated { @held = packet }
+  packet
+}
+
+type Line { requests: Lane<Request> = Lane {}, replies: Lane<Reply> = Lane {} }
+
 // Runs for five seconds, and measures the last.
-fn press_wall(delays: Delays, allowance: u64) -> Outcome {
-  var relay =
-    Link(Settings { motion_percent: 100, force_percent: 100, allowance, stale_after: 500_000 })
+fn press_wall(
+  delays: Delays,
+  allowance: u64,
+  scales: Scales = Scales {},
+  faults: Faults = Faults {},
+) -> Outcome {
+  var relay = Link(Settings {
+    motion_percent: scales.motion,
+    force_percent: scales.force,
+    allowance,
+    stale_after: 500_000,
+  })
+
+  var handle_line = Line {}, arm_line = Line {}, dice = random.new(faults.seed)
   var rig = Rig(delays, request => relay.receive(request, 0, 1)?.reply)
   var readings = List<Reading>(), interventions = 0
   for ms in 0..5000 {
     readings.push(rig.advance(request => {
-      answer = try relay.receive(request, u64(1000 * ms), 1)
+      edit line = if request is :arm(_) { arm_line } else { handle_line }
+      arrived = try line.requests.carry(request, faults, edit dice)
+      answer = try relay.receive(arrived, u64(1000 * ms), 1)
       if answer.intervention is not none { interventions += 1 }
-      answer.reply
+      line.replies.carry(answer.reply, faults, edit dice)
     }))
   }
 
@@ -37,4 +71,64 @@ test "a delay that would shake the handle doesn't, and the wall is still felt" {
   // which relaxes its push, but it should keep four fifths of that.
   outcome = press_wall(delays, usual_allowance)
   expect outcome.shake < 1.0 and -1.7 < outcome.mean_force < -1.32
+}
+
+// The force on a hand at rest, if nothing were softened. The servo and the wall are springs in
+// series.
+fn resting_force(scales: Scales) -> F64 {
+  motion = F64(scales.motion) / 100.0
+  stiffness = F64(scales.force) / 100.0 / (1.0 / servo_stiffness + 1.0 / wall_stiffness)
+  -stiffness * (motion * reach - wall) / (1.0 + stiffness * motion / hand_stiffness)
+}
+
+fn Outcome.expect_steady_at(self, scales: Scales) {
+  expect @shake < 1.0
+  expect 0.8 < @mean_force / resting_force(scales) < 1.03
+}
+
+test "scaling alone isn't mistaken for making energy" {
+  scales = each(
+    Scales { motion: 50, force: 200 },
+    Scales { motion: 200, force: 50 },
+    Scales { motion: 1000, force: 10 },
+    Scales { motion: 50 },
+    Scales { force: 25 },
+  )
+  outcome = press_wall(Delays { handle: 0, arm: 0 }, usual_allowance, scales)
+  expect outcome.interventions == 0
+  outcome.expect_steady_at(scales)
+}
+
+test "the shaking stops at other scales too" {
+  (motion, force) =
+    each((50, 200), (200, 50), (1000, 10), (50, 100), (200, 100), (100, 25), (100, 300))
+  scales = Scales { motion: Percent(motion), force: Percent(force) }
+  delays = Delays { handle: 0, arm: each(20, 50) }
+  expect press_wall(delays, u64.max_value(), scales).shake > 10.0
+  press_wall(delays, usual_allowance, scales).expect_steady_at(scales)
+}
+
+test "the shaking stops when packets are lost, reordered and repeated" {
+  (lost, late, repeated) = each((20, 0, 0), (0, 20, 0), (10, 10, 10))
+  faults = Faults { lost, late, repeated, seed: u64(each(0..3)) }
+  (handle, arm) = each((0, 20), (0, 100), (5, 20))
+  delays = Delays { handle, arm }
+  scales = each(Scales {}, Scales { motion: 200, force: 50 })
+  expect press_wall(delays, u64.max_value(), scales, faults).shake > 10.0
+  press_wall(delays, usual_allowance, scales, faults).expect_steady_at(scales)
+}
+
+test "a client ignores a reply that was overtaken, or is for another ticket" {
+  var client = Client { role: :handle, ticket: 7, time: 0, delay: 0 }
+  for (ticket, sequence, expected) in [
+    (7, 2, true),
+    (7, 1, false),
+    (7, 2, false),
+    (8, 4, false),
+    (7, 3, true),
+  ] {
+    stamp = Stamp { ticket: u64(ticket), sequence: u64(sequence), time: 0 }
+    felt = client.report(0.0, 0.0, _ => Reply.force(stamp, Vector { x: 5 }, :unchanged))
+    expect (felt is not none) == expected
+  }
 }
