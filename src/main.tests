@@ -1,5 +1,6 @@
 // These tests run the real main on a simulated network and clock.
 import tasks
+import time
 import server/scenarios {
   checkpoint, power_loss, send_sigterm, set_disk_fault, start, udp_connect_to, wait, write_bytes,
 }
@@ -173,6 +174,39 @@ test "both devices can talk at once, and two copies of a sample move the arm onc
   })
 }
 
+test "packets from before a restart don't move the arm" {
+  with_relay(() => {
+    var earlier = Device(:handle)
+    _ = earlier.report(0)
+    replayed = [earlier.request(100), earlier.request(200)]
+    power_loss()
+    start([])
+
+    // The same nonce dials in again, and sequence numbers and the relay's clock both start afresh.
+    var arm = Device(:arm), handle = Device(:handle)
+    _ = (arm.report(50), handle.report(0))
+    for request in replayed { expect send("handle", request) == :unseated(earlier.ticket) }
+
+    expect arm.report(50) == 50
+  })
+}
+
+test "a backlog of several batches and pages is saved and shown whole" {
+  count = each(100, 250, 501)
+  with_relay(() => {
+    var handle = pushed_handle()
+    set_disk_fault(:full)
+    for step in 1..=count { _ = handle.report(i32(10 * step)) }
+
+    wait(200ms)
+    expect ask("status").has("unsaved {count}")
+    set_disk_fault(:ok)
+    wait(5s)
+    expect recorded() == List.filled_by(count, i => "1.{i + 1}")
+    expect ask("status").has("unsaved 0")
+  })
+}
+
 test "interventions are saved within moments, and a new run keeps the earlier ones" {
   with_relay(() => {
     for run in 1..=2 {
@@ -290,6 +324,42 @@ test "the console shows the accounts, and what each intervention cost" {
 
     wait(10s)
     expect ask("status")[1..3] == ["handle absent", "arm absent"]
+  })
+}
+
+test "the console tells every total and every axis apart" {
+  with_relay(() => {
+    var arm = Device(:arm), handle = Device(:handle)
+    _ = (arm.report(0), handle.report(0))
+    _ = (handle.report(-1, 200), arm.report(5, 100), arm.report(8, -100))
+
+    // That leaves 1,400 to spend, and the whole force would cost 5,600.
+    _ = arm.report_at(Vector { x: 8 }, Vector { x: 400, y: -600, z: 1200 })
+    moved = Vector { x: 1, y: -2, z: 3 }
+    expect handle.report_at(moved) == Vector { x: 100, y: -150, z: 300 }
+
+    _ = arm.report(9, -70)
+    wait(200ms)
+    expect ask("status")[3..10].join(", ")
+      == "allowance_nj 1000, from_handle_nj 200, to_arm_nj 300, from_arm_nj 500, to_handle_nj 1400, "
+        + "balance_nj 0, owed_nj 70"
+
+    [header, row] = ask("records")[..] else panic("there should be one record")
+    expect header
+      == "run,number,time,sequence,asked_x,asked_y,asked_z,sent_x,sent_y,sent_z,lost_mn,lost_percent,withheld_nj"
+    expect row.ends_with("Z,3,400,-600,1200,100,-150,300,1050.0,75.00,4200")
+  })
+}
+
+test "a record has the date of its force, and setting the date back makes no sample stale" {
+  with_relay(() => {
+    var handle = pushed_handle()
+    scenarios.move_clock(-1h)
+    began = Clock.now()
+    expect handle.report(10) == 100
+    wait(5s)
+    recorded_at = time.parse(ask("records")[1].split(',').list()[2]) else panic("that isn't a time")
+    expect began - 1ms <= recorded_at <= began + 100ms
   })
 }
 

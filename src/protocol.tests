@@ -31,3 +31,29 @@ test "a sample and its reply have the documented layout" {
   expect codec.hex(Reply.force(stamp, force, :softened).encode())
     == "46465246{header}00000007000000080000000901"
 }
+
+// A round trip can't tell if both directions have the same mistake, so these are written by hand.
+test "every other datagram has the documented layout" {
+  (one, two, three) = ("0000000000000001", "0000000000000002", "0000000000000003")
+  (position, force) = (Vector { x: 4, y: 5, z: -6 }, Vector { x: 7, y: 8, z: 9 })
+  (position_hex, force_hex) = ("0000000400000005fffffffa", "000000070000000800000009")
+  sample = Sample { ticket: 1, sequence: 2, echo: 3, position, force }
+  stamp = Stamp { ticket: 1, sequence: 2, time: 3 }
+
+  expect decode_request(datagram("H", one + "00".repeat(16))) == :hello(:handle, 1)
+  expect decode_request(datagram("A", one + "00".repeat(16))) == :hello(:arm, 1)
+  expect decode_request(datagram("a", one + two + three + position_hex + force_hex)) == :arm(sample)
+
+  expect Reply.welcome(1, 2, 3).encode() == datagram("W", one + two + three)
+  expect Reply.busy(1).encode() == datagram("B", one)
+  expect Reply.unseated(1).encode() == datagram("U", one)
+  expect Reply.target(stamp, position).encode() == datagram("T", one + two + three + position_hex)
+  for code, feel in [Feel.unchanged, :softened, :disengaged, :no_arm] {
+    expect Reply.force(stamp, force, feel).encode()
+      == datagram("F", "{one}{two}{three}{force_hex}0{code}")
+  }
+}
+
+fn datagram(letter: Str, fields: Str) -> List<u8> {
+  concat(["FFR{letter}", codec.from_hex(fields) else panic("that isn't hex")])
+}
