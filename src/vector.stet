@@ -110,8 +110,4 @@ proof fn one_share_on_an_axis(part: Int, gain: Gain, weaker: Int, stronger: Int,
   require is_rounded(weaker, part * gain, full_gain),
     is_rounded(stronger, part * (gain + 1), full_gain)
   claim full_gain * (stronger * step - weaker * step) <= part * step + full_gain * max(step, -step)
-
-  error = full_gain * (stronger - weaker) - part
-  prove -full_gain <= error <= full_gain
-  prove error * step <= full_gain * max(step, -step)
 }
