@@ -40,7 +40,7 @@ fn Options.settings(self) -> link.Settings {
   }
 }
 
-// There's no other way to the link, the devices or the backlog than those that have claims.
+// Only the functions that have claims about it may drive the link, reply or shorten the backlog.
 claim never uses Current.receive except [relay.serve]
 claim never uses Udp.reply except [relay.serve]
 claim never uses Current.mark_saved except [recorder.save_backlog]
@@ -57,9 +57,12 @@ fn main() {
 
 // The console's listener returns at a shutdown, which stops the relay too.
 fn serve(options: Options) {
-  // The run has a number of its own, and the settings that were asked for.
-  claim before Run.new(number, _, settings, _) {
-    last records.begin_run() returned begun and number == begun and settings == options.settings()
+  // The run has a number of its own, the settings that were asked for, and the promised backlog.
+  claim before Run.new(number, _, settings, max_backlog) {
+    last records.begin_run() returned begun
+      and number == begun
+      and settings == options.settings()
+      and max_backlog == 600_000
   }
 
   socket = net.listen_udp(options.listen.host, options.listen.port)
