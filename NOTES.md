@@ -10,10 +10,14 @@
 - **Is there one allowance, or one for each direction?** One. Each direction has its own totals, and
   both draw on the same balance, so what a hand pushes into a wall can come back out of it.
 - **May a force that costs nothing be softened too?** Not here, since the spec has forces pass
-  whenever the allowance permits. Doing so is what it would take to calm a handle that's far from the
-  relay, where a force that resisted its last known motion can be helping it by the time it arrives.
+  whenever the allowance permits. Doing so is what it would take to calm a handle that's far from
+  the relay, where a force that resisted its last known motion can be helping it by the time it
+  arrives. It's also what would calm a very stiff link, as with both scales at 400 and 50 ms to the
+  arm. There a free force turns the handle round within one sample, again and again, while energy is
+  owed.
 - **Should the relay stop if it can't record?** It doesn't, since that would drop the force in
-  someone's hand. So rule 6 has two exceptions, a crash and a long disk failure, which are below.
+  someone's hand. So rule 6 has two exceptions, a crash and a disk that stays broken, which are
+  below.
 
 ## Rules that must always hold
 1. In the relay's accounts, energy delivered never exceeds energy received plus the starting
@@ -39,7 +43,7 @@
 - Scaled forces round toward zero, and the arm's energy rounds against the balance.
 - A reply never waits for the disk. Interventions are saved every 100 ms, at a shutdown and if the
   socket fails, and `records` shows only the saved ones. A crash loses those that `status` counts as
-  `unsaved`, and so does stopping while the disk is failing.
+  `unsaved`, and so does stopping while the disk is failing, which exits with 1.
 - If the disk fails, the relay carries on, and keeps up to 600,000 interventions in memory. Beyond
   that they're counted as `unrecorded`, and leave a gap in the record's numbers.
-- Records are never removed. To start afresh, stop the relay and delete its data folder.
+- Records are never changed or removed. To start afresh, stop the relay and delete its data folder.

@@ -31,6 +31,10 @@ be recent. The bench is steady with 100 ms each way to the arm, or 10 ms each wa
 15 ms to the handle it still shakes, though less. And while the balance is empty, the force comes
 and goes as the hand changes direction, which may be felt as a buzz.
 
+**Large scales need a shorter delay.** They make the wall stiffer, until a force that resists the
+motion, and so is free, can throw the handle back within one sample. With both scales at 400, the
+bench is steady with 20 ms to the arm, but swings by 16 mm with 50 ms.
+
 There's no sign-in, so listen only on a network that you trust.
 
 ## The accounts and the record
@@ -81,18 +85,47 @@ src/bench/rig.stet has a small client.
 
 ## What's proved, and what's tested
 
-These are proved of the relay's rules, for every request:
+These are proved for every request, on all three axes and at every scale.
+
+**Energy**
 - In the accounts, energy delivered never exceeds energy received plus the allowance. That leaves
   out what's `owed`, but no force that costs energy is sent while anything is.
+- The accounts hold the work in each accepted sample and the cost of each force that's sent, and
+  nothing else. A hello or an ignored sample books nothing. Whether a device reports truly is up to
+  the device.
+
+**Forces**
 - While the arm is there, an engaged handle gets its scaled force unchanged exactly when the balance
-  covers it. Otherwise no part of the force is stronger or reversed, and an intervention is produced
-  with both forces.
+  covers it. A disengaged handle, or one with no arm, gets none. `feel` says which it was.
+- A softened force is the same share of the real one on every axis, rounded toward zero, so no part
+  is stronger or reversed. What it leaves of the balance is at most the cost of a ten-thousandth of
+  the force, and of a millinewton on each axis.
+
+**Motion**
 - A duplicate, overtaken or old sample changes nothing in the link, and gets no force or target.
+  Every other sample with its seat's ticket is answered, except an arm's whose force is too large to
+  scale. That a new ticket differs from the old ones rests on its being random, and is only tested.
 - The arm's target starts where the arm is, and moves only between two accepted samples of the same
-  engaged grip.
+  engaged grip. While the arm is there it does follow each such step, at the scale that was set,
+  unless that would take it out of range.
+- A hello takes a free seat, and can't disturb one that's held.
 
-It's also proved that decoding a datagram can't panic.
+**The record**
+- Each softened force makes one intervention, with its sequence, both forces and the energy
+  withheld. That's numbered and queued, or counted as `unrecorded` if 600,000 are already waiting.
+- A record leaves the queue only after a save of its batch has succeeded. Adding a batch to the
+  table leaves none of its keys without a record. That a save does add its batch, that it outlasts a
+  power cut, and that saves happen every 100 ms and at the end, are only tested.
+- No change to the store alters or removes a saved record, or lowers the count of runs. Both are
+  checked at each change too. These proofs take the store's own code on trust.
 
-The rest is only tested: the formulas for work and scaling, which reports go to the accounts, the
-datagrams' layout, dialing in, the cost in feel, saving the record, the console, and that the shaking
-stops. Overflow is checked at run time, and the totals have 128 bits.
+**Between the socket and the rules**
+- The link gets the scales and limits in the parsed options. It's given only decoded requests, and
+  the only replies that are sent are its own, to whoever asked. That each one is sent is only
+  tested.
+- Decoding a datagram can't panic.
+
+The rest is only tested: parsing the options, the datagrams' layout, the feel that was lost
+(`lost_mn` and the percentages), the console, and that the shaking stops. The last is tried on the
+simulated bench, along one axis, with delays, at several scales, and with packets lost, reordered
+and repeated. Overflow is checked at run time, and the totals have 128 bits.
