@@ -1,48 +1,18 @@
 // Has the built relay soften a minute's worth of the largest forces over the longest steps, as fast
 // as it can, and checks that the record is exact, and that a shutdown loses none of it.
-import exec
-import net
 import settings
 import /src/bench/main as bench
-import /src/protocol { Role, Sample }
+import /src/protocol { Sample }
 import /src/vector { Vector }
+import ./support/driver { ask, first_sample, start_relay, stop_relay }
 
 const interventions = 60_000
 
 fn corner(part: i32) -> Vector { Vector { x: part, y: part, z: part } }
 
-fn start_relay(port: net.Port) -> exec.Child {
-  program = Env.get("PROGRAM") else panic("PROGRAM isn't set")
-  address: Text = "127.0.0.1:{port}"
-  command =
-    exec.any_program(program, ["--listen", address, "--console", address, "--stale-after", "1h"])
-  :started(relay) = exec.start(command, exec.Start { output: :pipe, error: :inherit })
-    else panic("the relay didn't start")
-  if Exec.stream(relay, :output)?.next() is none { panic("the relay didn't start") }
-  relay
-}
-
-fn stop_relay(relay: exec.Child) {
-  if exec.stop(relay, :term, 30s) is not :exited(0) { panic("the relay didn't stop cleanly") }
-}
-
-fn ask(port: net.Port, command: Str) -> Text {
-  console = net.connect("127.0.0.1", port)
-  console.add("{command}\n".bytes)
-  var answer = List<u8>()
-  while console.next() is some(piece) { answer.extend(piece) }
-
-  answer.utf8_lossy()
-}
-
-fn first_sample(socket: net.Socket, role: Role) -> Sample {
-  some(:welcome(_, ticket, echo)) = bench.exchange(socket, :hello(role, 1)) else panic("no welcome")
-  Sample { ticket, sequence: 1, echo, position: vector.zero, force: vector.zero }
-}
-
 fn main() {
   port = settings.port("PORT") else panic("PORT isn't set")
-  relay = start_relay(port)
+  relay = start_relay(port, "1h")
   :ok(socket) = Udp.connect("127.0.0.1", port) else panic("can't open a socket")
 
   (low, high) = (corner(i32.min_value()), corner(i32.max_value()))
@@ -61,9 +31,9 @@ fn main() {
     panic("a wrong count")
   }
 
-  stop_relay(relay)
+  stop_relay(relay, 30s)
 
-  restarted = start_relay(port)
+  restarted = start_relay(port, "1h")
   csv = ask(port, "records 1")
   rows = csv.lines()[1..]
   if rows.size != interventions { panic("the record isn't complete") }
@@ -73,5 +43,5 @@ fn main() {
     }
   }
 
-  stop_relay(restarted)
+  stop_relay(restarted, 30s)
 }

@@ -1,0 +1,43 @@
+// Starts the built relay for a script, and talks to it.
+import exec
+import net
+import /src/bench/main as bench
+import /src/protocol { Role, Sample }
+import /src/vector
+
+// The devices and the console use the same port number.
+pub fn start_relay(port: net.Port, stale_after: Str) -> exec.Child {
+  program = Env.get("PROGRAM") else panic("PROGRAM isn't set")
+  address: Text = "127.0.0.1:{port}"
+  command = exec.any_program(program, [
+    "--listen",
+    address,
+    "--console",
+    address,
+    "--stale-after",
+    stale_after,
+  ])
+  :started(relay) = exec.start(command, exec.Start { output: :pipe, error: :inherit })
+    else panic("the relay didn't start")
+  if Exec.stream(relay, :output)?.next() is none { panic("the relay didn't start") }
+  relay
+}
+
+pub fn stop_relay(relay: exec.Child, limit: Duration) {
+  if exec.stop(relay, :term, limit) is not :exited(0) { panic("the relay didn't stop cleanly") }
+}
+
+pub fn ask(port: net.Port, command: Str) -> Text {
+  console = net.connect("127.0.0.1", port)
+  console.add("{command}\n".bytes)
+  var answer = List<u8>()
+  while console.next() is some(piece) { answer.extend(piece) }
+
+  answer.utf8_lossy()
+}
+
+// Dials in, and returns a sample at rest that hasn't been sent.
+pub fn first_sample(socket: net.Socket, role: Role) -> Sample {
+  some(:welcome(_, ticket, echo)) = bench.exchange(socket, :hello(role, 1)) else panic("no welcome")
+  Sample { ticket, sequence: 1, echo, position: vector.zero, force: vector.zero }
+}
