@@ -1,0 +1,59 @@
+// Checks that forces keep coming while the disk is slow. A scene can't show that, since its clients
+// stand still while the store writes. So this has strace hold up the built relay's system calls.
+import exec
+import io
+import net
+import settings
+import tasks
+import /src/bench/main as bench
+import /src/protocol { Sample }
+import /src/vector { Vector }
+import ./support/driver { first_sample, start_relay, stop_relay }
+
+// Makes each of the calls take two seconds, until the result is stopped. Returns none if strace is
+// missing or may not attach.
+fn hold_up(relay: exec.Child, calls: Str) -> exec.Child? {
+  command = exec.any_program("strace", [
+    "-f",
+    "-o",
+    "/dev/null",
+    "-p",
+    "{Exec.pid(relay)}",
+    "--trace={calls}",
+    "--inject={calls}:delay_enter=2s",
+  ])
+  :started(strace) = exec.start(command, exec.Start { error: :pipe }) else return none
+  messages = try Exec.stream(strace, :error)
+  if (try messages.next()).contains("attached") { strace } else { none }
+}
+
+fn main() {
+  port = settings.port("PORT") else panic("PORT isn't set")
+  relay = start_relay(port, "1h")
+  :ok(socket) = Udp.connect("127.0.0.1", port) else panic("can't open a socket")
+
+  // Each step of the handle costs more than the allowance, so there's always something to save.
+  pushed = Sample { ..first_sample(socket, :arm), force: Vector { x: 10_000 } }
+  _ = bench.exchange(socket, :arm(pushed))
+  var sample = first_sample(socket, :handle)
+  _ = bench.exchange(socket, :handle(sample, 1))
+
+  strace = hold_up(relay, "pwrite64") else {
+    skip_file = Env.get("SKIP_FILE") else panic("SKIP_FILE isn't set")
+    return io.save("{skip_file}", "strace is missing, or may not attach")
+  }
+
+  // An exchange gives up after a second.
+  for _ in 0..50 {
+    position = Vector { x: sample.position.x + 1000 }
+    sample = Sample { ..sample, sequence: sample.sequence + 1, position }
+    if bench.exchange(socket, :handle(sample, 1)) is not some(:force(_, _, :softened)) {
+      panic("a force waited for the disk")
+    }
+
+    _ = tasks.sleep(10ms)
+  }
+
+  _ = exec.stop(strace, :term, 10s)
+  stop_relay(relay, 30s)
+}
