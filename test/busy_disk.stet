@@ -8,7 +8,20 @@ import tasks
 import /src/bench/main as bench
 import /src/protocol { Sample }
 import /src/vector { Vector }
-import ./support/driver { first_sample, start_relay, stop_relay }
+import ./support/driver { ask, first_sample, start_relay, stop_relay }
+
+// Each way to wait for a disk is tried by itself, so that one doesn't hide the next.
+const disk_calls: List<Text> = [
+  "/^pwrite",
+  "/^pread",
+  "/^f.*sync$",
+  "/^open",
+  "%%stat",
+  "ftruncate,fallocate",
+  "/^(rename|unlink|mkdir)",
+]
+
+const steps = 50
 
 // Makes each of the calls take two seconds, until the result is stopped. Returns none if strace is
 // missing or may not attach.
@@ -38,22 +51,30 @@ fn main() {
   var sample = first_sample(socket, :handle)
   _ = bench.exchange(socket, :handle(sample, 1))
 
-  strace = hold_up(relay, "pwrite64") else {
-    skip_file = Env.get("SKIP_FILE") else panic("SKIP_FILE isn't set")
-    return io.save("{skip_file}", "strace is missing, or may not attach")
-  }
-
-  // An exchange gives up after a second.
-  for _ in 0..50 {
-    position = Vector { x: sample.position.x + 1000 }
-    sample = Sample { ..sample, sequence: sample.sequence + 1, position }
-    if bench.exchange(socket, :handle(sample, 1)) is not some(:force(_, _, :softened)) {
-      panic("a force waited for the disk")
+  for calls in disk_calls {
+    strace = hold_up(relay, calls) else {
+      skip_file = Env.get("SKIP_FILE") else panic("SKIP_FILE isn't set")
+      return io.save("{skip_file}", "strace is missing, or may not attach")
     }
 
-    _ = tasks.sleep(10ms)
+    // That's time for several saves. An exchange gives up after a second.
+    for _ in 0..steps {
+      position = Vector { x: sample.position.x + 1000 }
+      sample = Sample { ..sample, sequence: sample.sequence + 1, position }
+      if bench.exchange(socket, :handle(sample, 1)) is not some(:force(_, _, :softened)) {
+        panic("a force waited for {calls}")
+      }
+
+      _ = tasks.sleep(10ms)
+    }
+
+    _ = exec.stop(strace, :term, 10s)
+    while not ask(port, "status").contains("\nunsaved 0\n") { _ = tasks.sleep(100ms) }
   }
 
-  _ = exec.stop(strace, :term, 10s)
+  if ask(port, "records").lines().size - 1 != steps * disk_calls.size {
+    panic("the record isn't complete")
+  }
+
   stop_relay(relay, 30s)
 }
