@@ -29,7 +29,8 @@
 6. Every softened force is in the record, with how much feel it cost.
 
 ## Other rules
-- Each start of the relay is a new run, with fresh accounts. Dialing in again doesn't refill them.
+- Each start of the relay is a new run, with fresh accounts, and takes a number even if it then can't
+  listen. Dialing in again doesn't refill the accounts.
 - A repeated hello gets the same ticket, and doesn't keep a seat alive. Only accepted samples do.
 - A device's first sample moves nothing and costs nothing. Motion of the handle while there's no arm
   is dropped, and isn't caught up later.

@@ -29,7 +29,7 @@ fn parse_command(line: [u8]) -> Command? {
 pub fn handle_connection(edit connection: listener.Connection) {
   connection.mark_idle()
   match parse_command(connection.read_line(max_line_size)) {
-    some(:status) => connection.send(Current.status(Clock.monotonic()))
+    some(:status) => connection.send(Current.status())
     some(:records(number)) => send_records(edit connection, number)
     none => connection.send("error: the commands are status, records and records RUN\n")
   }

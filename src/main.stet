@@ -1,6 +1,7 @@
 // A UDP relay between a force-feedback handle and a simulated robot arm. README.md has the
 // protocol.
 import cli
+import cores
 import net
 import tasks
 import server/listener
@@ -40,6 +41,20 @@ fn Options.settings(self) -> link.Settings {
   }
 }
 
+// Tells the console's core that the devices' socket is open.
+locked port Opening = SocketState { mark_open, is_open }
+
+const opened = tasks.Notify.new()
+
+type SocketState { has_opened: Bool = false }
+
+fn SocketState.mark_open(edit self) {
+  @has_opened = true
+  opened.wake_all()
+}
+
+fn SocketState.is_open(self) -> Bool { @has_opened }
+
 // Only the functions that have claims about it may drive the link, reply or shorten the backlog.
 claim never uses Current.receive except [relay.serve]
 claim never uses Udp.reply except [relay.serve]
@@ -65,9 +80,9 @@ fn serve(options: Options) {
       and max_backlog == 600_000
   }
 
-  socket = net.listen_udp(options.listen.host, options.listen.port)
-  with Current = Run(records.begin_run(), Clock.monotonic(), options.settings()) {
-    tasks.cancel_when(() => relay.serve(socket), () => serve_console(options)) catch e {
+  with Current = Run(records.begin_run(), Clock.monotonic(), options.settings()),
+      Opening = SocketState {} {
+    tasks.cancel_when(() => serve_devices(options.listen), () => serve_console(options)) catch e {
       recorder.save_backlog()
       fail e
     }
@@ -76,7 +91,23 @@ fn serve(options: Options) {
   }
 }
 
+// Most calls on a file hold up their whole core, and the store makes its calls on main's. So the
+// devices get a core of their own.
+fn serve_devices(address: net.Address) {
+  claim never uses files
+
+  cores.each(2, core => {
+    if core == 0 { return }
+    socket = net.listen_udp(address.host, address.port)
+    Opening.mark_open()
+    relay.serve(socket)
+  })
+}
+
 fn serve_console(options: Options) {
+  // Whoever sees "relaying on" may dial in at once.
+  if not opened.wait_until(forever, () => Opening.is_open()) { return }
+
   has_listened = listener.serve(
     options.console.host,
     options.console.port,

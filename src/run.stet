@@ -7,7 +7,8 @@ import ./vector { distance, zero }
 // That's ten minutes of softening every force at 1 kHz.
 const usual_max_backlog = 600_000
 
-pub shared port Current = Run { receive, status, oldest_unsaved, mark_saved }
+// A reply waits for whichever of these is running on the other core, so each has to be quick.
+pub locked port Current = Run { receive, status, oldest_unsaved, mark_saved }
 
 type Backlog = Deque<(Key, Record)>
 
@@ -127,7 +128,9 @@ fn Run.add(edit self, record: Record) {
   }
 }
 
-pub fn Run.status(self, now: MonotonicTime) -> Text {
+pub fn Run.status(self) -> Text {
+  // This is read under the lock, or a sample could arrive after it and seem to be from the future.
+  now = Clock.monotonic()
   accounts = @link.accounts
   lost_percent = if @interventions == 0 { 0.0 } else { 100.0 * @force_lost / @force_asked }
   """
