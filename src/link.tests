@@ -11,7 +11,7 @@ const plain = Settings {
 fn along_x(x: i32) -> Vector { Vector { x } }
 
 // A link with both devices dialed in, and the arm at 0.
-type Bench { link: Link, now: Micros = 0, sequence: u64 = 0 }
+type Bench { link: Link, now: Micros = 0, sequences: Map<u64, Int> = Map() }
 
 fn Bench.new(settings: Settings = plain) -> Bench {
   var bench = Bench { link: Link(settings) }
@@ -29,8 +29,9 @@ fn Bench.dial(edit self, role: Role) {
 }
 
 fn Bench.sample(edit self, ticket: u64, x: i32, force: i32 = 0) -> Sample {
-  @sequence += 1
-  Sample { ticket, sequence: @sequence, echo: @now, position: along_x(x), force: along_x(force) }
+  @sequences.increment(ticket)
+  sequence = u64(@sequences.get(ticket) else 0)
+  Sample { ticket, sequence, echo: @now, position: along_x(x), force: along_x(force) }
 }
 
 fn Bench.motion(edit self, x: i32, grip: Grip = 1) -> Request {
@@ -194,6 +195,27 @@ test "a disengaged handle feels nothing, and nor does one whose arm has gone sil
   expect bench.force(0) == (0, :no_arm)
 }
 
+test "repositioning doesn't spend the allowance, even if its samples are lost" {
+  var bench = Bench()
+  _ = bench.target(force: 100)
+  bench.move_through([0])
+  for x in 1..100 { _ = bench.motion(i32(x), disengaged) }
+
+  expect bench.force(100, grip: 2) == (100, :unchanged)
+  expect bench.link.accounts.to_handle == 100
+}
+
+test "a motion isn't charged twice because its samples were lost" {
+  var bench = Bench()
+  _ = bench.target(force: 10)
+  bench.move_through([0])
+  for x in 1..80 { _ = bench.motion(i32(x)) }
+
+  // The hand has taken 800 of the 1,000, and the next force costs 10.
+  expect bench.force(80, felt: 10) == (10, :unchanged)
+  expect bench.link.accounts.to_handle == 810
+}
+
 test "dialing in again doesn't refill the allowance" {
   var bench = Bench()
   _ = bench.target(10, force: -100)
@@ -216,7 +238,7 @@ test "a softened force comes with what was asked, what was sent and the energy w
   _ = bench.target(force: 400)
   bench.move_through([0])
   expect bench.link.receive(bench.motion(10), 0, 99)?.intervention
-    == Intervention { sequence: 4, asked: along_x(400), sent: along_x(100), withheld: 3000 }
+    == Intervention { sequence: 2, asked: along_x(400), sent: along_x(100), withheld: 3000 }
 }
 
 // ## Against plain models
