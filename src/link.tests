@@ -304,3 +304,39 @@ test "forces and balances agree with a plain tally" (ticks: List<Tick>) {
     expect bench.link.accounts.balance() - bench.link.accounts.owed() == funds - costs
   }
 }
+
+data Beat { is_engaged: Bool, is_lost: Bool }
+
+fn small_vector(parts: [Small; 3]) -> Vector {
+  Vector { x: i32(parts[0]), y: i32(parts[1]), z: i32(parts[2]) }
+}
+
+// The hand moves steadily, and the handle holds the last force that it was sent. The allowance is
+// just enough for a force at every beat, and the model counts what the hand really took.
+test "whichever samples are lost, a hand is charged what it took and one sample ahead" (
+  speed: [Small; 3],
+  push: [Small; 3],
+  beats: List<Beat>,
+) {
+  (step, pushed) = (small_vector(speed), small_vector(push))
+  cost = max(speed[0] * push[0] + speed[1] * push[1] + speed[2] * push[2], 0)
+  var bench = Bench(Settings { ..plain, allowance: u64(cost * (beats.size + 1)) })
+  _ = bench.send(:arm(Sample { ..bench.sample(arm_ticket, 0), force: pushed }))
+  bench.move_through([0], disengaged)
+
+  var position = vector.zero, held = vector.zero, grip: Grip = 1, taken = 0
+  for beat in beats {
+    position = Vector { x: position.x + step.x, y: position.y + step.y, z: position.z + step.z }
+    if held == pushed { taken += cost }
+    if not beat.is_engaged { grip += 1 }
+    sample = Sample { ..bench.sample(handle_ticket, 0), position, force: held }
+    if beat.is_lost { continue }
+
+    some(:force(_, sent, _)) = bench.send(
+      :handle(sample, if beat.is_engaged { grip } else { disengaged })
+    ) else panic("no force")
+    held = sent
+    expect sent == if beat.is_engaged { pushed } else { vector.zero }
+    expect bench.link.accounts.to_handle == taken + if beat.is_engaged { cost } else { 0 }
+  }
+}
