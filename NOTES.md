@@ -39,9 +39,11 @@
   intervention.
 - A step that would take the target outside an i32 is dropped, and so is an arm's sample whose scaled
   force wouldn't fit one.
-- The handle is charged what its forces cost or what it reports taking, whichever total is larger.
+- The handle is charged what its forces cost, topped up whenever it reports having taken more.
   Nothing is refunded if its motor couldn't produce a force.
-- Scaled forces round toward zero, and the arm's energy rounds against the balance.
+- A reported force is taken to have acted over all the motion since the last accepted sample.
+- Scaled forces round toward zero, and the arm's energy, which is worked out from them, rounds
+  against the balance. An average step rounds away from zero.
 - A reply never waits for the disk. Interventions are saved every 100 ms, at a shutdown and if the
   socket fails, and `records` shows only the saved ones. A crash loses those that `status` counts as
   `unsaved`, and so does stopping while the disk is failing, which exits with 1.

@@ -51,7 +51,8 @@ times motion, in nanojoules at the handle's scale.
 - Energy is received when a device reports a motion in which it worked against the link.
 - A force for the handle is paid for before it's sent. It costs the work that it would do over the
   handle's latest step, so one that resists the motion is free. If the balance can't cover it, the
-  whole force is scaled down until it can.
+  whole force is scaled down until it can. A step is one sample's motion, or after lost samples their
+  average.
 - The arm's work, and any that the handle took beyond what was paid, is known only afterward. What
   the balance can't cover is `owed`, and later receipts go to that before any force.
 

@@ -183,7 +183,9 @@ pub fn Link.receive(edit self, request: Request, now: Micros, new_ticket: u64) -
     :hello(role, nonce) => Answer { reply: @greet(role, nonce, now, new_ticket) }
     :handle(sample, grip) => {
       if not @is_seated(:handle, sample.ticket, now) { return unseated(sample) }
-      @follow_handle(sample, grip, try @accept(:handle, sample, now))
+      last_sequence = @handle_seat?.sequence else 0
+      stamp = try @accept(:handle, sample, now)
+      @follow_handle(sample, grip, sample.sequence - last_sequence, stamp)
     }
     :arm(sample) => {
       if not @is_seated(:arm, sample.ticket, now) { return unseated(sample) }
@@ -232,7 +234,8 @@ fn Link.accept(edit self, role: Role, sample: Sample, now: Micros) -> Stamp? {
   Stamp { ticket: sample.ticket, sequence: sample.sequence, time: now }
 }
 
-fn Link.follow_handle(edit self, sample: Sample, grip: Grip, stamp: Stamp) -> Answer {
+// `steps` is how many samples the handle has made since the last one that was accepted.
+fn Link.follow_handle(edit self, sample: Sample, grip: Grip, steps: u64, stamp: Stamp) -> Answer {
   (from, to) = (@handle?.position else sample.position, sample.position)
   is_same_grip = @handle?.grip == grip
   @handle = Handle { position: to, grip }
@@ -248,11 +251,13 @@ fn Link.follow_handle(edit self, sample: Sample, grip: Grip, stamp: Stamp) -> An
     arm.target = moved
   }
 
+  // A force lasts until the next sample, however many were lost before this one.
+  start = vector.start_of_last_step(from, to, steps)
   asked = arm.scaled_force
-  sent = @accounts.pay_for(asked, from, to)
+  sent = @accounts.pay_for(asked, start, to)
   if sent == asked { return Answer { reply: :force(stamp, sent, :unchanged) } }
 
-  withheld = work(asked, from, to) - work(sent, from, to)
+  withheld = work(asked, start, to) - work(sent, start, to)
   Answer {
     reply: :force(stamp, sent, :softened),
     intervention: Intervention { sequence: sample.sequence, asked, sent, withheld },

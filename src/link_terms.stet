@@ -65,13 +65,25 @@ spec fn is_ignored(before: Link, after: Link, answer: Answer?) -> Bool {
   after == before and (answer is none or answer?.reply is some(:unseated(_)))
 }
 
-// The work that a force does over the step that ends at a handle's sample. Its first has no step.
-spec fn work_over_step(link: Link, sample: Sample, force: Vector) -> Int {
-  if link.handle is some(last) { work(force, last.position, sample.position) } else { 0 }
+// Where the handle was at its last accepted sample. Its first has no motion.
+spec fn last_position(link: Link, sample: Sample) -> Vector {
+  link.handle?.position else sample.position
 }
 
+// A report covers all the motion since then.
 spec fn with_handle_report(link: Link, sample: Sample) -> Tally {
-  link.accounts.tally().with_report(:handle, work_over_step(link, sample, sample.force))
+  taken = work(sample.force, last_position(link, sample), sample.position)
+  link.accounts.tally().with_report(:handle, taken)
+}
+
+// A force is priced over one sample's share of that motion.
+spec fn step_start(link: Link, sample: Sample) -> Vector {
+  steps = max(sample.sequence - (link.handle_seat?.sequence else 0), 1)
+  vector.start_of_last_step(last_position(link, sample), sample.position, u64(steps))
+}
+
+spec fn work_over_step(link: Link, sample: Sample, force: Vector) -> Int {
+  work(force, step_start(link, sample), sample.position)
 }
 
 // The arm's force and its step are both put at the handle's scale.
@@ -90,7 +102,7 @@ spec fn is_paid_for(
   asked: Vector,
   sent: Vector,
 ) -> Bool {
-  from = before.handle?.position else sample.position
+  from = step_start(before, sample)
   cost = max(work(sent, from, sample.position), 0)
   available = after.accounts.balance() + cost
   (sent == asked) == (work(asked, from, sample.position) <= available)
@@ -103,8 +115,7 @@ spec fn is_paid_for(
 spec fn is_all_that_can_be_paid(link: Link, sample: Sample, asked: Vector, sent: Vector) -> Bool {
   balance = with_handle_report(link, sample).spendable()
   if work_over_step(link, sample, asked) <= balance { return sent == asked }
-  link.handle is some(last)
-    and is_softened_to_fit(asked, sent, last.position, sample.position, balance)
+  is_softened_to_fit(asked, sent, step_start(link, sample), sample.position, balance)
 }
 
 spec fn is_reported(

@@ -36,6 +36,30 @@ pub fn work(force: Vector, from: Vector, to: Vector) -> Energy {
     + i128(force.z) * (i128(to.z) - from.z)
 }
 
+// Where the last step began, if a motion was made in that many equal steps. A step is rounded up,
+// so that no motion is taken for rest.
+pub fn start_of_last_step(from: Vector, to: Vector, steps: u64) -> Vector {
+  require steps >= 1
+  claim is_one_step(to.x - result.x, to.x - from.x, steps)
+    and is_one_step(to.y - result.y, to.y - from.y, steps)
+    and is_one_step(to.z - result.z, to.z - from.z, steps)
+  claim steps > 1 or result == from
+
+  Vector {
+    x: step_back(from.x, to.x, steps),
+    y: step_back(from.y, to.y, steps),
+    z: step_back(from.z, to.z, steps),
+  }
+}
+
+fn step_back(from: i32, to: i32, steps: u64) -> i32 {
+  require steps >= 1
+  claim is_one_step(to - result, to - from, steps)
+
+  size = ((i128(to) - from).abs() + steps - 1) / steps
+  i32(if from < to { i128(to) - size } else { i128(to) + size })
+}
+
 // A share of a force, in ten-thousandths.
 pub type Gain = Int where 0 <= it <= full_gain
 
@@ -72,6 +96,12 @@ pub spec fn Vector.is_fraction_of(
 pub spec fn is_rounded(whole: Int, dividend: Int, divisor: Int) -> Bool {
   remainder = dividend - whole * divisor
   if dividend >= 0 { 0 <= remainder < divisor } else { -divisor < remainder <= 0 }
+}
+
+// Whether `step` is the motion divided by `steps`, rounded away from zero.
+pub spec fn is_one_step(step: Int, motion: Int, steps: Int) -> Bool {
+  excess = step * steps - motion
+  if motion >= 0 { 0 <= excess < steps } else { -steps < excess <= 0 }
 }
 
 pub spec fn Vector.fits_at(self, scale: Int) -> Bool {

@@ -14,3 +14,11 @@ test "work and distance count all three axes" {
   expect work(Vector { x: 1, y: 100, z: 10_000 }, from, to) == 2 - 300 + 60_000
   expect distance(from, to) == 7.0
 }
+
+test "a step is rounded away from zero, however long the motion and however many steps" {
+  expect start_of_last_step(zero, Vector { x: 10, y: -10, z: 9 }, 3) == Vector { x: 6, y: -6, z: 6 }
+
+  (low, high) = (Vector { x: i32.min_value() }, Vector { x: i32.max_value() })
+  expect start_of_last_step(low, high, 1) == low and start_of_last_step(high, low, 1) == high
+  expect start_of_last_step(low, high, u64.max_value()) == Vector { x: high.x - 1 }
+}
