@@ -57,7 +57,7 @@ fn SocketState.is_open(self) -> Bool { @has_opened }
 
 // Only the functions that have claims about it may drive the link, reply or shorten the backlog.
 claim never uses Current.receive except [relay.serve]
-claim never uses Udp.reply except [relay.serve]
+claim never uses Udp except [relay.serve, net.listen_udp]
 claim never uses Current.mark_saved except [recorder.save_backlog]
 
 // The exit code is 2 for a bad option, 3 if the data is in use, 4 if it's damaged, and 1 for any

@@ -16,6 +16,7 @@ pub fn serve(socket: net.Socket) {
   }
 
   // Only the run's reply is sent, and only to whoever asked.
+  claim never uses Udp except [Udp.receive, Udp.reply]
   claim before Udp.reply(_, peer, bytes) {
     last Current.receive(_, _, _, _) returned some(reply)
       and bytes == reply.encode()
