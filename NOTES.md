@@ -1,12 +1,20 @@
 # Notes
 
 ## Open questions
+- **Should each axis have its own balance?** There's one for all three, and a force is priced as a
+  whole. So while the hand slides along a wall, the friction that resists it makes the whole force
+  free, and the part that bounces it off the wall goes unchecked. With the default options, 20 ms to
+  the arm and a friction of 0.5 at 10 cm/s, a simulated hand keeps shaking by 9 mm, and 1.2 J is owed
+  after ten seconds. A balance for each axis brought that to 0.1 mm in a model whose wall faced along
+  an axis. But it would bend forces, and soften some that the whole allowance can pay for, against
+  rule 2.
 - **What about energy that the relay only hears of afterward?** The spec has it reduce forces, and
   leave motions alone. So it can't stop the arm from doing work, or call back a force that's already
   on its way to the handle. When a device reports taking more than the accounts hold, the rest is
   shown as *owed*, and counts as delivered only once later receipts have paid for it. Until then, no
-  force that costs energy is sent. To hold the arm back as well would shrink that debt, but the arm
-  would no longer be where the hand put it.
+  force that costs energy is sent. There's no limit to the debt, and only a restart forgives it, so
+  rule 1 doesn't bound the energy that really comes out. To hold the arm back as well would shrink
+  that debt, but the arm would no longer be where the hand put it.
 - **Is there one allowance, or one for each direction?** One. Each direction has its own totals, and
   both draw on the same balance, so what a hand pushes into a wall can come back out of it.
 - **May a force that costs nothing be softened too?** Not here, since the spec has forces pass
@@ -44,9 +52,10 @@
 - A reported force is taken to have acted over all the motion since the last accepted sample.
 - Scaled forces round toward zero, and the arm's energy, which is worked out from them, rounds
   against the balance. An average step rounds away from zero.
-- A reply never waits for the disk. Interventions are saved every 100 ms, at a shutdown and if the
-  socket fails, and `records` shows only the saved ones. A crash loses those that `status` counts as
-  `unsaved`, and so does stopping while the disk is failing, which exits with 1.
+- A reply never waits for the disk, though the console may. Interventions are saved every 100 ms, at
+  a shutdown and if the socket fails, and `records` shows only the saved ones. A crash or a hangup
+  loses those that `status` counts as `unsaved`, and so does stopping while the disk is failing,
+  which exits with 1.
 - If the disk fails, the relay carries on, and keeps up to 600,000 interventions in memory. Beyond
   that they're counted as `unrecorded`, and leave a gap in the record's numbers.
 - Records are never changed or removed. To start afresh, stop the relay and delete its data folder.

@@ -28,12 +28,21 @@ the relay with `--allowance 1000000000000000`, which is too much ever to run out
 
 **Run the relay close to the handle.** It prices a force by the handle's latest motion, which has to
 be recent. The bench is steady with 100 ms each way to the arm, or 10 ms each way to the handle. With
-15 ms to the handle it still shakes, though less. And while the balance is empty, the force comes
-and goes as the hand changes direction, which may be felt as a buzz.
+15 ms to the handle it still swings by 25 mm, and with 30 ms by 200 mm. Losing 100 ms of the handle's
+packets at a time shakes it too. And while the balance is empty, the force comes and goes as the hand
+changes direction, which may be felt as a buzz.
+
+**Sliding along a wall can still shake.** All three axes share one balance, so a force whose friction
+resists the motion is free, even while it bounces the hand off the wall. With 20 ms to the arm, that
+kept up a shake of 1 to 10 mm, depending on the speed and the friction.
 
 **Large scales need a shorter delay.** They make the wall stiffer, until a force that resists the
 motion, and so is free, can throw the handle back within one sample. With both scales at 400, the
 bench is steady with 20 ms to the arm, but swings by 16 mm with 50 ms.
+
+**Keep `--stale-after` above four times the delay to either device.** A sample's age includes the trip
+of the reply that it echoes, and at first it takes two round trips for a newer one to count. With
+less, samples are ignored, and the bench stops with `NotSeated`.
 
 There's no sign-in, so listen only on a network that you trust.
 
@@ -71,8 +80,9 @@ says otherwise. A position (in micrometers) or a force (in millinewtons) is thre
 | `h`, a sample of the handle | ticket, sequence, echo, position, force, grip (u32) | `F` ticket, sequence, time, force, feel (u8) |
 | `a`, a sample of the arm | ticket, sequence, echo, position, force | `T` ticket, sequence, time, target position |
 
-- Pick a new **nonce** for each dial-in, and repeat the hello until it's answered. Then send samples
-  steadily, as at 1 kHz. The answer `U` ticket means that the ticket is void, so dial in again.
+- Pick a random **nonce** for each dial-in, since two devices with the same one would share a seat.
+  Repeat the hello until it's answered. Then send samples steadily, as at 1 kHz, even while
+  disengaged. The answer `U` ticket means that the ticket is void, so dial in again.
 - **sequence** counts up from 1, and **echo** is the latest time that the relay has sent you. A sample
   gets no answer if its sequence isn't the highest so far, or its echo is older than `--stale-after`.
 - **force** is what the handle really put on the hand during the step, or what the world puts on the
@@ -90,10 +100,12 @@ These are proved for every request, on all three axes and at every scale.
 
 **Energy**
 - In the accounts, energy delivered never exceeds energy received plus the allowance. That leaves
-  out what's `owed`, but no force that costs energy is sent while anything is.
+  out what's `owed`, which has no limit. No force that costs energy is sent while anything is owed,
+  but free ones are, and the arm still moves.
 - The accounts hold the work in each accepted sample and the cost of each force that's sent, and
-  nothing else. A hello or an ignored sample books nothing. Whether a device reports truly is up to
-  the device.
+  nothing else. What the handle reports taking is set against what its forces have cost. A hello or
+  an ignored sample books nothing. Whether a device reports truly is up to the device.
+- A force is priced over one sample's motion, however many were lost before it.
 
 **Forces**
 - While the arm is there, an engaged handle gets its scaled force unchanged exactly when the balance
@@ -127,6 +139,7 @@ These are proved for every request, on all three axes and at every scale.
 - Decoding a datagram can't panic.
 
 The rest is only tested: parsing the options, the datagrams' layout, the feel that was lost
-(`lost_mn` and the percentages), the console, and that the shaking stops. The last is tried on the
-simulated bench, along one axis, with delays, at several scales, and with packets lost, reordered
-and repeated. Overflow is checked at run time, and the totals have 128 bits.
+(`lost_mn` and the percentages), the console, that a slow disk holds up no force (if strace is
+installed), and that the shaking stops. The last is tried on the simulated bench, along one axis,
+with delays, at several scales, and with scattered packets lost, reordered and repeated. Overflow is
+checked at run time, and the totals have 128 bits.
