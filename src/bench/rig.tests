@@ -73,6 +73,10 @@ test "a delay that would shake the handle doesn't, and the wall is still felt" {
   expect outcome.shake < 1.0 and -1.7 < outcome.mean_force < -1.32
 }
 
+test "a handle that's too far away to be steadied doesn't run away" {
+  expect press_wall(Delays { handle: 30, arm: 20 }, usual_allowance).shake < 2.0
+}
+
 // The force on a hand at rest, if nothing were softened. The servo and the wall are springs in
 // series.
 fn resting_force(scales: Scales) -> F64 {
