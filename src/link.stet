@@ -14,6 +14,7 @@ pub data Settings {
   motion_percent: Percent,
   force_percent: Percent,
   allowance: u64,
+  debt_limit: u64,
   stale_after: Micros,
 }
 

@@ -5,6 +5,7 @@ const plain = Settings {
   motion_percent: 100,
   force_percent: 100,
   allowance: 1000,
+  debt_limit: 250_000_000,
   stale_after: 1000,
 }
 
@@ -338,5 +339,71 @@ test "whichever samples are lost, a hand is charged what it took and one sample 
     held = sent
     expect sent == if beat.is_engaged { pushed } else { vector.zero }
     expect bench.link.accounts.to_handle == taken + if beat.is_engaged { cost } else { 0 }
+  }
+}
+
+type Tiny = Int where -3 <= it <= 3
+type TinyLimit = Int where 0 <= it <= 6
+type Mishap = nothing | regrip | release | lost_sample | handle_redials | arm_leaves | arm_returns
+data Stroke { hand_step: Tiny, felt: Tiny, arm_step: Tiny, arm_force: Tiny }
+
+// Lets one device's seat lapse, while `keep_talking` holds the other's.
+fn Bench.outwait(edit self, keep_talking: fn(edit Bench)) {
+  for _ in 0..2 {
+    @now += @link.settings.stale_after
+    keep_talking(edit self)
+  }
+}
+
+// The model lists the handle's debt after each accepted sample of the grip, and keeps no mark or
+// flag. The numbers are tiny, so that a debt often lands just on the limit.
+test "a grip is cut out exactly when its debt has ever grown by more than the limit" (
+  limit: TinyLimit,
+  spells: List<(Mishap, List<Stroke>)>,
+) {
+  var bench = Bench(Settings { ..plain, allowance: 2, debt_limit: u64(limit) })
+  var hand: i32 = 0, arm: i32 = 0, target: i32 = 0, grip: Grip = 1, has_arm = true
+  var debts = List<Energy>()
+  for (mishap, strokes) in spells {
+    match mishap {
+      :nothing => {}
+      :regrip => (grip, debts) = (grip + 1, [])
+      :release => (grip, debts) = (disengaged, [])
+      :lost_sample => _ = bench.motion(hand, grip)
+      :handle_redials => {
+        bench.outwait(waiting => {
+          if has_arm { _ = waiting.target(arm) }
+        })
+
+        bench.dial(:handle)
+        debts = []
+      }
+      :arm_leaves => {
+        bench.outwait(waiting => waiting.move_through([hand], grip))
+        debts.push(bench.link.accounts.owed_for_handle)
+        has_arm = false
+      }
+      :arm_returns => {
+        bench.dial(:arm)
+        (target, has_arm) = (bench.target(arm), true)
+      }
+    }
+
+    for stroke in strokes {
+      (hand, arm) = (hand + i32(stroke.hand_step), arm + i32(stroke.arm_step))
+      if has_arm { _ = bench.target(arm, i32(stroke.arm_force)) }
+      (sent, feel) = bench.force(hand, i32(stroke.felt), grip)
+      debts.push(bench.link.accounts.owed_for_handle)
+
+      is_cut_out = grip != disengaged and debts.any(debt => debt - debts[0] > limit)
+      expect (feel is :cut_out) == is_cut_out
+      if is_cut_out {
+        expect sent == 0
+      } else if grip != disengaged and debts.size > 1 {
+        target += i32(stroke.hand_step)
+      }
+
+      if has_arm { expect bench.target(arm) == target }
+    }
   }
 }

@@ -44,6 +44,7 @@ pub table Feel | code: u8 {
   softened     | 1
   disengaged   | 2
   no_arm       | 3
+  cut_out      | 4
 }
 
 pub type Reply =

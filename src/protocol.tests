@@ -48,7 +48,7 @@ test "every other datagram has the documented layout" {
   expect Reply.busy(1).encode() == datagram("B", one)
   expect Reply.unseated(1).encode() == datagram("U", one)
   expect Reply.target(stamp, position).encode() == datagram("T", one + two + three + position_hex)
-  for code, feel in [Feel.unchanged, :softened, :disengaged, :no_arm] {
+  for code, feel in [Feel.unchanged, :softened, :disengaged, :no_arm, :cut_out] {
     expect Reply.force(stamp, force, feel).encode()
       == datagram("F", "{one}{two}{three}{force_hex}0{code}")
   }

@@ -2,7 +2,14 @@ import ./protocol { Sample }
 import ./vector { Vector }
 
 test "a full backlog leaves a counted gap in the record, and forces are still softened" {
-  settings = link.Settings { motion_percent: 100, force_percent: 100, allowance: 0, stale_after: 9 }
+  settings = link.Settings {
+    motion_percent: 100,
+    force_percent: 100,
+    allowance: 0,
+    debt_limit: 0,
+    stale_after: 9,
+  }
+
   (now, time) = (Clock.monotonic(), Clock.now())
   var run = Run(7, now, settings, max_backlog: 2)
   sample = Sample { ticket: 1, sequence: 1, echo: 0, position: vector.zero, force: vector.zero }

@@ -5,6 +5,7 @@ import /src/protocol { Stamp }
 import /src/vector { Percent }
 
 const usual_allowance: u64 = 2_000_000
+const usual_debt_limit: u64 = 250_000_000
 
 data Outcome { shake: F64, mean_force: F64, interventions: Int }
 
@@ -37,6 +38,7 @@ fn press_wall(
     motion_percent: scales.motion,
     force_percent: scales.force,
     allowance,
+    debt_limit: usual_debt_limit,
     stale_after: 500_000,
   })
 
