@@ -62,6 +62,7 @@ pub spec fn Accounts.tally(self) -> Tally {
     taken_by_arm: @to_arm + @owed_for_arm,
     taken_by_handle: @to_handle + @owed_for_handle - @prepaid,
     charged_to_handle: @to_handle + @owed_for_handle,
+    handle_debt: @owed_for_handle,
   }
 }
 

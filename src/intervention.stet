@@ -1,17 +1,17 @@
-// A force that the relay softened, and how much feel that cost.
+// A force that the relay softened or cut out, and how much feel that cost.
 import ./vector { Energy, Vector }
 
 pub data Intervention {
   sequence: u64,  // Of the handle's sample that it answered.
   asked: Vector,  // The arm's force, at the handle's scale.
   sent: Vector,
-  withheld: Energy,  // How much less work the force does over the handle's step.
+  withheld: Energy,  // How much less work the force does over the handle's step, or 0 if free.
 }
 
 // The force that the hand didn't feel, in millinewtons.
 pub fn Intervention.lost_force(self) -> F64 { vector.distance(@asked, @sent) }
 
-// That's from 0 to 100. A force of zero is free, so it's never softened.
+// That's from 0 to 100. A force of zero is never an intervention.
 pub fn Intervention.lost_percent(self) -> F64 {
   100.0 * @lost_force() / vector.distance(@asked, vector.zero)
 }

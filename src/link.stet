@@ -19,7 +19,13 @@ pub data Settings {
 }
 
 // What's known of each device, from the latest sample that was accepted.
-data Handle { position: Vector, grip: Grip }
+data Handle {
+  position: Vector,
+  grip: Grip,
+  mark: Energy,  // The handle's debt when this grip began.
+  is_cut_out: Bool,
+}
+
 data Arm { position: Vector, scaled_force: Vector, target: Target }
 
 pub type Link {
@@ -82,7 +88,11 @@ pub fn Link.receive(edit self, request: Request, now: Micros, new_ticket: u64) -
   claim if request is :handle(sample, grip) and is_fresh(old self, :handle, sample, now) {
     @handle_seat is some(held)
       and held.sequence == sample.sequence
-      and @handle == Handle { position: sample.position, grip }
+      and @handle is some(known)
+      and known.position == sample.position
+      and known.grip == grip
+      and known.mark == grip_mark(old self, sample, grip)
+      and known.is_cut_out == is_grip_cut_out(old self, sample, grip)
   }
 
   claim if old @handle_seat is some(before) {
@@ -113,8 +123,8 @@ pub fn Link.receive(edit self, request: Request, now: Micros, new_ticket: u64) -
         == before.target.moved(last.position, sample.position, @settings.motion_percent)
   }
 
-  // **Following.** And it does move for every such step that the arm is there for, unless that
-  // would take it out of range.
+  // **Following.** And it does move for every such step that the arm is there for, unless the
+  // grip is cut out or that would take it out of range.
   claim if request is :handle(sample, grip) and is_fresh(old self, :handle, sample, now) {
     @arm?.target == (followed_target(old self, sample, grip, now) else old @arm?.target)
   }
@@ -148,12 +158,17 @@ pub fn Link.receive(edit self, request: Request, now: Micros, new_ticket: u64) -
   }
 
   // **Forces.** While both devices are there, an engaged handle gets the arm's force, unless the
-  // accounts can't pay for it, and then there's an intervention that says so.
+  // grip is cut out or the accounts can't pay for it, and then there's an intervention that says
+  // so.
   claim if request is :handle(sample, grip) and is_fresh(old self, :handle, sample, now) {
     result is some(answer)
       and answer.reply is :force(stamp, sent, feel)
       and stamp == stamp_for(sample, now)
-      and if grip != disengaged and present_arm(old self, now) is some(arm) {
+      and if is_grip_cut_out(old self, sample, grip) {
+        sent == vector.zero
+          and feel == :cut_out
+          and is_withholding_reported(old self, sample, now, answer.intervention)
+      } else if grip != disengaged and present_arm(old self, now) is some(arm) {
         is_paid_for(old self, self, sample, arm.scaled_force, sent)
           and is_all_that_can_be_paid(old self, sample, arm.scaled_force, sent)
           and is_reported(old self, sample, arm.scaled_force, sent, answer.intervention)
@@ -166,7 +181,24 @@ pub fn Link.receive(edit self, request: Request, now: Micros, new_ticket: u64) -
   }
 
   claim if result?.reply is some(:force(_, _, _)) { request is :handle(_, _) }
-  claim (result?.intervention is not none) == (result?.reply is some(:force(_, _, :softened)))
+  claim result?.reply is some(:force(_, _, :cut_out))
+    or (result?.intervention is not none) == (result?.reply is some(:force(_, _, :softened)))
+
+  // **No runaway.** A hand whose debt is past the limit gets no force and moves no arm, and nor
+  // does one that was cut out, until it grips or dials in again.
+  claim if old @handle is some(before)
+      and @handle is some(after)
+      and after.grip == before.grip
+      and after.grip != disengaged {
+    after.mark == before.mark
+      and if before.is_cut_out
+          or (result?.reply is some(:force(_, _, _))
+            and @accounts.owed_for_handle > before.mark + @settings.debt_limit) {
+              after.is_cut_out and is_inert(old self, self, result)
+            } else {
+              not after.is_cut_out
+            }
+  }
 
   // Nothing refills the allowance, or changes a scale.
   claim @accounts.allowance == old @accounts.allowance and @settings == old @settings
@@ -199,6 +231,14 @@ pub fn Link.receive(edit self, request: Request, now: Micros, new_ticket: u64) -
 fn unseated(sample: Sample) -> Answer { Answer { reply: :unseated(sample.ticket) } }
 
 fn no_force(stamp: Stamp, why: Feel) -> Answer { Answer { reply: :force(stamp, vector.zero, why) } }
+
+// A grip that's cut out gets none of the arm's force, even if it's free.
+fn withhold(stamp: Stamp, asked: Vector, cost: Energy) -> Answer {
+  if asked == vector.zero { return no_force(stamp, :cut_out) }
+
+  intervention = Intervention { sequence: stamp.sequence, asked, sent: vector.zero, withheld: cost }
+  Answer { ..no_force(stamp, :cut_out), intervention }
+}
 
 // The seat, if a device holds it now.
 pub fn Link.seat(self, role: Role, now: Micros) -> Seat? {
@@ -238,23 +278,29 @@ fn Link.accept(edit self, role: Role, sample: Sample, now: Micros) -> Stamp? {
 // `steps` is how many samples the handle has made since the last one that was accepted.
 fn Link.follow_handle(edit self, sample: Sample, grip: Grip, steps: u64, stamp: Stamp) -> Answer {
   (from, to) = (@handle?.position else sample.position, sample.position)
-  is_same_grip = @handle?.grip == grip
-  @handle = Handle { position: to, grip }
 
   // Forces reach the handle late, so only its own report says what it really took or gave.
   @accounts.book(:handle, work(sample.force, from, to))
 
+  is_same_grip = @handle?.grip == grip
+  is_cut_out = @track_grip(to, grip)
   if grip == disengaged { return no_force(stamp, :disengaged) }
-  if @seat(:arm, stamp.time) is none { return no_force(stamp, :no_arm) }
-  edit arm = @arm else return no_force(stamp, :no_arm)
+
+  without_arm = no_force(stamp, if is_cut_out { :cut_out } else { :no_arm })
+  if @seat(:arm, stamp.time) is none { return without_arm }
+  edit arm = @arm else return without_arm
+
+  // A force lasts until the next sample, however many were lost before this one.
+  start = vector.start_of_last_step(from, to, steps)
+  asked = arm.scaled_force
+  if is_cut_out {
+    return withhold(stamp, asked, max(work(asked, start, to), 0))
+  }
 
   if is_same_grip and arm.target.moved(from, to, @settings.motion_percent) is some(moved) {
     arm.target = moved
   }
 
-  // A force lasts until the next sample, however many were lost before this one.
-  start = vector.start_of_last_step(from, to, steps)
-  asked = arm.scaled_force
   sent = @accounts.pay_for(asked, start, to)
   if sent == asked { return Answer { reply: :force(stamp, sent, :unchanged) } }
 
@@ -263,6 +309,19 @@ fn Link.follow_handle(edit self, sample: Sample, grip: Grip, steps: u64, stamp: 
     reply: :force(stamp, sent, :softened),
     intervention: Intervention { sequence: sample.sequence, asked, sent, withheld },
   }
+}
+
+// Takes note of a sample that has been booked, and returns whether its grip is cut out.
+fn Link.track_grip(edit self, position: Vector, grip: Grip) -> Bool {
+  debt = @accounts.owed_for_handle
+  if grip != disengaged and @handle is some(last) and last.grip == grip {
+    is_cut_out = last.is_cut_out or debt - last.mark > @settings.debt_limit
+    @handle = Handle { ..last, position, is_cut_out }
+    return is_cut_out
+  }
+
+  @handle = Handle { position, grip, mark: debt, is_cut_out: false }
+  false
 }
 
 fn Link.follow_arm(edit self, position: Vector, scaled_force: Vector, stamp: Stamp) -> Reply {

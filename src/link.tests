@@ -242,6 +242,34 @@ test "a softened force comes with what was asked, what was sent and the energy w
     == Intervention { sequence: 2, asked: along_x(400), sent: along_x(100), withheld: 3000 }
 }
 
+test "a cut-out records each force that it withholds, scaled and priced over one sample" {
+  var bench = Bench(Settings { ..plain, force_percent: 50, allowance: 0, debt_limit: 0 })
+  bench.move_through([0])
+  expect bench.force(1, felt: 1) == (0, :cut_out)
+
+  // This force scales to zero.
+  _ = bench.target(force: 1)
+  expect bench.link.receive(bench.motion(10), 0, 99)?.intervention is none
+
+  _ = bench.target(force: 400)
+  _lost = bench.motion(20)
+  expect bench.link.receive(bench.motion(30), 0, 99)?.intervention
+    == Intervention { sequence: 5, asked: along_x(200), sent: vector.zero, withheld: 2000 }
+
+  bench.outwait(waiting => waiting.move_through([30]))
+  expect bench.link.receive(bench.motion(40), bench.now, 99)?.intervention is none
+  expect bench.force(40) == (0, :cut_out)
+}
+
+test "the largest limit is passed by the largest report" {
+  var bench = Bench(Settings { ..plain, debt_limit: u64.max_value() })
+  for (part, expected) in [(i32.min_value(), Feel.unchanged), (i32.max_value(), Feel.cut_out)] {
+    corner = Vector { x: part, y: part, z: part }
+    sample = Sample { ..bench.sample(handle_ticket, 0), position: corner, force: corner }
+    expect bench.send(:handle(sample, 1)) is some(:force(_, _, feel)) and feel == expected
+  }
+}
+
 // ## Against plain models
 
 type Small = Int where -40 <= it <= 40
@@ -355,7 +383,7 @@ fn Bench.outwait(edit self, keep_talking: fn(edit Bench)) {
   }
 }
 
-// The model lists the handle's debt after each accepted sample of the grip, and keeps no mark or
+// The model lists the handle's debt after each accepted sample of its ticket, and keeps no mark or
 // flag. The numbers are tiny, so that a debt often lands just on the limit.
 test "a grip is cut out exactly when its debt has ever grown by more than the limit" (
   limit: TinyLimit,
@@ -363,12 +391,12 @@ test "a grip is cut out exactly when its debt has ever grown by more than the li
 ) {
   var bench = Bench(Settings { ..plain, allowance: 2, debt_limit: u64(limit) })
   var hand: i32 = 0, arm: i32 = 0, target: i32 = 0, grip: Grip = 1, has_arm = true
-  var debts = List<Energy>()
+  var booked = List<(Grip, Energy)>()
   for (mishap, strokes) in spells {
     match mishap {
       :nothing => {}
-      :regrip => (grip, debts) = (grip + 1, [])
-      :release => (grip, debts) = (disengaged, [])
+      :regrip => grip += 1
+      :release => grip = disengaged
       :lost_sample => _ = bench.motion(hand, grip)
       :handle_redials => {
         bench.outwait(waiting => {
@@ -376,11 +404,11 @@ test "a grip is cut out exactly when its debt has ever grown by more than the li
         })
 
         bench.dial(:handle)
-        debts = []
+        booked.clear()
       }
       :arm_leaves => {
         bench.outwait(waiting => waiting.move_through([hand], grip))
-        debts.push(bench.link.accounts.owed_for_handle)
+        booked.push((grip, bench.link.accounts.owed_for_handle))
         has_arm = false
       }
       :arm_returns => {
@@ -393,8 +421,10 @@ test "a grip is cut out exactly when its debt has ever grown by more than the li
       (hand, arm) = (hand + i32(stroke.hand_step), arm + i32(stroke.arm_step))
       if has_arm { _ = bench.target(arm, i32(stroke.arm_force)) }
       (sent, feel) = bench.force(hand, i32(stroke.felt), grip)
-      debts.push(bench.link.accounts.owed_for_handle)
+      booked.push((grip, bench.link.accounts.owed_for_handle))
 
+      first = (booked.find_last_where(entry => entry.0 != grip) else -1) + 1
+      debts = booked[first..].map(entry => entry.1)
       is_cut_out = grip != disengaged and debts.any(debt => debt - debts[0] > limit)
       expect (feel is :cut_out) == is_cut_out
       if is_cut_out {

@@ -49,11 +49,34 @@ spec fn is_seat_checked(
     and held.nonce == held_seat(before, role, now)?.nonce
 }
 
+// What's known of the handle, if a sample carries on its grip and doesn't begin or end one.
+spec fn continued_grip(link: Link, grip: Grip) -> Handle? {
+  if grip != disengaged and link.handle?.grip == grip { link.handle } else { none }
+}
+
+// The handle's debt once the grip's first sample was booked.
+spec fn grip_mark(link: Link, sample: Sample, grip: Grip) -> Int {
+  last = continued_grip(link, grip) else return with_handle_report(link, sample).handle_debt
+  last.mark
+}
+
+spec fn is_grip_cut_out(link: Link, sample: Sample, grip: Grip) -> Bool {
+  last = continued_grip(link, grip) else return false
+  last.is_cut_out
+    or with_handle_report(link, sample).handle_debt > last.mark + link.settings.debt_limit
+}
+
+// Whether the hand is sent no force, and the arm's target stays put.
+spec fn is_inert(before: Link, after: Link, answer: Answer?) -> Bool {
+  if answer?.reply is some(:force(_, sent, _)) and sent != vector.zero { return false }
+  before.arm is none or after.arm is none or after.arm?.target == before.arm?.target
+}
+
 // Where a step of the handle takes the target, if it's one that the arm should follow.
 spec fn followed_target(link: Link, sample: Sample, grip: Grip, now: Micros) -> Target? {
-  last = link.handle else return none
+  last = continued_grip(link, grip) else return none
   arm = present_arm(link, now) else return none
-  if grip == disengaged or grip != last.grip { return none }
+  if is_grip_cut_out(link, sample, grip) { return none }
   arm.target.moved(last.position, sample.position, link.settings.motion_percent)
 }
 
@@ -134,4 +157,19 @@ spec fn is_reported(
       and made.withheld > 0
     none => sent == asked
   }
+}
+
+spec fn is_withholding_reported(
+  link: Link,
+  sample: Sample,
+  now: Micros,
+  intervention: Intervention?,
+) -> Bool {
+  asked = present_arm(link, now)?.scaled_force else vector.zero
+  made = intervention else return asked == vector.zero
+  asked != vector.zero
+    and made.asked == asked
+    and made.sent == vector.zero
+    and made.sequence == sample.sequence
+    and made.withheld == max(work_over_step(link, sample, asked), 0)
 }

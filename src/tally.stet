@@ -12,6 +12,9 @@ pub spec data Tally {
 
   // What the handle's forces cost, topped up whenever it reports having taken more than that.
   charged_to_handle: Int = 0,
+
+  // The part of those top-ups that there were no funds for. Receipts pay it before anything else.
+  handle_debt: Int = 0,
 }
 
 // This is negative while energy is owed.
@@ -23,14 +26,17 @@ pub spec fn Tally.spendable(self) -> Int { max(@funds(), 0) }
 
 // `taken` is negative if the device gave energy.
 pub spec fn Tally.with_report(self, role: Role, taken: Int) -> Tally {
+  repaid = Tally { ..self, handle_debt: max(@handle_debt + taken, 0) }
   match role {
-    :arm if taken < 0 => Tally { ..self, from_arm: @from_arm - taken }
+    :arm if taken < 0 => Tally { ..repaid, from_arm: @from_arm - taken }
     :arm => Tally { ..self, taken_by_arm: @taken_by_arm + taken }
-    :handle if taken < 0 => Tally { ..self, from_handle: @from_handle - taken }
+    :handle if taken < 0 => Tally { ..repaid, from_handle: @from_handle - taken }
     :handle => Tally {
       ..self,
       taken_by_handle: @taken_by_handle + taken,
       charged_to_handle: max(@charged_to_handle, @taken_by_handle + taken),
+      handle_debt: @handle_debt
+        + max(@taken_by_handle + taken - @charged_to_handle - @spendable(), 0),
     }
   }
 }
