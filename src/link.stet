@@ -31,6 +31,7 @@ data Arm { position: Vector, scaled_force: Vector, target: Target }
 pub type Link {
   pub readonly settings: Settings,
   pub readonly accounts: Accounts,
+  pub readonly cut_outs: Int = 0,
   handle_seat: Seat? = none,
   arm_seat: Seat? = none,
   handle: Handle? = none,
@@ -45,7 +46,7 @@ pub data Answer { reply: Reply, intervention: Intervention? = none }
 pub fn Link.new(settings: Settings) -> Link {
   claim result.settings == settings
   claim result.accounts.tally() == Tally { allowance: settings.allowance }
-  claim result.handle_seat is none and result.arm_seat is none
+  claim result.handle_seat is none and result.arm_seat is none and result.cut_outs == 0
 
   Link { settings, accounts: Accounts(settings.allowance) }
 }
@@ -200,6 +201,15 @@ pub fn Link.receive(edit self, request: Request, now: Micros, new_ticket: u64) -
             }
   }
 
+  // Each grip that's cut out is counted once, at its first reply that says so.
+  claim @cut_outs
+    == old @cut_outs
+      + if result?.reply is some(:force(_, _, :cut_out)) and old @handle?.is_cut_out != true {
+        1
+      } else {
+        0
+      }
+
   // Nothing refills the allowance, or changes a scale.
   claim @accounts.allowance == old @accounts.allowance and @settings == old @settings
 
@@ -316,6 +326,7 @@ fn Link.track_grip(edit self, position: Vector, grip: Grip) -> Bool {
   debt = @accounts.owed_for_handle
   if grip != disengaged and @handle is some(last) and last.grip == grip {
     is_cut_out = last.is_cut_out or debt - last.mark > @settings.debt_limit
+    if is_cut_out and not last.is_cut_out { @cut_outs += 1 }
     @handle = Handle { ..last, position, is_cut_out }
     return is_cut_out
   }

@@ -4,7 +4,7 @@ import time
 import server/scenarios {
   checkpoint, power_loss, send_sigterm, set_disk_fault, start, udp_connect_to, wait, write_bytes,
 }
-import ./protocol { Reply, Request, Role, Sample }
+import ./protocol { Feel, Grip, Reply, Request, Role, Sample }
 import ./vector { Vector, zero }
 
 with scenarios
@@ -87,7 +87,7 @@ test "a shutdown is prompt" {
 }
 
 // A client that has dialed in.
-type Device { role: Role, ticket: u64, time: Micros, sequence: u64 = 0 }
+type Device { role: Role, ticket: u64, time: Micros, sequence: u64 = 0, grip: Grip = 1 }
 
 fn Device.new(role: Role) -> Device {
   some(:welcome(_, ticket, time)) = send(role.name, :hello(role, 1)) else panic("no welcome")
@@ -101,7 +101,7 @@ fn Device.request(edit self, x: i32, force: i32 = 0) -> Request {
 fn Device.request_at(edit self, position: Vector, force: Vector) -> Request {
   @sequence += 1
   sample = Sample { ticket: @ticket, sequence: @sequence, echo: @time, position, force }
-  if @role is :handle { :handle(sample, 1) } else { :arm(sample) }
+  if @role is :handle { :handle(sample, @grip) } else { :arm(sample) }
 }
 
 fn Device.report(edit self, x: i32, force: i32 = 0) -> i32 {
@@ -315,8 +315,9 @@ test "the console shows the accounts, and what each intervention cost" {
 
     expect ask("status").join(", ")
       == "run 1, handle present, arm present, allowance_nj 1000, from_handle_nj 400, to_arm_nj 0, "
-        + "from_arm_nj 0, to_handle_nj 1400, balance_nj 0, owed_nj 0, ignored_samples 1, "
-        + "unchanged_forces 2, interventions 1, feel_lost_percent 21.67, unsaved 0, unrecorded 0"
+        + "from_arm_nj 0, to_handle_nj 1400, balance_nj 0, owed_nj 0, owed_for_handle_nj 0, "
+        + "cut_outs 0, ignored_samples 1, unchanged_forces 2, interventions 1, "
+        + "feel_lost_percent 21.67, unsaved 0, unrecorded 0"
 
     [header, row] = ask("records")[..] else panic("there should be one record")
     expect row.starts_with("1,1,") and row.ends_with("Z,3,400,0,0,140,0,0,260.0,65.00,2600")
@@ -392,5 +393,93 @@ test "whatever fails, the record has nothing twice, and keeps what it has shown"
     } else {
       expect saved == ["1.1", "1.2"] or saved == ["1.1"]
     }
+  })
+}
+
+// ## Cut-outs
+
+// Gives the scenario a handle and an arm, both at 0, with the arm pushing back by 500 mN.
+fn with_small_debt_limit(scenario: fn(edit Device, edit Device)) {
+  with_options("--stale-after 10s --allowance 0 --debt-limit 1000", () => {
+    var arm = Device(:arm), handle = Device(:handle)
+    _ = (arm.report(0, -500), handle.report(0))
+    scenario(edit handle, edit arm)
+  })
+}
+
+// Like `report`, for a handle, and also returns why it gets that force.
+fn Device.feel(edit self, x: i32, force: i32 = 0) -> (i32, Feel) {
+  some(:force(stamp, sent, feel)) = send("handle", @request(x, force)) else panic("no force")
+  @time = stamp.time
+  (sent.x, feel)
+}
+
+fn expect_status(expected: [Str]) {
+  status = ask("status")
+  for line in expected { expect status.has(line) }
+}
+
+// Each row of the record, from its sequence on.
+fn saved_rows() -> List<Text> {
+  wait(200ms)
+  ask("records")[1..].map(line => line.split(',').list()[3..].join(","))
+}
+
+test "a grip is cut out just past the limit, and paying the debt doesn't end that" {
+  with_small_debt_limit((handle, arm) => {
+    expect handle.feel(10, 100) == (-500, :unchanged) and arm.report(0, -500) == 10
+    expect_status(["owed_for_handle_nj 1000", "cut_outs 0"])
+
+    expect handle.feel(11, 1) == (0, :cut_out) and arm.report(0, -500) == 10
+    expect_status(["owed_for_handle_nj 1001", "cut_outs 1"])
+    expect saved_rows() == ["3,-500,0,0,0,0,0,500.0,100.00,0"]
+
+    expect handle.feel(1, 200) == (0, :cut_out) and arm.report(0, -500) == 10
+    expect_status(["owed_nj 0", "balance_nj 999", "cut_outs 1"])
+    expect saved_rows()[1..] == ["4,-500,0,0,0,0,0,500.0,100.00,5000"]
+  })
+}
+
+test "a new grip starts from the debt and the target that a cut-out left" {
+  with_small_debt_limit((handle, arm) => {
+    _ = (handle.feel(10, 100), handle.feel(11, 1))
+    handle.grip = 2
+    expect handle.feel(50) == (-500, :unchanged) and arm.report(0, -500) == 10
+    expect_status(["owed_for_handle_nj 1001"])
+
+    expect handle.feel(60, 100) == (-500, :unchanged) and arm.report(0, -500) == 20
+    expect_status(["owed_for_handle_nj 2001"])
+
+    expect handle.feel(61, 1) == (0, :cut_out) and arm.report(0, -500) == 20
+    expect_status(["cut_outs 2"])
+  })
+}
+
+test "the arm's debt cuts nothing out" {
+  with_small_debt_limit((handle, arm) => {
+    _ = arm.report(100, -500)
+    expect handle.feel(10) == (-500, :unchanged) and arm.report(100, -500) == 10
+    expect_status(["owed_nj 50000", "owed_for_handle_nj 0"])
+  })
+}
+
+test "a zero force in a cut-out isn't counted, and nor is letting go" {
+  with_small_debt_limit((handle, arm) => {
+    _ = arm.report(0)
+    expect handle.feel(1, 1001) == (0, :cut_out)
+    handle.grip = protocol.disengaged
+    expect handle.feel(2, 1001) == (0, :disengaged)
+    expect_status(["cut_outs 1", "unchanged_forces 1", "interventions 0", "feel_lost_percent 0.00"])
+  })
+}
+
+test "with no options, a grip's debt may grow by a quarter of a joule" {
+  with_options("", () => {
+    var handle = Device(:handle)
+    _ = handle.feel(0)
+
+    // The allowance pays for the first 2 mJ.
+    expect handle.feel(252_000, 1000) == (0, :no_arm)
+    expect handle.feel(252_001, 1) == (0, :cut_out)
   })
 }

@@ -144,6 +144,8 @@ pub fn Run.status(self) -> Text {
     to_handle_nj {accounts.to_handle}
     balance_nj {accounts.balance()}
     owed_nj {accounts.owed()}
+    owed_for_handle_nj {accounts.owed_for_handle}
+    cut_outs {@link.cut_outs}
     ignored_samples {@ignored_samples}
     unchanged_forces {@unchanged_forces}
     interventions {@interventions}

@@ -7,7 +7,7 @@ import /src/vector { Percent }
 const usual_allowance: u64 = 2_000_000
 const usual_debt_limit: u64 = 250_000_000
 
-data Outcome { shake: F64, mean_force: F64, interventions: Int, was_cut_out: Bool }
+data Outcome { shake: F64, mean_force: F64, interventions: Int, cut_outs: Int }
 
 data Scales { motion: Percent = 100, force: Percent = 100 }
 
@@ -44,20 +44,24 @@ fn press_wall(
 
   var handle_line = Line {}, arm_line = Line {}, dice = random.new(faults.seed)
   var rig = Rig(delays, request => relay.receive(request, 0, 1)?.reply)
-  var readings = List<Reading>(), interventions = 0, was_cut_out = false
+  var readings = List<Reading>(), interventions = 0
   for ms in 0..5000 {
     readings.push(rig.advance(request => {
       edit line = if request is :arm(_) { arm_line } else { handle_line }
       arrived = try line.requests.carry(request, faults, edit dice)
       answer = try relay.receive(arrived, u64(1000 * ms), 1)
       if answer.intervention is not none { interventions += 1 }
-      if answer.reply is :force(_, _, :cut_out) { was_cut_out = true }
       line.replies.carry(answer.reply, faults, edit dice)
     }))
   }
 
   last = readings.last_items(1000)
-  Outcome { shake: shake(last), mean_force: mean_force(last), interventions, was_cut_out }
+  Outcome {
+    shake: shake(last),
+    mean_force: mean_force(last),
+    interventions,
+    cut_outs: relay.cut_outs,
+  }
 }
 
 test "with no delay, nothing is softened" {
@@ -78,12 +82,12 @@ test "a delay that would shake the handle doesn't, and the wall is still felt" {
 
 test "a handle that's too far away to be steadied doesn't run away" {
   outcome = press_wall(Delays { handle: 30, arm: 20 }, usual_allowance)
-  expect outcome.shake < 2.0 and outcome.was_cut_out
+  expect outcome.shake < 2.0 and outcome.cut_outs == 1
 }
 
 test "a handle that can be steadied isn't cut out" {
   delays = each(Delays { handle: 10, arm: 20 }, Delays { handle: 0, arm: 100 })
-  expect not press_wall(delays, usual_allowance).was_cut_out
+  expect press_wall(delays, usual_allowance).cut_outs == 0
 }
 
 // The force on a hand at rest, if nothing were softened. The servo and the wall are springs in
