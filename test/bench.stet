@@ -12,7 +12,9 @@ fn main() {
   relay = start_relay(port, "30s")
 
   :ok(socket) = Udp.connect("127.0.0.1", port) else panic("can't open a socket")
-  if bench.press_wall(socket, Delays { handle: 0, arm: 20 }) >= 1.0 { panic("the handle shakes") }
+  shake =
+    bench.press_wall(Delays { handle: 0, arm: 20 }, request => bench.exchange(socket, request))
+  if shake >= 1.0 { panic("the handle shakes") }
 
   while not ask(port, "status").contains("\nunsaved 0\n") { _ = tasks.sleep(100ms) }
   rows = ask(port, "records").lines().size - 1

@@ -25,13 +25,18 @@ pub fn exchange(socket: net.Socket, request: Request) -> Reply? {
   protocol.decode_reply(datagram)
 }
 
-// Prints a line for each second, and returns the last one's shake.
-pub fn press_wall(socket: net.Socket, delays: Delays) -> F64 {
-  var bench = Rig(delays, request => exchange(socket, request)), shake = 0.0
+// Prints a line for each second and one at a cut-out, and returns the last second's shake.
+pub fn press_wall(delays: Delays, ask_relay: fn(Request) -> Reply?) -> F64 {
+  var bench = Rig(delays, ask_relay), shake = 0.0
   for second in 1..=5 {
     var readings = List<Reading>()
     for _ in 0..1000 {
-      readings.push(bench.advance(request => exchange(socket, request)))
+      was_cut_out = bench.is_cut_out()
+      readings.push(bench.advance(ask_relay))
+      if bench.is_cut_out() and not was_cut_out {
+        Console.print("cut out in second {second}: the handle's debt passed the relay's limit")
+      }
+
       _ = tasks.sleep(rig.tick)
     }
 
@@ -47,5 +52,5 @@ fn main() {
   options = cli.read<Options>("bench")
   :ok(socket) = Udp.connect(options.relay.host, options.relay.port) else fail CantConnect {}
   delays = Delays { handle: Size(options.handle_delay.ms()), arm: Size(options.arm_delay.ms()) }
-  _ = press_wall(socket, delays)
+  _ = press_wall(delays, request => exchange(socket, request))
 }

@@ -40,6 +40,7 @@ type Client {
   time: Micros,
   sequence: u64 = 0,
   answered: u64 = 0,  // The highest sequence in a reply so far.
+  is_cut_out: Bool = false,
   delay: Size,
   outgoing: Deque<Request> = Deque(),
   incoming: Deque<Reply?> = Deque(),
@@ -68,10 +69,12 @@ fn Client.report(edit self, meters: F64, newtons: F64, exchange: fn(Request) -> 
   }
 
   if @incoming.size <= @delay { return none }
-  match try try @incoming.pop_front() {
+  reply = try try @incoming.pop_front()
+  match reply {
     :force(stamp, value, _) | :target(stamp, value) => {
       if stamp.ticket != @ticket or stamp.sequence <= @answered { return none }
       (@answered, @time) = (stamp.sequence, stamp.time)
+      @is_cut_out = reply is :force(_, _, :cut_out)
       value.x
     }
     :welcome(_, _, _) | :busy(_) | :unseated(_) => fail NotSeated { role: @role }
@@ -115,6 +118,9 @@ pub fn Rig.advance(edit self, exchange: fn(Request) -> Reply?) -> Reading {
 
   Reading { millimeters: @hand.position * 1e3, newtons: @motor_force }
 }
+
+// The hand never grips again, so a cut-out lasts to the end.
+pub fn Rig.is_cut_out(self) -> Bool { @handle_client.is_cut_out }
 
 fn Rig.wall_force(self) -> F64 { -wall_stiffness * max(@arm.position - wall, 0.0) }
 

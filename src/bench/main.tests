@@ -1,0 +1,17 @@
+import system { FakeStdout }
+import /src/link { Link, Settings }
+
+test "the bench says once that it's cut out, and only if it is" with Console = FakeStdout.new() {
+  (handle, expected) = each((30, 1), (10, 0))
+  var relay = Link(Settings {
+    motion_percent: 100,
+    force_percent: 100,
+    allowance: 2_000_000,
+    debt_limit: 250_000_000,
+    stale_after: 500_000,
+  })
+
+  delays = Delays { handle, arm: 20 }
+  _ = press_wall(delays, request => relay.receive(request, 0, 1)?.reply)
+  expect Console.print.calls.count(call => call.args.t.starts_with("cut out")) == expected
+}
