@@ -3,7 +3,7 @@
 A UDP relay between a force-feedback handle and a simulated robot arm. Delay can make such a link
 give out more energy than it was given, and then the handle shakes. The relay totals the energy that
 enters and leaves at each end, softens a force that would return too much, and records each time
-that it does.
+that it does. If the handle runs away even so, the relay cuts out.
 
 ## Try it
 
@@ -23,22 +23,25 @@ the relay with `--allowance 1000000000000000`, which is too much ever to run out
 | `--motion-percent` | 100 | How far the arm moves, for each 100 that the handle does. From 1 to 10,000 |
 | `--force-percent` | 100 | The force on the handle, for each 100 on the arm. From 1 to 10,000 |
 | `--allowance` | 2000000 | The energy that the accounts start with, in nanojoules |
+| `--debt-limit` | 250000000 | How much the handle's debt may grow in one grip, in nanojoules |
 | `--stale-after` | 500ms | How old a sample may be, and how long a device may be silent |
 | `--data` | data | The folder that holds the record |
 
 **Run the relay close to the handle.** It prices a force by the handle's latest motion, which has to
 be recent. The bench is steady with 100 ms each way to the arm, or 10 ms each way to the handle. With
-15 ms to the handle it still swings by 25 mm, and with 30 ms by 200 mm. Losing 100 ms of the handle's
-packets at a time shakes it too. And while the balance is empty, the force comes and goes as the hand
-changes direction, which may be felt as a buzz.
+15 ms to the handle it swings by 25 mm until it's cut out in its fourth second, and with 30 ms by
+125 mm, in the second that it's cut out. Losing 100 ms of the handle's packets at a time shakes it
+too. And while the balance is empty, the force comes and goes as the hand changes direction, which
+may be felt as a buzz.
 
 **Sliding along a wall can still shake.** All three axes share one balance, so a force whose friction
 resists the motion is free, even while it bounces the hand off the wall. With 20 ms to the arm, that
-kept up a shake of 1 to 10 mm, depending on the speed and the friction.
+kept up a shake of 1 to 10 mm, depending on the speed and the friction. A cut-out doesn't catch it.
 
 **Large scales need a shorter delay.** They make the wall stiffer, until a force that resists the
 motion, and so is free, can throw the handle back within one sample. With both scales at 400, the
-bench is steady with 20 ms to the arm, but swings by 16 mm with 50 ms.
+bench is steady with 20 ms to the arm, but swings by 16 mm with 50 ms. A cut-out doesn't catch that
+either, since the handle's debt doesn't build up.
 
 **Keep `--stale-after` above four times the delay to either device.** A sample's age includes the trip
 of the reply that it echoes, and at first it takes two round trips for a newer one to count. With
@@ -65,9 +68,29 @@ times motion, in nanojoules at the handle's scale.
 - The arm's work, and any that the handle took beyond what was paid, is known only afterward. What
   the balance can't cover is `owed`, and later receipts go to that before any force.
 
-`records` gives a CSV row for each softened force, and `records 3` just those of the third run. A row
-has the time, the handle's sequence number, the force that was asked for and the one that was sent,
-the feel that was lost (`lost_mn` and `lost_percent`), and the energy that was withheld.
+`records` gives a CSV row for each force that was softened or cut out, and `records 3` just those of
+the third run. A row has the time, the handle's sequence number, the force that was asked for and the
+one that was sent, the feel that was lost (`lost_mn` and `lost_percent`), and the energy that was
+withheld.
+
+## Cut-outs
+
+The handle's *debt* is the part of `owed` that it took, and receipts pay that before the arm's part.
+A grip begins with an accepted, engaged sample that has a different grip number from the last, or is
+the first under its ticket. Its *mark* is the debt once that sample is booked. If a later sample
+leaves the debt more than `--debt-limit` above the mark, the grip is cut out.
+
+- From that sample on, the grip gets a zero force with feel 4, arm or no arm, and doesn't move the
+  target. Its reports are still booked.
+- Paying the debt doesn't end a cut-out. Grip again to carry on. No debt is forgiven, and no motion
+  is caught up.
+- Each nonzero force that's withheld is an intervention, with all its feel lost. Its withheld energy
+  is what it would have cost, or 0 if it was free.
+- `status` has the debt as `owed_for_handle_nj`, and counts this run's grips that were cut out as
+  `cut_outs`. No reply with feel 4 counts among its `unchanged_forces`.
+
+**Forces that are already on their way can take the debt past the limit.** With 30 ms to the handle,
+the bench is cut out at 0.25 J, and its debt ends at about 1 J.
 
 ## The protocol
 
@@ -88,7 +111,8 @@ says otherwise. A position (in micrometers) or a force (in millinewtons) is thre
 - **force** is what the handle really put on the hand during the step, or what the world puts on the
   arm. The position is the measured one.
 - **grip** is 0 while the handle is disengaged, and a new number each time that it's engaged.
-- **feel** is 0 for an unchanged force, 1 for a softened one, 2 if disengaged and 3 if there's no arm.
+- **feel** is 0 for an unchanged force, 1 for a softened one, 2 if disengaged, 3 if there's no arm and
+  4 if the grip is cut out.
 - Replies can be reordered and lost too. So ignore one for another ticket, or whose sequence isn't
   the highest so far, and have the handle drop its force if they stop.
 
@@ -101,18 +125,24 @@ These are proved for every request, on all three axes and at every scale.
 **Energy**
 - In the accounts, energy delivered never exceeds energy received plus the allowance. That leaves
   out what's `owed`, which has no limit. No force that costs energy is sent while anything is owed,
-  but free ones are, and the arm still moves.
+  but apart from a cut-out, free ones are, and the arm still moves.
 - The accounts hold the work in each accepted sample and the cost of each force that's sent, and
   nothing else. What the handle reports taking is set against what its forces have cost. A hello or
   an ignored sample books nothing. Whether a device reports truly is up to the device.
 - A force is priced over one sample's motion, however many were lost before it.
 
 **Forces**
-- While the arm is there, an engaged handle gets its scaled force unchanged exactly when the balance
-  covers it. A disengaged handle, or one with no arm, gets none. `feel` says which it was.
+- While the arm is there, an engaged handle that isn't cut out gets its scaled force unchanged
+  exactly when the balance covers it. A disengaged handle, or one with no arm, gets none. `feel` says
+  which it was.
 - A softened force is the same share of the real one on every axis, rounded toward zero, so no part
   is stronger or reversed. What it leaves of the balance is at most the cost of a ten-thousandth of
   the force, and of a millinewton on each axis.
+
+**Cut-outs**
+- Once a sample leaves a grip's debt more than the limit above its mark, the handle is sent no force
+  and doesn't move the target, until it grips or dials in again. No other grip is cut out, and each
+  that is counts once. That doesn't bound the debt, or how far the hand swings.
 
 **Motion**
 - A duplicate, overtaken or old sample changes nothing in the link, and gets no force or target.
@@ -120,12 +150,13 @@ These are proved for every request, on all three axes and at every scale.
   scale. That a new ticket differs from the old ones rests on its being random, and is only tested.
 - The arm's target starts where the arm is, and moves only between two accepted samples of the same
   engaged grip. While the arm is there it does follow each such step, at the scale that was set,
-  unless that would take it out of range.
+  unless the grip is cut out or that would take it out of range.
 - A hello takes a free seat, and can't disturb one that's held.
 
 **The record**
 - Each softened force makes one intervention, with its sequence, both forces and the energy
-  withheld. That's numbered and queued, or counted as `unrecorded` if 600,000 are already waiting.
+  withheld, and so does each nonzero force that a cut-out withholds. That's numbered and queued, or
+  counted as `unrecorded` if 600,000 are already waiting.
 - A record leaves the queue only after a save of its batch has succeeded. Adding a batch to the
   table leaves none of its keys without a record. That a save does add its batch, that it outlasts a
   power cut, and that saves happen every 100 ms and at the end, are only tested.
