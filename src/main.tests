@@ -57,6 +57,18 @@ test "a seat is kept for the device that took it, until that goes silent" {
   })
 }
 
+test "the holder's nonce from another port doesn't get its seat" {
+  role = each(Role.all)
+  with_relay(() => {
+    ticket = ticket_for(role.name, role, 7)
+    expect send("stranger", :hello(role, 7)) == :busy(7)
+    expect ticket_for(role.name, role, 7) == ticket
+
+    wait(10s)
+    expect ticket_for("stranger", role, 7) != ticket
+  })
+}
+
 test "of two handles that dial in at once, one gets the seat" {
   with_relay(() => {
     replies = simulate(only: [], () => {
