@@ -2,6 +2,7 @@
 // port.
 part link_terms
 
+import net { Peer }
 import ./accounts { Accounts, is_softened_to_fit }
 import ./intervention { Intervention }
 import ./protocol { Feel, Grip, Micros, Reply, Request, Role, Sample, Stamp, disengaged }
@@ -52,21 +53,34 @@ pub fn Link.new(settings: Settings) -> Link {
 }
 
 // Returns none for a sample that's a duplicate, is stale, or has a force too large to scale.
-// `new_ticket` is a random number, which is used if the request is given a seat.
-pub fn Link.receive(edit self, request: Request, now: Micros, new_ticket: u64) -> Answer? {
+// `new_ticket` is a random number, which is used if the request is given a seat. Only a hello's
+// sender matters, since samples go by their ticket.
+pub fn Link.receive(
+  edit self,
+  request: Request,
+  sender: Peer,
+  now: Micros,
+  new_ticket: u64,
+) -> Answer? {
   // **Seats.** A hello takes a seat that's free, and changes nothing if it isn't.
   claim if request is :hello(role, nonce) {
     match held_seat(old self, role, now) {
       some(held) => self == old self
         and result?.reply
-          == if held.nonce == nonce {
+          == if held.nonce == nonce and held.dialed_from == sender {
             Reply.welcome(nonce, held.ticket, now)
           } else {
             Reply.busy(nonce)
           }
-      none => is_newly_seated(self, role, nonce, new_ticket, now)
+      none => is_newly_seated(self, role, nonce, sender, new_ticket, now)
         and result?.reply == Reply.welcome(nonce, new_ticket, now)
     }
+  }
+
+  // **No sharing.** While a seat is held, nobody elsewhere is welcomed to it.
+  claim if result?.reply is some(:welcome(_, _, _)) {
+    request is :hello(role, _)
+      and (held_seat(old self, role, now)?.dialed_from else sender) == sender
   }
 
   // A sample without the seat's ticket is told so, and one that's accepted keeps the seat.
@@ -223,7 +237,7 @@ pub fn Link.receive(edit self, request: Request, now: Micros, new_ticket: u64) -
   }
 
   match request {
-    :hello(role, nonce) => Answer { reply: @greet(role, nonce, now, new_ticket) }
+    :hello(role, nonce) => Answer { reply: @greet(role, nonce, sender, now, new_ticket) }
     :handle(sample, grip) => {
       if not @is_seated(:handle, sample.ticket, now) { return unseated(sample) }
       last_sequence = @handle_seat?.sequence else 0
@@ -262,13 +276,20 @@ fn Link.is_seated(self, role: Role, ticket: u64, now: Micros) -> Bool {
   @seat(role, now) is some(held) and held.ticket == ticket
 }
 
-fn Link.greet(edit self, role: Role, nonce: u64, now: Micros, new_ticket: u64) -> Reply {
+fn Link.greet(
+  edit self,
+  role: Role,
+  nonce: u64,
+  sender: Peer,
+  now: Micros,
+  new_ticket: u64,
+) -> Reply {
   if @seat(role, now) is some(held) {
     return if held.nonce == nonce { :welcome(nonce, held.ticket, now) } else { :busy(nonce) }
   }
 
   // A device may have moved anywhere while it was away, so its next sample is a new start.
-  given = Seat(nonce, new_ticket, now, @settings.stale_after)
+  given = Seat(nonce, sender, new_ticket, now, @settings.stale_after)
   match role {
     :handle => (@handle_seat, @handle) = (given, none)
     :arm => (@arm_seat, @arm) = (given, none)

@@ -1,3 +1,6 @@
+import net
+
+const home = net.fake_sender([127, 0, 0, 1], 1)
 const handle_ticket: u64 = 11
 const arm_ticket: u64 = 22
 
@@ -22,11 +25,13 @@ fn Bench.new(settings: Settings = plain) -> Bench {
   bench
 }
 
-fn Bench.send(edit self, request: Request) -> Reply? { @link.receive(request, @now, 99)?.reply }
+fn Bench.send(edit self, request: Request) -> Reply? {
+  @link.receive(request, home, @now, 99)?.reply
+}
 
 fn Bench.dial(edit self, role: Role) {
   ticket = if role is :handle { handle_ticket } else { arm_ticket }
-  expect @link.receive(:hello(role, 1), @now, ticket)?.reply == :welcome(1, ticket, @now)
+  expect @link.receive(:hello(role, 1), home, @now, ticket)?.reply == :welcome(1, ticket, @now)
 }
 
 fn Bench.sample(edit self, ticket: u64, x: i32, force: i32 = 0) -> Sample {
@@ -142,6 +147,15 @@ test "an arm that dials in again stays where it is, whatever the handle did mean
   expect bench.target() == 78
 }
 
+test "a sample from elsewhere is accepted, but doesn't make a hello from there a repeat" {
+  elsewhere = each(net.fake_sender([127, 0, 0, 2], 1), net.fake_sender([127, 0, 0, 1], 2))
+  var bench = Bench()
+  expect bench.link.receive(bench.motion(0), elsewhere, 0, 99)?.reply is some(:force(_, _, _))
+  expect bench.link.receive(:hello(:handle, 1), elsewhere, 0, 99)?.reply == :busy(1)
+  expect bench.send(:hello(:handle, 2)) == :busy(2)
+  expect bench.send(:hello(:handle, 1)) == :welcome(1, handle_ticket, 0)
+}
+
 test "one device's ticket doesn't work for the other" {
   var bench = Bench()
   expect bench.send(:handle(bench.sample(arm_ticket, 0), 1)) == :unseated(arm_ticket)
@@ -238,7 +252,7 @@ test "a softened force comes with what was asked, what was sent and the energy w
   var bench = Bench()
   _ = bench.target(force: 400)
   bench.move_through([0])
-  expect bench.link.receive(bench.motion(10), 0, 99)?.intervention
+  expect bench.link.receive(bench.motion(10), home, 0, 99)?.intervention
     == Intervention { sequence: 2, asked: along_x(400), sent: along_x(100), withheld: 3000 }
 }
 
@@ -249,15 +263,15 @@ test "a cut-out records each force that it withholds, scaled and priced over one
 
   // This force scales to zero.
   _ = bench.target(force: 1)
-  expect bench.link.receive(bench.motion(10), 0, 99)?.intervention is none
+  expect bench.link.receive(bench.motion(10), home, 0, 99)?.intervention is none
 
   _ = bench.target(force: 400)
   _lost = bench.motion(20)
-  expect bench.link.receive(bench.motion(30), 0, 99)?.intervention
+  expect bench.link.receive(bench.motion(30), home, 0, 99)?.intervention
     == Intervention { sequence: 5, asked: along_x(200), sent: vector.zero, withheld: 2000 }
 
   bench.outwait(waiting => waiting.move_through([30]))
-  expect bench.link.receive(bench.motion(40), bench.now, 99)?.intervention is none
+  expect bench.link.receive(bench.motion(40), home, bench.now, 99)?.intervention is none
   expect bench.force(40) == (0, :cut_out)
 }
 

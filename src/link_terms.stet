@@ -21,9 +21,17 @@ spec fn present_arm(link: Link, now: Micros) -> Arm? {
 }
 
 // Nothing is remembered of the device that had the seat before.
-spec fn is_newly_seated(link: Link, role: Role, nonce: u64, ticket: u64, now: Micros) -> Bool {
+spec fn is_newly_seated(
+  link: Link,
+  role: Role,
+  nonce: u64,
+  sender: Peer,
+  ticket: u64,
+  now: Micros,
+) -> Bool {
   held = held_seat(link, role, now) else return false
   held.nonce == nonce
+    and held.dialed_from == sender
     and held.ticket == ticket
     and held.sequence == 0
     and held.heard_at == now
@@ -47,6 +55,7 @@ spec fn is_seat_checked(
     and held_seat(after, role, now) is some(held)
     and held.heard_at == now
     and held.nonce == held_seat(before, role, now)?.nonce
+    and held.dialed_from == held_seat(before, role, now)?.dialed_from
 }
 
 // What's known of the handle, if a sample carries on its grip and doesn't begin or end one.

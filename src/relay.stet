@@ -7,10 +7,12 @@ pub data SocketFailed {}
 
 // Runs until it's canceled.
 pub fn serve(socket: net.Socket) {
-  // The run is given just the requests that were decoded, with the time that's read for each.
-  claim before Current.receive(request, now, _, _) {
+  // The run is given just the requests that were decoded, with the sender and the time of each.
+  claim before Current.receive(request, peer, now, _, _) {
     last protocol.decode_request(_) returned decoded
       and decoded == request
+      and last Udp.receive(_, _, _) returned :ok(_, sender)
+      and peer == sender
       and last Clock.monotonic() returned time
       and time == now
   }
@@ -18,7 +20,7 @@ pub fn serve(socket: net.Socket) {
   // Only the run's reply is sent, and only to whoever asked.
   claim never uses Udp except [Udp.receive, Udp.reply]
   claim before Udp.reply(_, peer, bytes) {
-    last Current.receive(_, _, _, _) returned some(reply)
+    last Current.receive(_, _, _, _, _) returned some(reply)
       and bytes == reply.encode()
       and last Udp.receive(_, _, _) returned :ok(_, sender)
       and peer == sender
@@ -35,7 +37,8 @@ pub fn serve(socket: net.Socket) {
     }
 
     request = protocol.decode_request(datagram) else continue
-    reply = Current.receive(request, Clock.monotonic(), Clock.now(), random_ticket()) else continue
+    reply = Current.receive(request, sender, Clock.monotonic(), Clock.now(), random_ticket())
+      else continue
 
     // A reply that can't be sent is like one that the network lost, and the next replaces it.
     _ = Udp.reply(socket, sender, reply.encode())

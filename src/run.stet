@@ -1,4 +1,5 @@
 // One run of the relay: its link, its totals, and the interventions that are waiting to be saved.
+import net { Peer }
 import ./link { Answer, Link }
 import ./protocol { Micros, Reply, Request, Role }
 import ./records { Key, Record }
@@ -65,11 +66,12 @@ fn Run.age(self, now: MonotonicTime) -> Micros {
 pub fn Run.receive(
   edit self,
   request: Request,
+  sender: Peer,
   now: MonotonicTime,
   time: Moment,
   new_ticket: u64,
 ) -> Reply? {
-  spec outcome = tried((old self).link, request, (old self).age(now), new_ticket)
+  spec outcome = tried((old self).link, request, sender, (old self).age(now), new_ticket)
 
   // The link decides, by the time since the run began, and its reply is passed on as it is.
   claim @link == outcome.0 and result == outcome.1?.reply
@@ -90,7 +92,7 @@ pub fn Run.receive(
       and @unrecorded == old @unrecorded
   }
 
-  answer = @link.receive(request, @age(now), new_ticket) else {
+  answer = @link.receive(request, sender, @age(now), new_ticket) else {
     @ignored_samples += 1
     return none
   }
@@ -105,9 +107,15 @@ pub fn Run.receive(
 }
 
 // What a copy of the link does with a request. This is for claims, which can't make an edit.
-fn tried(link: Link, request: Request, now: Micros, new_ticket: u64) -> (Link, Answer?) {
+fn tried(
+  link: Link,
+  request: Request,
+  sender: Peer,
+  now: Micros,
+  new_ticket: u64,
+) -> (Link, Answer?) {
   var after = copy link
-  answer = after.receive(request, now, new_ticket)
+  answer = after.receive(request, sender, now, new_ticket)
   (after, answer)
 }
 

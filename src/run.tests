@@ -1,5 +1,8 @@
+import net
 import ./protocol { Sample }
 import ./vector { Vector }
+
+const home = net.fake_sender([127, 0, 0, 1], 1)
 
 test "a full backlog leaves a counted gap in the record, and forces are still softened" {
   settings = link.Settings {
@@ -19,13 +22,13 @@ test "a full backlog leaves a counted gap in the record, and forces are still so
     :arm(Sample { ..sample, force: Vector { x: 5 } }),
     :handle(sample, 1),
   ] {
-    _ = run.receive(request, now, time, 1)
+    _ = run.receive(request, home, now, time, 1)
   }
 
   for sequence in 2..=5 {
     if sequence == 5 { run.mark_saved((7, 1)) }
     moved = Sample { ..sample, sequence: u64(sequence), position: Vector { x: i32(sequence) } }
-    expect run.receive(:handle(moved, 1), now, time, 1) is some(:force(_, _, :softened))
+    expect run.receive(:handle(moved, 1), home, now, time, 1) is some(:force(_, _, :softened))
   }
 
   expect run.oldest_unsaved(9).map(((key, _)) => key) == [(7, 2), (7, 4)]

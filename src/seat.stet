@@ -1,17 +1,25 @@
 // The relay has one seat for the handle and one for the arm. A device keeps its seat for as long as
 // it keeps talking.
+import net { Peer }
 import ./protocol { Micros, Sample }
 
 pub type Seat {
   pub readonly nonce: u64,
+  pub readonly dialed_from: Peer,
   pub readonly ticket: u64,
   pub readonly sequence: u64 = 0,  // Of the latest sample that was accepted.
   pub readonly heard_at: Micros,
   pub readonly stale_after: Micros,
 }
 
-pub fn Seat.new(nonce: u64, ticket: u64, now: Micros, stale_after: Micros) -> Seat {
-  Seat { nonce, ticket, heard_at: now, stale_after }
+pub fn Seat.new(
+  nonce: u64,
+  dialed_from: Peer,
+  ticket: u64,
+  now: Micros,
+  stale_after: Micros,
+) -> Seat {
+  Seat { nonce, dialed_from, ticket, heard_at: now, stale_after }
 }
 
 pub fn Seat.is_held(self, now: Micros) -> Bool { @is_recent(@heard_at, now) }

@@ -1,9 +1,12 @@
+import net
+
 // These tests close the loop around the real link, to see whether the accounts stop the shaking.
 import random
 import /src/link { Link, Settings }
 import /src/protocol { Stamp }
 import /src/vector { Percent }
 
+const home = net.fake_sender([127, 0, 0, 1], 1)
 const usual_allowance: u64 = 2_000_000
 const usual_debt_limit: u64 = 250_000_000
 
@@ -43,13 +46,13 @@ fn press_wall(
   })
 
   var handle_line = Line {}, arm_line = Line {}, dice = random.new(faults.seed)
-  var rig = Rig(delays, request => relay.receive(request, 0, 1)?.reply)
+  var rig = Rig(delays, request => relay.receive(request, home, 0, 1)?.reply)
   var readings = List<Reading>(), interventions = 0
   for ms in 0..5000 {
     readings.push(rig.advance(request => {
       edit line = if request is :arm(_) { arm_line } else { handle_line }
       arrived = try line.requests.carry(request, faults, edit dice)
-      answer = try relay.receive(arrived, u64(1000 * ms), 1)
+      answer = try relay.receive(arrived, home, u64(1000 * ms), 1)
       if answer.intervention is not none { interventions += 1 }
       line.replies.carry(answer.reply, faults, edit dice)
     }))
