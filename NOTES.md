@@ -12,6 +12,7 @@
    exceptions, a crash and a disk that stays broken, are below.
 7. Once a grip's debt has grown by more than the limit, I feel no force and the arm's target stays
    put, until I grip again. No other grip is ever cut out.
+8. While my device holds a seat, no hello from elsewhere is given its ticket.
 
 ## Other rules
 - One balance serves both directions and all three axes, since one for each axis would shake a hand
@@ -24,6 +25,7 @@
 - Each start of the relay is a new run, with fresh accounts, and takes a number even if it then can't
   listen. Dialing in again doesn't refill the accounts.
 - A repeated hello gets the same ticket, and doesn't keep a seat alive. Only accepted samples do.
+  The same link-local address on another network interface counts as elsewhere.
 - A device's first sample moves nothing and costs nothing. Motion of the handle while there's no arm
   is dropped, and isn't caught up later.
 - While the handle is disengaged or absent, the arm keeps its target. The handle feels a silent arm's

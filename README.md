@@ -103,9 +103,10 @@ says otherwise. A position (in micrometers) or a force (in millinewtons) is thre
 | `h`, a sample of the handle | ticket, sequence, echo, position, force, grip (u32) | `F` ticket, sequence, time, force, feel (u8) |
 | `a`, a sample of the arm | ticket, sequence, echo, position, force | `T` ticket, sequence, time, target position |
 
-- Pick a random **nonce** for each dial-in, since two devices with the same one would share a seat.
-  Repeat the hello until it's answered. Then send samples steadily, as at 1 kHz, even while
-  disengaged. The answer `U` ticket means that the ticket is void, so dial in again.
+- Pick a new **nonce** for each dial-in, and repeat the hello until it's answered. It counts as the
+  holder's only if its nonce, address and port all match. Then send samples steadily, as at 1 kHz,
+  even while disengaged. They go by their ticket, wherever they come from. The answer `U` ticket
+  means that the ticket is void, so dial in again.
 - **sequence** counts up from 1, and **echo** is the latest time that the relay has sent you. A sample
   gets no answer if its sequence isn't the highest so far, or its echo is older than `--stale-after`.
 - **force** is what the handle really put on the hand during the step, or what the world puts on the
@@ -151,7 +152,8 @@ These are proved for every request, on all three axes and at every scale.
 - The arm's target starts where the arm is, and moves only between two accepted samples of the same
   engaged grip. While the arm is there it does follow each such step, at the scale that was set,
   unless the grip is cut out or that would take it out of range.
-- A hello takes a free seat, and can't disturb one that's held.
+- A hello takes a free seat, and can't disturb one that's held. It's given a held seat's ticket
+  exactly when it has the nonce, address and port that the holder dialed in with.
 
 **The record**
 - Each softened force makes one intervention, with its sequence, both forces and the energy

@@ -285,7 +285,8 @@ fn Link.greet(
   new_ticket: u64,
 ) -> Reply {
   if @seat(role, now) is some(held) {
-    return if held.nonce == nonce { :welcome(nonce, held.ticket, now) } else { :busy(nonce) }
+    is_repeat = held.nonce == nonce and held.dialed_from == sender
+    return if is_repeat { :welcome(nonce, held.ticket, now) } else { :busy(nonce) }
   }
 
   // A device may have moved anywhere while it was away, so its next sample is a new start.
