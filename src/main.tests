@@ -276,6 +276,25 @@ test "a shutdown that can't save the backlog says so" {
   })
 }
 
+// With no files to write, this only sends the signal.
+fn send_sighup() { scenarios.reload_config([]) }
+
+test "the relay carries on after a hangup, and loses no record" {
+  with_options("--stale-after 10s --allowance 0", () => {
+    var arm = Device(:arm), handle = Device(:handle)
+    _ = arm.report(0, 1000)
+    for x in 1..=51 { _ = handle.report(i32(x)) }
+
+    since = checkpoint()
+    send_sighup()
+    expect handle.feel(52) == (0, :softened)
+    send_sigterm()
+    expect since.exit_codes() == [0]
+    start([])
+    expect recorded("records 1").size == 51
+  })
+}
+
 // The relay's socket fails when it's sent this word.
 const poison = "fail"
 
