@@ -6,10 +6,10 @@ import /src/protocol { Role, Sample }
 import /src/vector
 
 // The devices and the console use the same port number.
-pub fn start_relay(port: net.Port, stale_after: Str) -> exec.Child {
+pub fn relay_command(port: net.Port, stale_after: Str) -> exec.Command {
   program = Env.get("PROGRAM") else panic("PROGRAM isn't set")
   address: Text = "127.0.0.1:{port}"
-  command = exec.any_program(program, [
+  exec.any_program(program, [
     "--listen",
     address,
     "--console",
@@ -17,6 +17,10 @@ pub fn start_relay(port: net.Port, stale_after: Str) -> exec.Child {
     "--stale-after",
     stale_after,
   ])
+}
+
+pub fn start_relay(port: net.Port, stale_after: Str) -> exec.Child {
+  command = relay_command(port, stale_after)
   :started(relay) = exec.start(command, exec.Start { output: :pipe, error: :inherit })
     else panic("the relay didn't start")
   if Exec.stream(relay, :output)?.next() is none { panic("the relay didn't start") }
