@@ -13,6 +13,7 @@
 7. Once a grip's debt has grown by more than the limit, I feel no force and the arm's target stays
    put, until I grip again. No other grip is ever cut out.
 8. While my device holds a seat, no hello from elsewhere is given its ticket.
+9. A hangup loses no record.
 
 ## Other rules
 - One balance serves both directions and all three axes, since one for each axis would shake a hand
@@ -39,9 +40,9 @@
 - Scaled forces round toward zero, and the arm's energy, which is worked out from them, rounds
   against the balance. An average step rounds away from zero.
 - A reply never waits for the disk, though the console may. Interventions are saved every 100 ms, at
-  a shutdown and if the socket fails, and `records` shows only the saved ones. A crash or a hangup
-  loses those that `status` counts as `unsaved`, and so does stopping while the disk is failing,
-  which exits with 1.
+  a shutdown and if the socket fails, and `records` shows only the saved ones. A crash loses those
+  that `status` counts as `unsaved`, and so does stopping while the disk is failing, which exits
+  with 1.
 - If it can't record, the relay carries on, and keeps up to 600,000 interventions in memory. Beyond
   that they're counted as `unrecorded`, and leave a gap in the record's numbers.
 - Records are never changed or removed. To start afresh, stop the relay and delete its data folder.

@@ -47,6 +47,9 @@ either, since the handle's debt doesn't build up.
 of the reply that it echoes, and at first it takes two round trips for a newer one to count. With
 less, samples are ignored, and the bench stops with `NotSeated`.
 
+SIGINT and SIGTERM save the record and stop the relay. After a hangup it carries on relaying and
+recording, even with its terminal gone.
+
 There's no sign-in, so listen only on a network that you trust.
 
 ## The accounts and the record
@@ -173,6 +176,6 @@ These are proved for every request, on all three axes and at every scale.
 
 The rest is only tested: parsing the options, the datagrams' layout, the feel that was lost
 (`lost_mn` and the percentages), the console, that a slow disk holds up no force (if strace is
-installed), and that the shaking stops. The last is tried on the simulated bench, along one axis,
-with delays, at several scales, and with scattered packets lost, reordered and repeated. Overflow is
-checked at run time, and the totals have 128 bits.
+installed), that a hangup loses no record, and that the shaking stops. The last is tried on the
+simulated bench, along one axis, with delays, at several scales, and with scattered packets lost,
+reordered and repeated. Overflow is checked at run time, and the totals have 128 bits.

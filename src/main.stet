@@ -2,6 +2,7 @@
 // protocol.
 import cli
 import cores
+import io
 import net
 import tasks
 import server/listener
@@ -66,6 +67,9 @@ claim never uses Current.mark_saved except [recorder.save_backlog]
 // The exit code is 2 for a bad option, 3 if the data is in use, 4 if it's damaged, and 1 for any
 // other failure.
 fn main() {
+  // This returns at once, and from then on a hangup doesn't end the process.
+  _ = net.Reload.wait(-1)
+
   options = cli.read<Options>("relay")
   data: Path = options.data?.path() else "data"
   with saved_state.Store = saved_state_disk.open_in(database, data) {
@@ -115,12 +119,17 @@ fn serve_console(options: Options) {
     options.console.host,
     options.console.port,
     console.options,
-    port => Console.line(
-      "relaying on {options.listen}, console on {options.console.line_with_port(port)}"
-    ),
+    port => announce(options, port),
     connection => console.handle_connection(edit connection),
     console.send_goodbye,
     background: recorder.keep_saving,
   )
   if not has_listened { tasks.quit(1) }
+}
+
+// The terminal may have gone already. A line that Console lost would make the exit code 101.
+fn announce(options: Options, console_port: Int) {
+  line: LogLine =
+    "relaying on {options.listen}, console on {options.console.line_with_port(console_port)}"
+  io.write_stdout(concat([line.unquoted(), "\n"])) catch _ {}
 }

@@ -10,12 +10,13 @@ import ./vector { Vector, zero }
 with scenarios
 
 const relay_port: net.Port = 9000
+const addresses = "--listen 127.0.0.1:9000 --console 127.0.0.1:8090"
 
 // An unanswered packet takes a scene 100 ms, so packets are given longer than usual to go stale.
 fn with_relay(scenario: fn()) { with_options("--stale-after 10s --allowance 1000", scenario) }
 
 fn with_options(options: Str, program: concurrent fn() -> u8 = main, scenario: fn()) {
-  line = "--listen 127.0.0.1:9000 --console 127.0.0.1:8090 {options}"
+  line = "{addresses} {options}"
   scenarios.run(program, settings: line.words().list(), () => {
     for name in ["handle", "arm", "stranger"] { udp_connect_to(name, relay_port) }
 
@@ -276,21 +277,25 @@ test "a shutdown that can't save the backlog says so" {
   })
 }
 
-// With no files to write, this only sends the signal.
-fn send_sighup() { scenarios.reload_config([]) }
-
+// This starts the relay as a command, since a scene's own SIGHUP is for a server that reloads.
 test "the relay carries on after a hangup, and loses no record" {
-  with_options("--stale-after 10s --allowance 0", () => {
+  options = "--stale-after 10s --allowance 0"
+  scenarios.run(main, autostart: false, () => {
+    process = scenarios.start_command("{addresses} {options}")
+    scenarios.wait_for(10s, () => process.stdout().starts_with("relaying on "))
+    for role in Role.all { udp_connect_to(role.name, relay_port) }
+
     var arm = Device(:arm), handle = Device(:handle)
     _ = arm.report(0, 1000)
     for x in 1..=51 { _ = handle.report(i32(x)) }
 
-    since = checkpoint()
-    send_sighup()
+    process.signal(:hup)
     expect handle.feel(52) == (0, :softened)
-    send_sigterm()
-    expect since.exit_codes() == [0]
-    start([])
+    process.signal(:term)
+    expect process.wait_for_exit(10s) == 0
+
+    restarted = scenarios.start_command(addresses)
+    scenarios.wait_for(10s, () => restarted.stdout().starts_with("relaying on "))
     expect recorded("records 1").size == 51
   })
 }
