@@ -93,7 +93,8 @@ leaves the debt more than `--debt-limit` above the mark, the grip is cut out.
   `cut_outs`. No reply with feel 4 counts among its `unchanged_forces`.
 
 **Forces that are already on their way can take the debt past the limit.** With 30 ms to the handle,
-the bench is cut out at 0.25 J, and its debt ends at about 1 J.
+the bench is cut out at 0.25 J, and its debt ends at about 1 J. And each grip has a mark of its own,
+so gripping again and again can build up any debt.
 
 ## The protocol
 
