@@ -4,16 +4,23 @@
 1. In the relay's accounts, energy delivered never exceeds energy received plus the starting
    allowance.
 2. I feel the arm's force unchanged, apart from its scale, whenever the accounts can pay for it,
-   unless my grip is cut out.
+   unless my grip is cut out. A budgeting handle is sent that force whole, and softens it itself when
+   its budget is spent.
 3. A softened force is never stronger than the real one, and never points the other way.
 4. A duplicate or stale packet never moves the arm.
 5. Repositioning a disengaged handle never moves the arm, even if the packets that said so were lost.
-6. Every force that's softened or cut out is in the record, with how much feel it cost. The two
-   exceptions, a crash and a disk that stays broken, are below.
+6. Every force that's softened or cut out is in the record, with how much feel it cost. The
+   exceptions are a crash and a disk that stays broken, which are below, and the lost samples of a
+   budgeting handle (rule 12).
 7. Once a grip's debt has grown by more than the limit, I feel no force and the arm's target stays
    put, until I grip again. No other grip is ever cut out.
 8. While my device holds a seat, no hello from elsewhere is given its ticket.
 9. A hangup loses no record.
+10. Whatever budget I'm offered beyond what I've taken is already paid for. It's never offered twice,
+    even if I dial in again.
+11. However many samples are lost, repeated or reordered, my reports book exactly what my totals have
+    grown by.
+12. Every step that my `softened` total grows by is an intervention, or counted as unreported.
 
 ## Other rules
 - One balance serves both directions and all three axes, since one for each axis would shake a hand
@@ -34,9 +41,17 @@
   intervention.
 - A step that would take the target outside an i32 is dropped, and so is an arm's sample whose scaled
   force wouldn't fit one.
-- The handle is charged what its forces cost, topped up whenever it reports having taken more.
+- A plain handle is charged what its forces cost, topped up whenever it reports having taken more.
   Nothing is refunded if its motor couldn't produce a force.
-- A reported force is taken to have acted over all the motion since the last accepted sample.
+- A plain handle's reported force is taken to have acted over all the motion since the last accepted
+  sample.
+- A budgeting handle's totals count from its ticket's first accepted sample to its last. That first
+  sample is still an intervention if its force differs from `asked`, and withholds no energy.
+- A sample whose force differs from `asked` is an intervention even if `softened` hasn't grown, and
+  that isn't set against steps that are unreported later.
+- Unspent budget outlasts a grip, but lapses with its ticket, and is neither refunded nor passed on.
+  What was paid for a plain handle's forces never covers a budgeting one's, and is still there for
+  the next plain one.
 - Scaled forces round toward zero, and the arm's energy, which is worked out from them, rounds
   against the balance. An average step rounds away from zero.
 - A reply never waits for the disk, though the console may. Interventions are saved every 100 ms, at
