@@ -73,8 +73,8 @@ times motion, in nanojoules at the handle's scale.
 
 `records` gives a CSV row for each force that was softened or cut out, and `records 3` just those of
 the third run. A row has the time, the handle's sequence number, the force that was asked for and the
-one that was sent, the feel that was lost (`lost_mn` and `lost_percent`), and the energy that was
-withheld.
+one that was sent, the feel that was lost (`lost_mn` and `lost_percent`), the energy that was
+withheld, and who withheld it (`by`).
 
 ## Cut-outs
 

@@ -11,7 +11,7 @@ const max_line_size = 64
 const page_size = 100
 
 const csv_header = "run,number,time,sequence,asked_x,asked_y,asked_z,sent_x,sent_y,sent_z,"
-  + "lost_mn,lost_percent,withheld_nj\n"
+  + "lost_mn,lost_percent,withheld_nj,by\n"
 
 pub const options: listener.Options = listener.Options { shutdown_timeout: 4s }
 
@@ -59,7 +59,8 @@ fn csv_line(key: Key, record: Record) -> Text {
   (asked, sent) = (made.asked, made.sent)
   "{key.0},{key.1},{record.time},{made.sequence},"
     + "{asked.x},{asked.y},{asked.z},{sent.x},{sent.y},{sent.z},"
-    + "{made.lost_force().to_fixed(1)},{made.lost_percent().to_fixed(2)},{made.withheld}\n"
+    + "{made.lost_force().to_fixed(1)},{made.lost_percent().to_fixed(2)},{made.withheld},"
+    + "{record.made_by.name}\n"
 }
 
 pub fn send_goodbye(socket: net.Conn, reason: listener.EndReason) {

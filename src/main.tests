@@ -356,7 +356,7 @@ test "the console shows the accounts, and what each intervention cost" {
         + "feel_lost_percent 21.67, unsaved 0, unrecorded 0"
 
     [header, row] = ask("records")[..] else panic("there should be one record")
-    expect row.starts_with("1,1,") and row.ends_with("Z,3,400,0,0,140,0,0,260.0,65.00,2600")
+    expect row.starts_with("1,1,") and row.ends_with("Z,3,400,0,0,140,0,0,260.0,65.00,2600,relay")
     expect header.count(",") == row.count(",")
 
     wait(10s)
@@ -383,8 +383,8 @@ test "the console tells every total and every axis apart" {
 
     [header, row] = ask("records")[..] else panic("there should be one record")
     expect header
-      == "run,number,time,sequence,asked_x,asked_y,asked_z,sent_x,sent_y,sent_z,lost_mn,lost_percent,withheld_nj"
-    expect row.ends_with("Z,3,400,-600,1200,100,-150,300,1050.0,75.00,4200")
+      == "run,number,time,sequence,asked_x,asked_y,asked_z,sent_x,sent_y,sent_z,lost_mn,lost_percent,withheld_nj,by"
+    expect row.ends_with("Z,3,400,-600,1200,100,-150,300,1050.0,75.00,4200,relay")
   })
 }
 
@@ -468,11 +468,11 @@ test "a grip is cut out just past the limit, and paying the debt doesn't end tha
 
     expect handle.feel(11, 1) == (0, :cut_out) and arm.report(0, -500) == 10
     expect_status(["owed_for_handle_nj 1001", "cut_outs 1"])
-    expect saved_rows() == ["3,-500,0,0,0,0,0,500.0,100.00,0"]
+    expect saved_rows() == ["3,-500,0,0,0,0,0,500.0,100.00,0,relay"]
 
     expect handle.feel(1, 200) == (0, :cut_out) and arm.report(0, -500) == 10
     expect_status(["owed_nj 0", "balance_nj 999", "cut_outs 1"])
-    expect saved_rows()[1..] == ["4,-500,0,0,0,0,0,500.0,100.00,5000"]
+    expect saved_rows()[1..] == ["4,-500,0,0,0,0,0,500.0,100.00,5000,relay"]
   })
 }
 

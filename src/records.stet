@@ -4,7 +4,10 @@ import server/saved_state
 import server/store
 import ./intervention { Intervention }
 
-pub data Record { time: Moment, intervention: Intervention }
+pub type Softener = relay | handle
+
+// The default is for the records that were saved when only the relay could soften a force.
+pub data Record { time: Moment, intervention: Intervention, made_by: Softener = :relay }
 
 // Runs are numbered from 1, and so are the interventions in each.
 pub type Key = (Int, Int)

@@ -57,7 +57,8 @@ fn main() {
   rows = csv.lines()[1..]
   if rows.size != interventions { panic("the record isn't complete") }
   for i, row in rows {
-    if not row.starts_with("1,{i + 1},") or not row.ends_with(",100.00,27670116091236974595") {
+    if not row.starts_with("1,{i + 1},")
+        or not row.ends_with(",100.00,27670116091236974595,relay") {
       panic("a wrong record")
     }
   }
