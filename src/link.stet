@@ -5,7 +5,7 @@ part link_terms
 import net { Peer }
 import ./accounts { Accounts, is_softened_to_fit }
 import ./intervention { Intervention }
-import ./protocol { Feel, Grip, Micros, Reply, Request, Role, Sample, Stamp, disengaged }
+import ./protocol { Feel, Grip, Kind, Micros, Reply, Request, Role, Sample, Stamp, disengaged }
 import ./seat { Seat }
 import ./tally { Tally }
 import ./target { Target }
@@ -63,24 +63,24 @@ pub fn Link.receive(
   new_ticket: u64,
 ) -> Answer? {
   // **Seats.** A hello takes a seat that's free, and changes nothing if it isn't.
-  claim if request is :hello(role, nonce) {
-    match held_seat(old self, role, now) {
+  claim if request is :hello(kind, nonce) {
+    match held_seat(old self, kind.role, now) {
       some(held) => self == old self
         and result?.reply
-          == if held.nonce == nonce and held.dialed_from == sender {
+          == if held.kind == kind and held.nonce == nonce and held.dialed_from == sender {
             Reply.welcome(nonce, held.ticket, now)
           } else {
             Reply.busy(nonce)
           }
-      none => is_newly_seated(self, role, nonce, sender, new_ticket, now)
+      none => is_newly_seated(self, kind, nonce, sender, new_ticket, now)
         and result?.reply == Reply.welcome(nonce, new_ticket, now)
     }
   }
 
   // **No sharing.** While a seat is held, nobody elsewhere is welcomed to it.
   claim if result?.reply is some(:welcome(_, _, _)) {
-    request is :hello(role, _)
-      and (held_seat(old self, role, now)?.dialed_from else sender) == sender
+    request is :hello(kind, _)
+      and (held_seat(old self, kind.role, now)?.dialed_from else sender) == sender
   }
 
   // A sample without the seat's ticket is told so, and one that's accepted keeps the seat.
@@ -113,7 +113,9 @@ pub fn Link.receive(
   claim if old @handle_seat is some(before) {
     @handle_seat is some(after)
       and ((after.ticket == before.ticket and after.sequence >= before.sequence)
-        or (request is :hello(:handle, _) and after.ticket == new_ticket and @handle is none))
+        or (request is :hello(:handle | :budgeting_handle, _)
+          and after.ticket == new_ticket
+          and @handle is none))
   }
 
   // The same goes for the arm's samples.
@@ -145,7 +147,7 @@ pub fn Link.receive(
   }
 
   // What's known of a device changes only by its own packets, apart from that target.
-  claim request is :handle(_, _) | :hello(:handle, _)
+  claim request is :handle(_, _) | :hello(:handle | :budgeting_handle, _)
     or (@handle == old @handle and @handle_seat == old @handle_seat)
   claim request is :arm(_) | :hello(:arm, _) or @arm_seat == old @arm_seat
   claim request is :arm(_) | :hello(:arm, _)
@@ -237,9 +239,10 @@ pub fn Link.receive(
   }
 
   match request {
-    :hello(role, nonce) => Answer { reply: @greet(role, nonce, sender, now, new_ticket) }
+    :hello(kind, nonce) => Answer { reply: @greet(kind, nonce, sender, now, new_ticket) }
     :handle(sample, grip) => {
       if not @is_seated(:handle, sample.ticket, now) { return unseated(sample) }
+      if @handle_seat?.kind != Kind.handle { return none }
       last_sequence = @handle_seat?.sequence else 0
       stamp = try @accept(:handle, sample, now)
       @follow_handle(sample, grip, sample.sequence - last_sequence, stamp)
@@ -278,20 +281,20 @@ fn Link.is_seated(self, role: Role, ticket: u64, now: Micros) -> Bool {
 
 fn Link.greet(
   edit self,
-  role: Role,
+  kind: Kind,
   nonce: u64,
   sender: Peer,
   now: Micros,
   new_ticket: u64,
 ) -> Reply {
-  if @seat(role, now) is some(held) {
-    is_repeat = held.nonce == nonce and held.dialed_from == sender
+  if @seat(kind.role, now) is some(held) {
+    is_repeat = held.kind == kind and held.nonce == nonce and held.dialed_from == sender
     return if is_repeat { :welcome(nonce, held.ticket, now) } else { :busy(nonce) }
   }
 
   // A device may have moved anywhere while it was away, so its next sample is a new start.
-  given = Seat(nonce, sender, new_ticket, now, @settings.stale_after)
-  match role {
+  given = Seat(kind, nonce, sender, new_ticket, now, @settings.stale_after)
+  match kind.role {
     :handle => (@handle_seat, @handle) = (given, none)
     :arm => (@arm_seat, @arm) = (given, none)
   }

@@ -17,9 +17,9 @@ fn along_x(x: i32) -> Vector { Vector { x } }
 // A link with both devices dialed in, and the arm at 0.
 type Bench { link: Link, now: Micros = 0, sequences: Map<u64, Int> = Map() }
 
-fn Bench.new(settings: Settings = plain) -> Bench {
+fn Bench.new(settings: Settings = plain, handle: Kind = :handle) -> Bench {
   var bench = Bench { link: Link(settings) }
-  bench.dial(:handle)
+  bench.dial(handle)
   bench.dial(:arm)
   _ = bench.target()
   bench
@@ -29,9 +29,9 @@ fn Bench.send(edit self, request: Request) -> Reply? {
   @link.receive(request, home, @now, 99)?.reply
 }
 
-fn Bench.dial(edit self, role: Role) {
-  ticket = if role is :handle { handle_ticket } else { arm_ticket }
-  expect @link.receive(:hello(role, 1), home, @now, ticket)?.reply == :welcome(1, ticket, @now)
+fn Bench.dial(edit self, kind: Kind) {
+  ticket = if kind is :arm { arm_ticket } else { handle_ticket }
+  expect @link.receive(:hello(kind, 1), home, @now, ticket)?.reply == :welcome(1, ticket, @now)
 }
 
 fn Bench.sample(edit self, ticket: u64, x: i32, force: i32 = 0) -> Sample {
@@ -156,6 +156,22 @@ test "a sample from elsewhere is accepted, but doesn't make a hello from there a
   expect bench.send(:hello(:handle, 1)) == :welcome(1, handle_ticket, 0)
 }
 
+test "both kinds of handle want the same seat, and a hello of the other kind isn't a repeat" {
+  (holder, other) = each((Kind.handle, Kind.budgeting_handle), (Kind.budgeting_handle, Kind.handle))
+  var bench = Bench(plain, holder)
+  expect bench.send(:hello(other, 1)) == :busy(1)
+  expect bench.send(:hello(holder, 1)) == :welcome(1, handle_ticket, 0)
+
+  bench.now = 1001
+  expect bench.send(:hello(other, 1)) == :welcome(1, 99, 1001)
+}
+
+test "a plain sample from a budgeting handle changes nothing" {
+  var bench = Bench(plain, :budgeting_handle)
+  before = bench.link
+  expect bench.send(bench.motion(0)) is none and bench.link == before
+}
+
 test "one device's ticket doesn't work for the other" {
   var bench = Bench()
   expect bench.send(:handle(bench.sample(arm_ticket, 0), 1)) == :unseated(arm_ticket)
@@ -235,7 +251,7 @@ test "dialing in again doesn't refill the allowance" {
   var bench = Bench()
   _ = bench.target(10, force: -100)
   bench.now = 5000
-  for role in Role.all { bench.dial(role) }
+  for kind in [Kind.handle, :arm] { bench.dial(kind) }
 
   _ = bench.target(force: 100)
   _ = bench.force(0)

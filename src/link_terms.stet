@@ -11,6 +11,7 @@ spec fn held_seat(link: Link, role: Role, now: Micros) -> Seat? {
 spec fn is_fresh(link: Link, role: Role, sample: Sample, now: Micros) -> Bool {
   held = held_seat(link, role, now) else return false
   held.ticket == sample.ticket
+    and held.kind is not :budgeting_handle
     and sample.sequence > held.sequence
     and now - link.settings.stale_after <= sample.echo <= now
 }
@@ -23,19 +24,20 @@ spec fn present_arm(link: Link, now: Micros) -> Arm? {
 // Nothing is remembered of the device that had the seat before.
 spec fn is_newly_seated(
   link: Link,
-  role: Role,
+  kind: Kind,
   nonce: u64,
   sender: Peer,
   ticket: u64,
   now: Micros,
 ) -> Bool {
-  held = held_seat(link, role, now) else return false
-  held.nonce == nonce
+  held = held_seat(link, kind.role, now) else return false
+  held.kind == kind
+    and held.nonce == nonce
     and held.dialed_from == sender
     and held.ticket == ticket
     and held.sequence == 0
     and held.heard_at == now
-    and if role is :handle { link.handle is none } else { link.arm is none }
+    and if kind is :arm { link.arm is none } else { link.handle is none }
 }
 
 spec fn is_seat_checked(
@@ -54,6 +56,7 @@ spec fn is_seat_checked(
   answer?.reply is some(:force(_, _, _)) | some(:target(_, _))
     and held_seat(after, role, now) is some(held)
     and held.heard_at == now
+    and held.kind == held_seat(before, role, now)?.kind
     and held.nonce == held_seat(before, role, now)?.nonce
     and held.dialed_from == held_seat(before, role, now)?.dialed_from
 }

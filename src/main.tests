@@ -4,7 +4,7 @@ import time
 import server/scenarios {
   checkpoint, power_loss, send_sigterm, set_disk_fault, start, udp_connect_to, wait, write_bytes,
 }
-import ./protocol { Feel, Grip, Reply, Request, Role, Sample }
+import ./protocol { Feel, Grip, Kind, Reply, Request, Role, Sample }
 import ./vector { Vector, zero }
 
 with scenarios
@@ -40,8 +40,8 @@ fn recorded(command: Str = "records") -> List<Text> {
   ask(command)[1..].map(line => line.split(',').list()[..2].join("."))
 }
 
-fn ticket_for(client: Str, role: Role, nonce: u64) -> u64 {
-  some(:welcome(echoed, ticket, _)) = send(client, :hello(role, nonce)) else panic("no welcome")
+fn ticket_for(client: Str, kind: Kind, nonce: u64) -> u64 {
+  some(:welcome(echoed, ticket, _)) = send(client, :hello(kind, nonce)) else panic("no welcome")
   expect echoed == nonce
   ticket
 }
@@ -59,14 +59,14 @@ test "a seat is kept for the device that took it, until that goes silent" {
 }
 
 test "the holder's nonce from another port doesn't get its seat" {
-  role = each(Role.all)
+  kind = each(Kind.all)
   with_relay(() => {
-    ticket = ticket_for(role.name, role, 7)
-    expect send("stranger", :hello(role, 7)) == :busy(7)
-    expect ticket_for(role.name, role, 7) == ticket
+    ticket = ticket_for(kind.role.name, kind, 7)
+    expect send("stranger", :hello(kind, 7)) == :busy(7)
+    expect ticket_for(kind.role.name, kind, 7) == ticket
 
     wait(10s)
-    expect ticket_for("stranger", role, 7) != ticket
+    expect ticket_for("stranger", kind, 7) != ticket
   })
 }
 
@@ -102,9 +102,9 @@ test "a shutdown is prompt" {
 // A client that has dialed in.
 type Device { role: Role, ticket: u64, time: Micros, sequence: u64 = 0, grip: Grip = 1 }
 
-fn Device.new(role: Role) -> Device {
-  some(:welcome(_, ticket, time)) = send(role.name, :hello(role, 1)) else panic("no welcome")
-  Device { role, ticket, time }
+fn Device.new(kind: Kind) -> Device {
+  some(:welcome(_, ticket, time)) = send(kind.role.name, :hello(kind, 1)) else panic("no welcome")
+  Device { role: kind.role, ticket, time }
 }
 
 fn Device.request(edit self, x: i32, force: i32 = 0) -> Request {

@@ -16,6 +16,13 @@ pub type Micros = u64
 
 pub type Role = handle | arm
 
+// What a device dials in as. A budgeting handle softens its own forces.
+pub table Kind     | role: Role | letter: u8 {
+  handle           | :handle    | 'H'
+  budgeting_handle | :handle    | 'G'
+  arm              | :arm       | 'A'
+}
+
 // What a device measured at one moment.
 pub data Sample {
   ticket: u64,
@@ -31,7 +38,7 @@ pub type Grip = u32
 pub const disengaged: Grip = 0
 
 pub type Request =
-  | hello(role: Role, nonce: u64)  // A new nonce for each dial-in tells it from a repeat.
+  | hello(kind: Kind, nonce: u64)  // A new nonce for each dial-in tells it from a repeat.
   | handle(Sample, Grip)
   | arm(Sample)
 
@@ -61,9 +68,7 @@ const hello_padding = 16
 
 pub fn Request.encode(self) -> List<u8> {
   match self {
-    :hello(role, nonce) => {
-      packet(if role is :handle { 'H' } else { 'A' }, [nonce]) + List.filled(hello_padding, u8(0))
-    }
+    :hello(kind, nonce) => packet(kind.letter, [nonce]) + List.filled(hello_padding, u8(0))
     :handle(sample, grip) => {
       var bytes = sample_packet('h', sample)
       bytes.put_be32(grip)
@@ -119,6 +124,7 @@ pub fn decode_reply(datagram: [u8]) -> Reply? {
 fn read_request(edit input: Cursor) -> Request {
   match input.u8() {
     'H' => read_hello(edit input, :handle)
+    'G' => read_hello(edit input, :budgeting_handle)
     'A' => read_hello(edit input, :arm)
     'h' => :handle(read_sample(edit input), input.be32())
     'a' => :arm(read_sample(edit input))
@@ -126,10 +132,10 @@ fn read_request(edit input: Cursor) -> Request {
   }
 }
 
-fn read_hello(edit input: Cursor, role: Role) -> Request {
+fn read_hello(edit input: Cursor, kind: Kind) -> Request {
   nonce = input.be64()
   _ = input.bytes(hello_padding)
-  :hello(role, nonce)
+  :hello(kind, nonce)
 }
 
 fn read_reply(edit input: Cursor) -> Reply {

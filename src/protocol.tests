@@ -41,6 +41,7 @@ test "every other datagram has the documented layout" {
   stamp = Stamp { ticket: 1, sequence: 2, time: 3 }
 
   expect decode_request(datagram("H", one + "00".repeat(16))) == :hello(:handle, 1)
+  expect decode_request(datagram("G", one + "00".repeat(16))) == :hello(:budgeting_handle, 1)
   expect decode_request(datagram("A", one + "00".repeat(16))) == :hello(:arm, 1)
   expect decode_request(datagram("a", one + two + three + position_hex + force_hex)) == :arm(sample)
 

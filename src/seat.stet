@@ -1,9 +1,10 @@
 // The relay has one seat for the handle and one for the arm. A device keeps its seat for as long as
 // it keeps talking.
 import net { Peer }
-import ./protocol { Micros, Sample }
+import ./protocol { Kind, Micros, Sample }
 
 pub type Seat {
+  pub readonly kind: Kind,
   pub readonly nonce: u64,
   pub readonly dialed_from: Peer,
   pub readonly ticket: u64,
@@ -13,13 +14,14 @@ pub type Seat {
 }
 
 pub fn Seat.new(
+  kind: Kind,
   nonce: u64,
   dialed_from: Peer,
   ticket: u64,
   now: Micros,
   stale_after: Micros,
 ) -> Seat {
-  Seat { nonce, dialed_from, ticket, heard_at: now, stale_after }
+  Seat { kind, nonce, dialed_from, ticket, heard_at: now, stale_after }
 }
 
 pub fn Seat.is_held(self, now: Micros) -> Bool { @is_recent(@heard_at, now) }

@@ -1,6 +1,6 @@
 // A simulated test bench. A hand presses a handle 15 mm forward and holds it there, and the arm
 // meets a wall after 5 mm. Each reaches the relay through a line that delays its packets.
-import /src/protocol { Micros, Reply, Request, Role, Sample }
+import /src/protocol { Kind, Micros, Reply, Request, Role, Sample }
 import /src/vector { Vector }
 
 // Both devices send a sample at each tick.
@@ -46,8 +46,9 @@ type Client {
   incoming: Deque<Reply?> = Deque(),
 }
 
-fn Client.dial(role: Role, delay: Size, exchange: fn(Request) -> Reply?) -> Client {
-  some(:welcome(_, ticket, time)) = exchange(:hello(role, u64(Random.below(Int.max_value()))))
+fn Client.dial(kind: Kind, delay: Size, exchange: fn(Request) -> Reply?) -> Client {
+  role = kind.role
+  some(:welcome(_, ticket, time)) = exchange(:hello(kind, u64(Random.below(Int.max_value()))))
     else fail NotSeated { role }
   Client { role, ticket, time, delay }
 }

@@ -2,7 +2,7 @@
 import exec
 import net
 import /src/bench/main as bench
-import /src/protocol { Role, Sample }
+import /src/protocol { Kind, Sample }
 import /src/vector
 
 // The devices and the console use the same port number.
@@ -41,7 +41,7 @@ pub fn ask(port: net.Port, command: Str) -> Text {
 }
 
 // Dials in, and returns a sample at rest that hasn't been sent.
-pub fn first_sample(socket: net.Socket, role: Role) -> Sample {
-  some(:welcome(_, ticket, echo)) = bench.exchange(socket, :hello(role, 1)) else panic("no welcome")
+pub fn first_sample(socket: net.Socket, kind: Kind) -> Sample {
+  some(:welcome(_, ticket, echo)) = bench.exchange(socket, :hello(kind, 1)) else panic("no welcome")
   Sample { ticket, sequence: 1, echo, position: vector.zero, force: vector.zero }
 }
