@@ -17,8 +17,8 @@ pub type Accounts {
   pub readonly owed_for_handle: Energy = 0,
   pub readonly owed_for_arm: Energy = 0,
 
-  // What was paid for forces, and the handle hasn't yet reported taking. It keeps that energy from
-  // being counted twice.
+  // What was paid for a plain handle's forces, and it hasn't yet reported taking. It keeps that
+  // energy from being counted twice.
   pub readonly prepaid: Energy = 0,
 }
   // **Passivity.** Energy delivered never exceeds energy received plus the allowance.
@@ -102,6 +102,17 @@ pub fn Accounts.book(edit self, role: Role, taken: Energy) {
   @to_handle += for_handle
   @owed_for_arm -= for_arm
   @to_arm += for_arm
+}
+
+// Charges a budgeting handle, and what the balance can't pay is its debt. Nothing that was prepaid
+// is used, since a plain handle may have taken that without ever reporting it.
+pub fn Accounts.charge(edit self, amount: u64) {
+  claim @tally() == (old self).tally().with_charge(amount)
+  claim @to_handle == old @to_handle + min(amount, old @balance())
+
+  paid = min(i128(amount), @balance())
+  @to_handle += paid
+  @owed_for_handle += amount - paid
 }
 
 // Returns as much of a force as the balance can pay for, and pays for it. A force costs the work

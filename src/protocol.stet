@@ -37,6 +37,13 @@ pub type Grip = u32
 
 pub const disengaged: Grip = 0
 
+// A budgeting handle's running totals.
+pub data Totals {
+  given: u64 = 0,     // The energy that the hand has given.
+  taken: u64 = 0,     // The energy that it has taken.
+  softened: u64 = 0,  // How many steps the handle has softened.
+}
+
 pub type Request =
   | hello(kind: Kind, nonce: u64)  // A new nonce for each dial-in tells it from a repeat.
   | handle(Sample, Grip)

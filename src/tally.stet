@@ -4,7 +4,7 @@ import ./protocol { Role }
 pub spec data Tally {
   allowance: Int,
 
-  // What the devices have reported.
+  // What the devices have reported. A budget counts as taken as soon as it's granted.
   from_handle: Int = 0,
   from_arm: Int = 0,
   taken_by_handle: Int = 0,
@@ -44,4 +44,14 @@ pub spec fn Tally.with_report(self, role: Role, taken: Int) -> Tally {
 // A force that resists the motion is free, and earns nothing until the handle reports it.
 pub spec fn Tally.with_force(self, work: Int) -> Tally {
   Tally { ..self, charged_to_handle: @charged_to_handle + max(work, 0) }
+}
+
+// A budgeting handle's charge leaves the gap between a plain one's charges and reports as it is.
+pub spec fn Tally.with_charge(self, amount: Int) -> Tally {
+  Tally {
+    ..self,
+    taken_by_handle: @taken_by_handle + amount,
+    charged_to_handle: @charged_to_handle + amount,
+    handle_debt: @handle_debt + max(amount - @spendable(), 0),
+  }
 }
