@@ -86,21 +86,21 @@ pub fn Link.receive(
   // A sample without the seat's ticket is told so, and one that's accepted keeps the seat.
   claim match request {
     :hello(_, _) => true
-    :handle(sample, _) => is_seat_checked(old self, self, :handle, sample, now, result)
+    :handle(sample, _, _) => is_seat_checked(old self, self, :handle, sample, now, result)
     :arm(sample) => is_seat_checked(old self, self, :arm, sample, now, result)
   }
 
   // **Duplicates.** A sample that isn't fresh changes nothing, and is given no force or target.
   claim match request {
     :hello(_, _) => true
-    :handle(sample, _) =>
+    :handle(sample, _, _) =>
       is_fresh(old self, :handle, sample, now) or is_ignored(old self, self, result)
     :arm(sample) => is_fresh(old self, :arm, sample, now) or is_ignored(old self, self, result)
   }
 
   // Once a handle's sample has been accepted, neither it nor an earlier one is fresh again under
   // that ticket. A seat's number never goes back, and only a hello brings a new ticket.
-  claim if request is :handle(sample, grip) and is_fresh(old self, :handle, sample, now) {
+  claim if request is :handle(sample, grip, _) and is_fresh(old self, :handle, sample, now) {
     @handle_seat is some(held)
       and held.sequence == sample.sequence
       and @handle is some(known)
@@ -132,7 +132,7 @@ pub fn Link.receive(
   // **Repositioning.** The target moves only for a handle that's still in the grip of its last
   // sample.
   claim if old @arm is some(before) and @arm is some(after) and after.target != before.target {
-    request is :handle(sample, grip)
+    request is :handle(sample, grip, _)
       and grip != disengaged
       and old @handle is some(last)
       and last.grip == grip
@@ -142,12 +142,12 @@ pub fn Link.receive(
 
   // **Following.** And it does move for every such step that the arm is there for, unless the
   // grip is cut out or that would take it out of range.
-  claim if request is :handle(sample, grip) and is_fresh(old self, :handle, sample, now) {
+  claim if request is :handle(sample, grip, _) and is_fresh(old self, :handle, sample, now) {
     @arm?.target == (followed_target(old self, sample, grip, now) else old @arm?.target)
   }
 
   // What's known of a device changes only by its own packets, apart from that target.
-  claim request is :handle(_, _) | :hello(:handle | :budgeting_handle, _)
+  claim request is :handle(_, _, _) | :hello(:handle | :budgeting_handle, _)
     or (@handle == old @handle and @handle_seat == old @handle_seat)
   claim request is :arm(_) | :hello(:arm, _) or @arm_seat == old @arm_seat
   claim request is :arm(_) | :hello(:arm, _)
@@ -177,9 +177,9 @@ pub fn Link.receive(
   // **Forces.** While both devices are there, an engaged handle gets the arm's force, unless the
   // grip is cut out or the accounts can't pay for it, and then there's an intervention that says
   // so.
-  claim if request is :handle(sample, grip) and is_fresh(old self, :handle, sample, now) {
+  claim if request is :handle(sample, grip, _) and is_fresh(old self, :handle, sample, now) {
     result is some(answer)
-      and answer.reply is :force(stamp, sent, feel)
+      and answer.reply is :force(stamp, sent, feel, _)
       and stamp == stamp_for(sample, now)
       and if is_grip_cut_out(old self, sample, grip) {
         sent == vector.zero
@@ -197,9 +197,9 @@ pub fn Link.receive(
       }
   }
 
-  claim if result?.reply is some(:force(_, _, _)) { request is :handle(_, _) }
-  claim result?.reply is some(:force(_, _, :cut_out))
-    or (result?.intervention is not none) == (result?.reply is some(:force(_, _, :softened)))
+  claim if result?.reply is some(:force(_, _, _, _)) { request is :handle(_, _, _) }
+  claim result?.reply is some(:force(_, _, :cut_out, _))
+    or (result?.intervention is not none) == (result?.reply is some(:force(_, _, :softened, _)))
 
   // **No runaway.** A hand whose debt is past the limit gets no force and moves no arm, and nor
   // does one that was cut out, until it grips or dials in again.
@@ -209,7 +209,7 @@ pub fn Link.receive(
       and after.grip != disengaged {
     after.mark == before.mark
       and if before.is_cut_out
-          or (result?.reply is some(:force(_, _, _))
+          or (result?.reply is some(:force(_, _, _, _))
             and @accounts.owed_for_handle > before.mark + @settings.debt_limit) {
               after.is_cut_out and is_inert(old self, self, result)
             } else {
@@ -220,7 +220,7 @@ pub fn Link.receive(
   // Each grip that's cut out is counted once, at its first reply that says so.
   claim @cut_outs
     == old @cut_outs
-      + if result?.reply is some(:force(_, _, :cut_out)) and old @handle?.is_cut_out != true {
+      + if result?.reply is some(:force(_, _, :cut_out, _)) and old @handle?.is_cut_out != true {
         1
       } else {
         0
@@ -232,7 +232,7 @@ pub fn Link.receive(
   // **Energy.** The accounts hold the work in each accepted sample and the cost of each force
   // that's sent, and nothing else.
   claim match (request, result?.reply) {
-    (:handle(sample, _), some(:force(_, sent, _))) => @accounts.tally()
+    (:handle(sample, _, _), some(:force(_, sent, _, _))) => @accounts.tally()
       == with_handle_report(old self, sample).with_force(work_over_step(old self, sample, sent))
     (:arm(sample), some(:target(_, _))) => @accounts.tally() == with_arm_report(old self, sample)
     else => @accounts == old @accounts
@@ -240,9 +240,9 @@ pub fn Link.receive(
 
   match request {
     :hello(kind, nonce) => Answer { reply: @greet(kind, nonce, sender, now, new_ticket) }
-    :handle(sample, grip) => {
+    :handle(sample, grip, report) => {
       if not @is_seated(:handle, sample.ticket, now) { return unseated(sample) }
-      if @handle_seat?.kind != Kind.handle { return none }
+      if @handle_seat?.kind != Kind.handle or report is not none { return none }
       last_sequence = @handle_seat?.sequence else 0
       stamp = try @accept(:handle, sample, now)
       @follow_handle(sample, grip, sample.sequence - last_sequence, stamp)
@@ -257,7 +257,9 @@ pub fn Link.receive(
 
 fn unseated(sample: Sample) -> Answer { Answer { reply: :unseated(sample.ticket) } }
 
-fn no_force(stamp: Stamp, why: Feel) -> Answer { Answer { reply: :force(stamp, vector.zero, why) } }
+fn no_force(stamp: Stamp, why: Feel) -> Answer {
+  Answer { reply: :force(stamp, vector.zero, why, none) }
+}
 
 // A grip that's cut out gets none of the arm's force, even if it's free.
 fn withhold(stamp: Stamp, asked: Vector, cost: Energy) -> Answer {
@@ -337,11 +339,13 @@ fn Link.follow_handle(edit self, sample: Sample, grip: Grip, steps: u64, stamp: 
   }
 
   sent = @accounts.pay_for(asked, start, to)
-  if sent == asked { return Answer { reply: :force(stamp, sent, :unchanged) } }
+  if sent == asked {
+    return Answer { reply: :force(stamp, sent, :unchanged, none) }
+  }
 
   withheld = work(asked, start, to) - work(sent, start, to)
   Answer {
-    reply: :force(stamp, sent, :softened),
+    reply: :force(stamp, sent, :softened, none),
     intervention: Intervention { sequence: sample.sequence, asked, sent, withheld },
   }
 }

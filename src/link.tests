@@ -41,11 +41,13 @@ fn Bench.sample(edit self, ticket: u64, x: i32, force: i32 = 0) -> Sample {
 }
 
 fn Bench.motion(edit self, x: i32, grip: Grip = 1) -> Request {
-  :handle(@sample(handle_ticket, x), grip)
+  :handle(@sample(handle_ticket, x), grip, none)
 }
 
 fn Bench.move_through(edit self, xs: [i32], grip: Grip = 1) {
-  for x in xs { expect @send(@motion(x, grip)) is some(:force(_, _, _)) }
+  for x in xs {
+    expect @send(@motion(x, grip)) is some(:force(_, _, _, none))
+  }
 }
 
 // Reports the arm's position, and returns where it's told to go.
@@ -56,8 +58,8 @@ fn Bench.target(edit self, x: i32 = 0, force: i32 = 0) -> i32 {
 
 // Reports the handle's position, and returns the force that it's told to apply.
 fn Bench.force(edit self, x: i32, felt: i32 = 0, grip: Grip = 1) -> (i32, Feel) {
-  some(:force(_, sent, feel)) =
-    @send(:handle(@sample(handle_ticket, x, felt), grip)) else panic("no force")
+  some(:force(_, sent, feel, none)) =
+    @send(:handle(@sample(handle_ticket, x, felt), grip, none)) else panic("no force")
   (sent.x, feel)
 }
 
@@ -77,7 +79,7 @@ test "motion and force each have their own scale, on all three axes" {
   _ = bench.send(:arm(pushed))
 
   moved = Sample { ..bench.sample(handle_ticket, 0), position: Vector { x: 20, y: -40, z: 60 } }
-  some(:force(_, sent, _)) = bench.send(:handle(moved, 1)) else panic("no force")
+  some(:force(_, sent, _, none)) = bench.send(:handle(moved, 1, none)) else panic("no force")
   expect sent == Vector { x: -3, y: 6, z: -9 }
 
   some(:target(_, goal)) = bench.send(:arm(bench.sample(arm_ticket, 0))) else panic("no target")
@@ -96,8 +98,8 @@ test "a duplicate, an overtaken sample and an old one get no reply, and don't mo
   bench.move_through([30])
   expect bench.target() == 30
   bench.now = 1001
-  expect bench.send(:handle(Sample { ..delayed, sequence: 100 }, 1)) is none
-  expect bench.send(:handle(Sample { ..delayed, sequence: 100, echo: 1002 }, 1)) is none
+  expect bench.send(:handle(Sample { ..delayed, sequence: 100 }, 1, none)) is none
+  expect bench.send(:handle(Sample { ..delayed, sequence: 100, echo: 1002 }, 1, none)) is none
   expect bench.target() == 30
 }
 
@@ -130,7 +132,7 @@ test "a handle that dials in again starts from where it is, and its old packets 
 
   expect bench.send(:hello(:handle, 1)) == :welcome(1, 99, 1001)
   expect bench.send(bench.motion(300)) == :unseated(handle_ticket)
-  for x in [i32(9000), 9001] { _ = bench.send(:handle(bench.sample(99, x), 1)) }
+  for x in [i32(9000), 9001] { _ = bench.send(:handle(bench.sample(99, x), 1, none)) }
   expect bench.target() == 101
 }
 
@@ -139,7 +141,7 @@ test "an arm that dials in again stays where it is, whatever the handle did mean
   bench.now = 1000
   bench.move_through([0, 100])
   bench.now = 1001
-  expect bench.send(bench.motion(5000)) is some(:force(_, _, :no_arm))
+  expect bench.send(bench.motion(5000)) is some(:force(_, _, :no_arm, none))
 
   bench.dial(:arm)
   expect bench.target(77) == 77
@@ -150,7 +152,7 @@ test "an arm that dials in again stays where it is, whatever the handle did mean
 test "a sample from elsewhere is accepted, but doesn't make a hello from there a repeat" {
   elsewhere = each(net.fake_sender([127, 0, 0, 2], 1), net.fake_sender([127, 0, 0, 1], 2))
   var bench = Bench()
-  expect bench.link.receive(bench.motion(0), elsewhere, 0, 99)?.reply is some(:force(_, _, _))
+  expect bench.link.receive(bench.motion(0), elsewhere, 0, 99)?.reply is some(:force(_, _, _, none))
   expect bench.link.receive(:hello(:handle, 1), elsewhere, 0, 99)?.reply == :busy(1)
   expect bench.send(:hello(:handle, 2)) == :busy(2)
   expect bench.send(:hello(:handle, 1)) == :welcome(1, handle_ticket, 0)
@@ -174,7 +176,7 @@ test "a plain sample from a budgeting handle changes nothing" {
 
 test "one device's ticket doesn't work for the other" {
   var bench = Bench()
-  expect bench.send(:handle(bench.sample(arm_ticket, 0), 1)) == :unseated(arm_ticket)
+  expect bench.send(:handle(bench.sample(arm_ticket, 0), 1, none)) == :unseated(arm_ticket)
   expect bench.send(:arm(bench.sample(handle_ticket, 0))) == :unseated(handle_ticket)
 }
 
@@ -296,7 +298,8 @@ test "the largest limit is passed by the largest report" {
   for (part, expected) in [(i32.min_value(), Feel.unchanged), (i32.max_value(), Feel.cut_out)] {
     corner = Vector { x: part, y: part, z: part }
     sample = Sample { ..bench.sample(handle_ticket, 0), position: corner, force: corner }
-    expect bench.send(:handle(sample, 1)) is some(:force(_, _, feel)) and feel == expected
+    expect bench.send(:handle(sample, 1, none)) is some(:force(_, _, feel, none))
+      and feel == expected
   }
 }
 
@@ -391,8 +394,8 @@ test "whichever samples are lost, a hand is charged what it took and one sample 
     sample = Sample { ..bench.sample(handle_ticket, 0), position, force: held }
     if beat.is_lost { continue }
 
-    some(:force(_, sent, _)) = bench.send(
-      :handle(sample, if beat.is_engaged { grip } else { disengaged })
+    some(:force(_, sent, _, none)) = bench.send(
+      :handle(sample, if beat.is_engaged { grip } else { disengaged }, none)
     ) else panic("no force")
     held = sent
     expect sent == if beat.is_engaged { pushed } else { vector.zero }

@@ -53,7 +53,7 @@ spec fn is_seat_checked(
   }
 
   if answer is none { return after == before }
-  answer?.reply is some(:force(_, _, _)) | some(:target(_, _))
+  answer?.reply is some(:force(_, _, _, _)) | some(:target(_, _))
     and held_seat(after, role, now) is some(held)
     and held.heard_at == now
     and held.kind == held_seat(before, role, now)?.kind
@@ -80,7 +80,7 @@ spec fn is_grip_cut_out(link: Link, sample: Sample, grip: Grip) -> Bool {
 
 // Whether the hand is sent no force, and the arm's target stays put.
 spec fn is_inert(before: Link, after: Link, answer: Answer?) -> Bool {
-  if answer?.reply is some(:force(_, sent, _)) and sent != vector.zero { return false }
+  if answer?.reply is some(:force(_, sent, _, _)) and sent != vector.zero { return false }
   before.arm is none or after.arm is none or after.arm?.target == before.arm?.target
 }
 

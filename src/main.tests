@@ -114,7 +114,7 @@ fn Device.request(edit self, x: i32, force: i32 = 0) -> Request {
 fn Device.request_at(edit self, position: Vector, force: Vector) -> Request {
   @sequence += 1
   sample = Sample { ticket: @ticket, sequence: @sequence, echo: @time, position, force }
-  if @role is :handle { :handle(sample, @grip) } else { :arm(sample) }
+  if @role is :handle { :handle(sample, @grip, none) } else { :arm(sample) }
 }
 
 fn Device.report(edit self, x: i32, force: i32 = 0) -> i32 {
@@ -124,7 +124,7 @@ fn Device.report(edit self, x: i32, force: i32 = 0) -> i32 {
 // Returns the force or the target that comes back.
 fn Device.report_at(edit self, position: Vector, force: Vector = zero) -> Vector {
   match send(@role.name, @request_at(position, force)) {
-    some(:force(stamp, value, _)) | some(:target(stamp, value)) => {
+    some(:force(stamp, value, _, none)) | some(:target(stamp, value)) => {
       expect stamp.sequence == @sequence
       @time = stamp.time
       value
@@ -164,7 +164,7 @@ test "with no options, the allowance is 2 mJ and a sample is stale after half a 
     // Both samples echo the welcome, which is by then 450 ms and 550 ms old.
     var handle = Device(:handle)
     wait(450ms)
-    expect send("handle", handle.request(0)) is some(:force(_, _, _))
+    expect send("handle", handle.request(0)) is some(:force(_, _, _, none))
     wait(100ms)
     expect send("handle", handle.request(0)) is none
   })
@@ -182,7 +182,7 @@ test "both devices can talk at once, and two copies of a sample move the arm onc
       )
     })
 
-    expect replies.count(reply => reply is some(:force(_, _, _))) == 1
+    expect replies.count(reply => reply is some(:force(_, _, _, none))) == 1
     expect arm.report(50) == 57
   })
 }
@@ -445,7 +445,7 @@ fn with_small_debt_limit(scenario: fn(edit Device, edit Device)) {
 
 // Like `report`, for a handle, and also returns why it gets that force.
 fn Device.feel(edit self, x: i32, force: i32 = 0) -> (i32, Feel) {
-  some(:force(stamp, sent, feel)) = send("handle", @request(x, force)) else panic("no force")
+  some(:force(stamp, sent, feel, none)) = send("handle", @request(x, force)) else panic("no force")
   @time = stamp.time
   (sent.x, feel)
 }

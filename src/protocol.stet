@@ -9,7 +9,7 @@ import ./vector { Vector }
 
 const magic = "FFR"
 
-pub const max_datagram_size = 56
+pub const max_datagram_size = 92
 
 // Microseconds on the relay's own clock, which starts with it and never goes back.
 pub type Micros = u64
@@ -44,9 +44,15 @@ pub data Totals {
   softened: u64 = 0,  // How many steps the handle has softened.
 }
 
+// What a budgeting handle adds to a sample.
+pub data Report {
+  asked: Vector,  // The step's force, before the handle softened it.
+  totals: Totals,
+}
+
 pub type Request =
   | hello(kind: Kind, nonce: u64)  // A new nonce for each dial-in tells it from a repeat.
-  | handle(Sample, Grip)
+  | handle(Sample, Grip, Report?)
   | arm(Sample)
 
 // Says which sample a reply answers, and when.
@@ -61,11 +67,12 @@ pub table Feel | code: u8 {
   cut_out      | 4
 }
 
+// Only a budgeting handle's force has a budget, which is what its `taken` may rise to.
 pub type Reply =
   | welcome(nonce: u64, ticket: u64, time: Micros)
   | busy(nonce: u64)
   | unseated(ticket: u64)
-  | force(Stamp, Vector, Feel)
+  | force(stamp: Stamp, force: Vector, feel: Feel, budget: u64?)
   | target(Stamp, Vector)
 
 pub data Malformed {}
@@ -76,9 +83,13 @@ const hello_padding = 16
 pub fn Request.encode(self) -> List<u8> {
   match self {
     :hello(kind, nonce) => packet(kind.letter, [nonce]) + List.filled(hello_padding, u8(0))
-    :handle(sample, grip) => {
-      var bytes = sample_packet('h', sample)
-      bytes.put_be32(grip)
+    :handle(sample, grip, none) => sample_packet('h', sample) + grip.be_bytes()
+    :handle(sample, grip, some(report)) => {
+      var bytes = sample_packet('g', sample) + grip.be_bytes()
+      put_vector(edit bytes, report.asked)
+      totals = report.totals
+      for total in [totals.given, totals.taken, totals.softened] { bytes.put_be64(total) }
+
       bytes
     }
     :arm(sample) => sample_packet('a', sample)
@@ -90,7 +101,9 @@ pub fn Reply.encode(self) -> List<u8> {
     :welcome(nonce, ticket, time) => packet('W', [nonce, ticket, time])
     :busy(nonce) => packet('B', [nonce])
     :unseated(ticket) => packet('U', [ticket])
-    :force(stamp, force, feel) => stamped_packet('F', stamp, force) + [feel.code]
+    :force(stamp, force, feel, none) => stamped_packet('F', stamp, force) + [feel.code]
+    :force(stamp, force, feel, some(budget)) =>
+      stamped_packet('E', stamp, force) + [feel.code] + budget.be_bytes()
     :target(stamp, target) => stamped_packet('T', stamp, target)
   }
 }
@@ -107,11 +120,13 @@ fn packet(kind: u8, numbers: [u64], vectors: [Vector] = []) -> List<u8> {
   var bytes = copy magic.bytes
   bytes.push(kind)
   for number in numbers { bytes.put_be64(number) }
-  for value in vectors {
-    for part in [value.x, value.y, value.z] { bytes.put_be32(u32.wrap(part)) }
-  }
+  for value in vectors { put_vector(edit bytes, value) }
 
   bytes
+}
+
+fn put_vector(edit bytes: List<u8>, value: Vector) {
+  for part in [value.x, value.y, value.z] { bytes.put_be32(u32.wrap(part)) }
 }
 
 // Returns none for anything but one whole request.
@@ -133,7 +148,8 @@ fn read_request(edit input: Cursor) -> Request {
     'H' => read_hello(edit input, :handle)
     'G' => read_hello(edit input, :budgeting_handle)
     'A' => read_hello(edit input, :arm)
-    'h' => :handle(read_sample(edit input), input.be32())
+    'h' => :handle(read_sample(edit input), input.be32(), none)
+    'g' => :handle(read_sample(edit input), input.be32(), read_report(edit input))
     'a' => :arm(read_sample(edit input))
     else => fail Malformed {}
   }
@@ -150,7 +166,13 @@ fn read_reply(edit input: Cursor) -> Reply {
     'W' => :welcome(input.be64(), input.be64(), input.be64())
     'B' => :busy(input.be64())
     'U' => :unseated(input.be64())
-    'F' => :force(read_stamp(edit input), read_vector(edit input), read_feel(edit input))
+    'F' => :force(read_stamp(edit input), read_vector(edit input), read_feel(edit input), none)
+    'E' => :force(
+      read_stamp(edit input),
+      read_vector(edit input),
+      read_feel(edit input),
+      input.be64(),
+    )
     'T' => :target(read_stamp(edit input), read_vector(edit input))
     else => fail Malformed {}
   }
@@ -163,6 +185,13 @@ fn read_sample(edit input: Cursor) -> Sample {
     echo: input.be64(),
     position: read_vector(edit input),
     force: read_vector(edit input),
+  }
+}
+
+fn read_report(edit input: Cursor) -> Report {
+  Report {
+    asked: read_vector(edit input),
+    totals: Totals { given: input.be64(), taken: input.be64(), softened: input.be64() },
   }
 }
 

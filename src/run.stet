@@ -97,7 +97,7 @@ pub fn Run.receive(
     return none
   }
 
-  if answer.reply is :force(_, sent, :unchanged) {
+  if answer.reply is :force(_, sent, :unchanged, _) {
     @unchanged_forces += 1
     @force_asked += distance(sent, zero)
   }

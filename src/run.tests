@@ -20,7 +20,7 @@ test "a full backlog leaves a counted gap in the record, and forces are still so
     Request.hello(:arm, 1),
     :hello(:handle, 1),
     :arm(Sample { ..sample, force: Vector { x: 5 } }),
-    :handle(sample, 1),
+    :handle(sample, 1, none),
   ] {
     _ = run.receive(request, home, now, time, 1)
   }
@@ -28,7 +28,8 @@ test "a full backlog leaves a counted gap in the record, and forces are still so
   for sequence in 2..=5 {
     if sequence == 5 { run.mark_saved((7, 1)) }
     moved = Sample { ..sample, sequence: u64(sequence), position: Vector { x: i32(sequence) } }
-    expect run.receive(:handle(moved, 1), home, now, time, 1) is some(:force(_, _, :softened))
+    expect run.receive(:handle(moved, 1, none), home, now, time, 1)
+      is some(:force(_, _, :softened, none))
   }
 
   expect run.oldest_unsaved(9).map(((key, _)) => key) == [(7, 2), (7, 4)]

@@ -49,7 +49,7 @@ fn main() {
   pushed = Sample { ..first_sample(socket, :arm), force: Vector { x: 10_000 } }
   _ = bench.exchange(socket, :arm(pushed))
   var sample = first_sample(socket, :handle)
-  _ = bench.exchange(socket, :handle(sample, 1))
+  _ = bench.exchange(socket, :handle(sample, 1, none))
 
   for calls in disk_calls {
     strace = hold_up(relay, calls) else {
@@ -61,7 +61,8 @@ fn main() {
     for _ in 0..steps {
       position = Vector { x: sample.position.x + 1000 }
       sample = Sample { ..sample, sequence: sample.sequence + 1, position }
-      if bench.exchange(socket, :handle(sample, 1)) is not some(:force(_, _, :softened)) {
+      if bench.exchange(socket, :handle(sample, 1, none))
+          is not some(:force(_, _, :softened, none)) {
         panic("a force waited for {calls}")
       }
 

@@ -38,13 +38,13 @@ fn soften_between_hangups(relay: exec.Child, port: net.Port) {
   pushed = Sample { ..first_sample(socket, :arm), force: Vector { x: 10_000 } }
   _ = bench.exchange(socket, :arm(pushed))
   var sample = first_sample(socket, :handle)
-  _ = bench.exchange(socket, :handle(sample, 1))
+  _ = bench.exchange(socket, :handle(sample, 1, none))
 
   for step in 1..=steps {
     hang_up(relay)
     position = Vector { x: sample.position.x + 1000 }
     sample = Sample { ..sample, sequence: sample.sequence + 1, position }
-    if bench.exchange(socket, :handle(sample, 1)) is not some(:force(_, _, :softened)) {
+    if bench.exchange(socket, :handle(sample, 1, none)) is not some(:force(_, _, :softened, none)) {
       panic("no force came after a hangup")
     }
 

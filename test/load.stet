@@ -37,7 +37,7 @@ fn main() {
       for _ in 0..interventions {
         for position in [low, high] {
           sample = Sample { ..sample, sequence: sample.sequence + 1, position }
-          if bench.exchange(socket, :handle(sample, 1)) is not some(:force(_, _, _)) {
+          if bench.exchange(socket, :handle(sample, 1, none)) is not some(:force(_, _, _, none)) {
             panic("no force")
           }
         }

@@ -64,7 +64,7 @@ fn Client.report(edit self, meters: F64, newtons: F64, exchange: fn(Request) -> 
     force: along_x(newtons * 1e3),
   }
 
-  @outgoing.push_back(if @role is :handle { :handle(sample, 1) } else { :arm(sample) })
+  @outgoing.push_back(if @role is :handle { :handle(sample, 1, none) } else { :arm(sample) })
   if @outgoing.size > @delay and @outgoing.pop_front() is some(request) {
     @incoming.push_back(exchange(request))
   }
@@ -72,10 +72,10 @@ fn Client.report(edit self, meters: F64, newtons: F64, exchange: fn(Request) -> 
   if @incoming.size <= @delay { return none }
   reply = try try @incoming.pop_front()
   match reply {
-    :force(stamp, value, _) | :target(stamp, value) => {
+    :force(stamp, value, _, _) | :target(stamp, value) => {
       if stamp.ticket != @ticket or stamp.sequence <= @answered { return none }
       (@answered, @time) = (stamp.sequence, stamp.time)
-      @is_cut_out = reply is :force(_, _, :cut_out)
+      @is_cut_out = reply is :force(_, _, :cut_out, _)
       value.x
     }
     :welcome(_, _, _) | :busy(_) | :unseated(_) => fail NotSeated { role: @role }

@@ -148,7 +148,7 @@ test "a client ignores a reply that was overtaken, or is for another ticket" {
     (7, 3, true),
   ] {
     stamp = Stamp { ticket: u64(ticket), sequence: u64(sequence), time: 0 }
-    felt = client.report(0.0, 0.0, _ => Reply.force(stamp, Vector { x: 5 }, :unchanged))
+    felt = client.report(0.0, 0.0, _ => Reply.force(stamp, Vector { x: 5 }, :unchanged, none))
     expect (felt is not none) == expected
   }
 }
