@@ -25,9 +25,16 @@ pub fn Budget.ceiling(self) -> u64 {
   @totals.taken + @unspent
 }
 
+// Running totals never go back.
+pub fn Budget.can_book(self, totals: Totals) -> Bool {
+  totals.given >= @totals.given
+    and totals.taken >= @totals.taken
+    and totals.softened >= @totals.softened
+}
+
 // Enters what the totals have grown by, which covers any samples that were lost.
 pub fn Budget.book(edit self, totals: Totals, edit accounts: Accounts) {
-  require totals.given >= @totals.given, totals.taken >= @totals.taken
+  proved require @can_book(totals)
   claim @totals == totals
   claim @unspent == max(old @totals.taken + old @unspent - totals.taken, 0)
   claim accounts.tally()

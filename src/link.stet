@@ -4,8 +4,11 @@ part link_terms
 
 import net { Peer }
 import ./accounts { Accounts, is_softened_to_fit }
+import ./budget { Budget }
 import ./intervention { Intervention }
-import ./protocol { Feel, Grip, Kind, Micros, Reply, Request, Role, Sample, Stamp, disengaged }
+import ./protocol {
+  Feel, Grip, Kind, Micros, Reply, Report, Request, Role, Sample, Stamp, disengaged,
+}
 import ./seat { Seat }
 import ./tally { Tally }
 import ./target { Target }
@@ -15,6 +18,7 @@ pub data Settings {
   motion_percent: Percent,
   force_percent: Percent,
   allowance: u64,
+  reserve: u64,
   debt_limit: u64,
   stale_after: Micros,
 }
@@ -37,10 +41,14 @@ pub type Link {
   arm_seat: Seat? = none,
   handle: Handle? = none,
   arm: Arm? = none,
+  budget: Budget? = none,  // From a budgeting handle's first accepted sample.
 }
   // Each seat goes by the link's own limit.
   claim if @handle_seat is some(held) { held.stale_after == @settings.stale_after }
   claim if @arm_seat is some(held) { held.stale_after == @settings.stale_after }
+
+  // A budget never passes to a plain handle.
+  claim @budget is none or @handle_seat?.kind == Kind.budgeting_handle
 
 pub data Answer { reply: Reply, intervention: Intervention? = none }
 
@@ -52,9 +60,9 @@ pub fn Link.new(settings: Settings) -> Link {
   Link { settings, accounts: Accounts(settings.allowance) }
 }
 
-// Returns none for a sample that's a duplicate, is stale, or has a force too large to scale.
-// `new_ticket` is a random number, which is used if the request is given a seat. Only a hello's
-// sender matters, since samples go by their ticket.
+// Returns none for a sample that's a duplicate, stale or unsound, or has a force too large to
+// scale. `new_ticket` is a random number, which is used if the request is given a seat. Only a
+// hello's sender matters, since samples go by their ticket.
 pub fn Link.receive(
   edit self,
   request: Request,
@@ -90,24 +98,25 @@ pub fn Link.receive(
     :arm(sample) => is_seat_checked(old self, self, :arm, sample, now, result)
   }
 
-  // **Duplicates.** A sample that isn't fresh changes nothing, and is given no force or target.
+  // **Duplicates.** A sample that isn't fresh and sound changes nothing, and is given no force or
+  // target.
   claim match request {
     :hello(_, _) => true
-    :handle(sample, _, _) =>
-      is_fresh(old self, :handle, sample, now) or is_ignored(old self, self, result)
+    :handle(sample, _, report) =>
+      is_accepted(old self, sample, report, now) or is_ignored(old self, self, result)
     :arm(sample) => is_fresh(old self, :arm, sample, now) or is_ignored(old self, self, result)
   }
 
   // Once a handle's sample has been accepted, neither it nor an earlier one is fresh again under
   // that ticket. A seat's number never goes back, and only a hello brings a new ticket.
-  claim if request is :handle(sample, grip, _) and is_fresh(old self, :handle, sample, now) {
+  claim if request is :handle(sample, grip, report) and is_accepted(old self, sample, report, now) {
     @handle_seat is some(held)
       and held.sequence == sample.sequence
       and @handle is some(known)
       and known.position == sample.position
       and known.grip == grip
-      and known.mark == grip_mark(old self, sample, grip)
-      and known.is_cut_out == is_grip_cut_out(old self, sample, grip)
+      and known.mark == grip_mark(old self, sample, report, grip)
+      and known.is_cut_out == is_grip_cut_out(old self, sample, report, grip)
   }
 
   claim if old @handle_seat is some(before) {
@@ -142,13 +151,13 @@ pub fn Link.receive(
 
   // **Following.** And it does move for every such step that the arm is there for, unless the
   // grip is cut out or that would take it out of range.
-  claim if request is :handle(sample, grip, _) and is_fresh(old self, :handle, sample, now) {
-    @arm?.target == (followed_target(old self, sample, grip, now) else old @arm?.target)
+  claim if request is :handle(sample, grip, report) and is_accepted(old self, sample, report, now) {
+    @arm?.target == (followed_target(old self, sample, report, grip, now) else old @arm?.target)
   }
 
   // What's known of a device changes only by its own packets, apart from that target.
   claim request is :handle(_, _, _) | :hello(:handle | :budgeting_handle, _)
-    or (@handle == old @handle and @handle_seat == old @handle_seat)
+    or (@handle == old @handle and @handle_seat == old @handle_seat and @budget == old @budget)
   claim request is :arm(_) | :hello(:arm, _) or @arm_seat == old @arm_seat
   claim request is :arm(_) | :hello(:arm, _)
     or (@arm?.scaled_force == old @arm?.scaled_force and @arm?.position == old @arm?.position)
@@ -176,18 +185,20 @@ pub fn Link.receive(
 
   // **Forces.** While both devices are there, an engaged handle gets the arm's force, unless the
   // grip is cut out or the accounts can't pay for it, and then there's an intervention that says
-  // so.
-  claim if request is :handle(sample, grip, _) and is_fresh(old self, :handle, sample, now) {
+  // so. A budgeting handle gets it whole, whatever the accounts hold.
+  claim if request is :handle(sample, grip, report) and is_accepted(old self, sample, report, now) {
     result is some(answer)
       and answer.reply is :force(stamp, sent, feel, _)
       and stamp == stamp_for(sample, now)
-      and if is_grip_cut_out(old self, sample, grip) {
+      and if is_grip_cut_out(old self, sample, report, grip) {
         sent == vector.zero
           and feel == :cut_out
           and is_withholding_reported(old self, sample, now, answer.intervention)
       } else if grip != disengaged and present_arm(old self, now) is some(arm) {
-        is_paid_for(old self, self, sample, arm.scaled_force, sent)
-          and is_all_that_can_be_paid(old self, sample, arm.scaled_force, sent)
+        (report is none or sent == arm.scaled_force)
+          and (report is not none
+            or (is_paid_for(old self, self, sample, arm.scaled_force, sent)
+              and is_all_that_can_be_paid(old self, sample, arm.scaled_force, sent)))
           and is_reported(old self, sample, arm.scaled_force, sent, answer.intervention)
           and feel == if sent == arm.scaled_force { :unchanged } else { :softened }
       } else {
@@ -226,14 +237,46 @@ pub fn Link.receive(
         0
       }
 
+  // **Budgets.** Just a budgeting handle is told its budget, which is what it has taken, what was
+  // left unspent and any top-up.
+  claim if request is :handle(sample, _, report)
+      and result?.reply is some(:force(_, _, feel, offer)) {
+    match report {
+      some(made) => @budget is some(kept)
+        and kept.totals == made.totals
+        and kept.unspent == left_unspent(old self, made) + due_top_up(old self, sample, made, feel)
+        and offer is some(offered)
+        and offered == made.totals.taken + kept.unspent
+      none => offer is none
+    }
+  }
+
+  // **Nothing is offered twice.** Whatever an offer adds to the last under its ticket, and to what
+  // the hand has taken, is delivered then and there, and not on credit.
+  claim if request is :handle(_, _, some(report))
+      and result?.reply is some(:force(_, _, _, some(offered))) {
+    is_newly_paid(old self, self, offered - max(last_offer(old self), report.totals.taken))
+  }
+
+  // **Exact reports.** The accounts grow by just what the totals have, since the last sample that
+  // was accepted.
+  claim if request is :handle(sample, _, some(report))
+      and is_accepted(old self, sample, report, now) {
+    is_growth_booked(old self, self, report)
+  }
+
   // Nothing refills the allowance, or changes a scale.
   claim @accounts.allowance == old @accounts.allowance and @settings == old @settings
 
-  // **Energy.** The accounts hold the work in each accepted sample and the cost of each force
-  // that's sent, and nothing else.
+  // **Energy.** The accounts hold the work in each accepted sample, the cost of each force that's
+  // sent to a plain handle and each top-up of a budget, and nothing else.
   claim match (request, result?.reply) {
-    (:handle(sample, _, _), some(:force(_, sent, _, _))) => @accounts.tally()
-      == with_handle_report(old self, sample).with_force(work_over_step(old self, sample, sent))
+    (:handle(sample, _, none), some(:force(_, sent, _, _))) => @accounts.tally()
+      == with_handle_report(old self, sample, none)
+        .with_force(work_over_step(old self, sample, sent))
+    (:handle(sample, _, some(report)), some(:force(_, _, feel, _))) => @accounts.tally()
+      == with_handle_report(old self, sample, report)
+        .with_charge(due_top_up(old self, sample, report, feel))
     (:arm(sample), some(:target(_, _))) => @accounts.tally() == with_arm_report(old self, sample)
     else => @accounts == old @accounts
   }
@@ -242,10 +285,10 @@ pub fn Link.receive(
     :hello(kind, nonce) => Answer { reply: @greet(kind, nonce, sender, now, new_ticket) }
     :handle(sample, grip, report) => {
       if not @is_seated(:handle, sample.ticket, now) { return unseated(sample) }
-      if @handle_seat?.kind != Kind.handle or report is not none { return none }
+      if not @is_sound(sample, report) { return none }
       last_sequence = @handle_seat?.sequence else 0
       stamp = try @accept(:handle, sample, now)
-      @follow_handle(sample, grip, sample.sequence - last_sequence, stamp)
+      @follow_handle(sample, grip, report, sample.sequence - last_sequence, stamp)
     }
     :arm(sample) => {
       if not @is_seated(:arm, sample.ticket, now) { return unseated(sample) }
@@ -257,16 +300,18 @@ pub fn Link.receive(
 
 fn unseated(sample: Sample) -> Answer { Answer { reply: :unseated(sample.ticket) } }
 
-fn no_force(stamp: Stamp, why: Feel) -> Answer {
-  Answer { reply: :force(stamp, vector.zero, why, none) }
+fn Link.force_answer(self, stamp: Stamp, force: Vector, feel: Feel) -> Answer {
+  Answer { reply: :force(stamp, force, feel, @budget?.ceiling()) }
 }
 
+fn Link.no_force(self, stamp: Stamp, why: Feel) -> Answer { @force_answer(stamp, vector.zero, why) }
+
 // A grip that's cut out gets none of the arm's force, even if it's free.
-fn withhold(stamp: Stamp, asked: Vector, cost: Energy) -> Answer {
-  if asked == vector.zero { return no_force(stamp, :cut_out) }
+fn Link.withhold(self, stamp: Stamp, asked: Vector, cost: Energy) -> Answer {
+  if asked == vector.zero { return @no_force(stamp, :cut_out) }
 
   intervention = Intervention { sequence: stamp.sequence, asked, sent: vector.zero, withheld: cost }
-  Answer { ..no_force(stamp, :cut_out), intervention }
+  Answer { ..@no_force(stamp, :cut_out), intervention }
 }
 
 // The seat, if a device holds it now.
@@ -279,6 +324,14 @@ pub fn Link.seat(self, role: Role, now: Micros) -> Seat? {
 
 fn Link.is_seated(self, role: Role, ticket: u64, now: Micros) -> Bool {
   @seat(role, now) is some(held) and held.ticket == ticket
+}
+
+// Whether a sample is of the kind that its handle dialed in to send, and its report could be true.
+fn Link.is_sound(self, sample: Sample, report: Report?) -> Bool {
+  made = report else return @handle_seat?.kind == Kind.handle
+  @handle_seat?.kind == Kind.budgeting_handle
+    and not sample.force.exceeds(made.asked)
+    and (@budget?.can_book(made.totals) else true)
 }
 
 fn Link.greet(
@@ -294,10 +347,11 @@ fn Link.greet(
     return if is_repeat { :welcome(nonce, held.ticket, now) } else { :busy(nonce) }
   }
 
-  // A device may have moved anywhere while it was away, so its next sample is a new start.
+  // A device may have moved anywhere while it was away, so its next sample is a new start. Its
+  // unspent budget isn't refunded, since it may have spent that too.
   given = Seat(kind, nonce, sender, new_ticket, now, @settings.stale_after)
   match kind.role {
-    :handle => (@handle_seat, @handle) = (given, none)
+    :handle => (@handle_seat, @handle, @budget) = (given, none, none)
     :arm => (@arm_seat, @arm) = (given, none)
   }
 
@@ -313,17 +367,31 @@ fn Link.accept(edit self, role: Role, sample: Sample, now: Micros) -> Stamp? {
 }
 
 // `steps` is how many samples the handle has made since the last one that was accepted.
-fn Link.follow_handle(edit self, sample: Sample, grip: Grip, steps: u64, stamp: Stamp) -> Answer {
+fn Link.follow_handle(
+  edit self,
+  sample: Sample,
+  grip: Grip,
+  report: Report?,
+  steps: u64,
+  stamp: Stamp,
+) -> Answer {
   (from, to) = (@handle?.position else sample.position, sample.position)
 
   // Forces reach the handle late, so only its own report says what it really took or gave.
-  @accounts.book(:handle, work(sample.force, from, to))
+  match report {
+    some(made) => {
+      var booked = @budget else Budget(made.totals)
+      booked.book(made.totals, edit @accounts)
+      @budget = booked
+    }
+    none => @accounts.book(:handle, work(sample.force, from, to))
+  }
 
   is_same_grip = @handle?.grip == grip
   is_cut_out = @track_grip(to, grip)
-  if grip == disengaged { return no_force(stamp, :disengaged) }
+  if grip == disengaged { return @no_force(stamp, :disengaged) }
 
-  without_arm = no_force(stamp, if is_cut_out { :cut_out } else { :no_arm })
+  without_arm = @no_force(stamp, if is_cut_out { :cut_out } else { :no_arm })
   if @seat(:arm, stamp.time) is none { return without_arm }
   edit arm = @arm else return without_arm
 
@@ -331,21 +399,24 @@ fn Link.follow_handle(edit self, sample: Sample, grip: Grip, steps: u64, stamp: 
   start = vector.start_of_last_step(from, to, steps)
   asked = arm.scaled_force
   if is_cut_out {
-    return withhold(stamp, asked, max(work(asked, start, to), 0))
+    return @withhold(stamp, asked, max(work(asked, start, to), 0))
   }
 
   if is_same_grip and arm.target.moved(from, to, @settings.motion_percent) is some(moved) {
     arm.target = moved
   }
 
-  sent = @accounts.pay_for(asked, start, to)
-  if sent == asked {
-    return Answer { reply: :force(stamp, sent, :unchanged, none) }
+  if edit @budget is some(held) {
+    held.top_up(@settings.reserve, edit @accounts)
+    return @force_answer(stamp, asked, :unchanged)
   }
+
+  sent = @accounts.pay_for(asked, start, to)
+  if sent == asked { return @force_answer(stamp, sent, :unchanged) }
 
   withheld = work(asked, start, to) - work(sent, start, to)
   Answer {
-    reply: :force(stamp, sent, :softened, none),
+    ..@force_answer(stamp, sent, :softened),
     intervention: Intervention { sequence: sample.sequence, asked, sent, withheld },
   }
 }

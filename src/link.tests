@@ -8,6 +8,7 @@ const plain = Settings {
   motion_percent: 100,
   force_percent: 100,
   allowance: 1000,
+  reserve: 600,
   debt_limit: 250_000_000,
   stale_after: 1000,
 }

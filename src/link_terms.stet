@@ -11,9 +11,20 @@ spec fn held_seat(link: Link, role: Role, now: Micros) -> Seat? {
 spec fn is_fresh(link: Link, role: Role, sample: Sample, now: Micros) -> Bool {
   held = held_seat(link, role, now) else return false
   held.ticket == sample.ticket
-    and held.kind is not :budgeting_handle
     and sample.sequence > held.sequence
     and now - link.settings.stale_after <= sample.echo <= now
+}
+
+// A handle's sample has to be sound as well as fresh.
+spec fn is_accepted(link: Link, sample: Sample, report: Report?, now: Micros) -> Bool {
+  if not is_fresh(link, :handle, sample, now) { return false }
+  made = report else return link.handle_seat?.kind == Kind.handle
+  before = last_totals(link, made)
+  link.handle_seat?.kind == Kind.budgeting_handle
+    and sample.force.is_within(made.asked)
+    and before.given <= made.totals.given
+    and before.taken <= made.totals.taken
+    and before.softened <= made.totals.softened
 }
 
 // An arm is there from its first sample until its seat lapses.
@@ -37,7 +48,7 @@ spec fn is_newly_seated(
     and held.ticket == ticket
     and held.sequence == 0
     and held.heard_at == now
-    and if kind is :arm { link.arm is none } else { link.handle is none }
+    and if kind is :arm { link.arm is none } else { link.handle is none and link.budget is none }
 }
 
 spec fn is_seat_checked(
@@ -67,15 +78,15 @@ spec fn continued_grip(link: Link, grip: Grip) -> Handle? {
 }
 
 // The handle's debt once the grip's first sample was booked.
-spec fn grip_mark(link: Link, sample: Sample, grip: Grip) -> Int {
-  last = continued_grip(link, grip) else return with_handle_report(link, sample).handle_debt
+spec fn grip_mark(link: Link, sample: Sample, report: Report?, grip: Grip) -> Int {
+  last = continued_grip(link, grip) else return with_handle_report(link, sample, report).handle_debt
   last.mark
 }
 
-spec fn is_grip_cut_out(link: Link, sample: Sample, grip: Grip) -> Bool {
+spec fn is_grip_cut_out(link: Link, sample: Sample, report: Report?, grip: Grip) -> Bool {
   last = continued_grip(link, grip) else return false
   last.is_cut_out
-    or with_handle_report(link, sample).handle_debt > last.mark + link.settings.debt_limit
+    or with_handle_report(link, sample, report).handle_debt > last.mark + link.settings.debt_limit
 }
 
 // Whether the hand is sent no force, and the arm's target stays put.
@@ -85,10 +96,16 @@ spec fn is_inert(before: Link, after: Link, answer: Answer?) -> Bool {
 }
 
 // Where a step of the handle takes the target, if it's one that the arm should follow.
-spec fn followed_target(link: Link, sample: Sample, grip: Grip, now: Micros) -> Target? {
+spec fn followed_target(
+  link: Link,
+  sample: Sample,
+  report: Report?,
+  grip: Grip,
+  now: Micros,
+) -> Target? {
   last = continued_grip(link, grip) else return none
   arm = present_arm(link, now) else return none
-  if is_grip_cut_out(link, sample, grip) { return none }
+  if is_grip_cut_out(link, sample, report, grip) { return none }
   arm.target.moved(last.position, sample.position, link.settings.motion_percent)
 }
 
@@ -105,8 +122,16 @@ spec fn last_position(link: Link, sample: Sample) -> Vector {
   link.handle?.position else sample.position
 }
 
-// A report covers all the motion since then.
-spec fn with_handle_report(link: Link, sample: Sample) -> Tally {
+// A plain handle's report covers all the motion since then, and a budgeting one's all the growth.
+spec fn with_handle_report(link: Link, sample: Sample, report: Report?) -> Tally {
+  if report is some(made) {
+    before = last_totals(link, made)
+    overdraft = max(made.totals.taken - before.taken - unspent_in(link), 0)
+    return link.accounts.tally()
+      .with_charge(overdraft)
+      .with_report(:handle, before.given - made.totals.given)
+  }
+
   taken = work(sample.force, last_position(link, sample), sample.position)
   link.accounts.tally().with_report(:handle, taken)
 }
@@ -148,7 +173,7 @@ spec fn is_paid_for(
 
 // The balance here is worked out from the reports alone, and not from what the code left of it.
 spec fn is_all_that_can_be_paid(link: Link, sample: Sample, asked: Vector, sent: Vector) -> Bool {
-  balance = with_handle_report(link, sample).spendable()
+  balance = with_handle_report(link, sample, none).spendable()
   if work_over_step(link, sample, asked) <= balance { return sent == asked }
   is_softened_to_fit(asked, sent, step_start(link, sample), sample.position, balance)
 }
@@ -184,4 +209,44 @@ spec fn is_withholding_reported(
     and made.sent == vector.zero
     and made.sequence == sample.sequence
     and made.withheld == max(work_over_step(link, sample, asked), 0)
+}
+
+// ## Budgets
+
+// A ticket's first accepted sample has no growth.
+spec fn last_totals(link: Link, report: Report) -> protocol.Totals {
+  link.budget?.totals else report.totals
+}
+
+spec fn unspent_in(link: Link) -> Int { link.budget?.unspent else 0 }
+
+spec fn last_offer(link: Link) -> Int { (link.budget?.totals.taken else 0) + unspent_in(link) }
+
+spec fn left_unspent(link: Link, report: Report) -> Int {
+  max(unspent_in(link) - (report.totals.taken - last_totals(link, report).taken), 0)
+}
+
+spec fn due_top_up(link: Link, sample: Sample, report: Report, feel: Feel) -> Int {
+  if feel is not :unchanged { return 0 }
+  limit = min(Int(link.settings.reserve), u64.max_value() - report.totals.taken)
+  balance = with_handle_report(link, sample, report).spendable()
+  max(min(limit - left_unspent(link, report), balance), 0)
+}
+
+spec fn is_newly_paid(before: Link, after: Link, added: Int) -> Bool {
+  added == 0
+    or (0 < added <= after.accounts.to_handle - before.accounts.to_handle
+      and after.accounts.owed() == 0)
+}
+
+// What the handle has been charged, whether that's paid or owed, apart from its unspent budget.
+spec fn spent_by_handle(link: Link) -> Int {
+  link.accounts.to_handle + link.accounts.owed_for_handle - unspent_in(link)
+}
+
+spec fn is_growth_booked(before: Link, after: Link, report: Report) -> Bool {
+  last = last_totals(before, report)
+  after.accounts.from_handle - before.accounts.from_handle == report.totals.given - last.given
+    and spent_by_handle(after) - spent_by_handle(before) == report.totals.taken - last.taken
+    and after.accounts.prepaid == before.accounts.prepaid
 }

@@ -27,6 +27,7 @@ data Options is cli.Cli {
   motion_percent: Percent = 100,  // how far the arm moves, for each 100 that the handle does
   force_percent: Percent = 100,   // the force on the handle, for each 100 on the arm
   allowance: u64 = 2_000_000,     // the energy to start with, in nanojoules
+  reserve: u64 = 50_000_000,      // how much unspent budget a handle may hold, in nanojoules
   debt_limit: u64 = 250_000_000,  // how much the handle's debt may grow in a grip, in nanojoules
   stale_after: Timeout = 500ms,   // how old a packet may be, and how long a device may be silent
 }
@@ -34,12 +35,13 @@ data Options is cli.Cli {
 fn Options.settings(self) -> link.Settings {
   claim result.motion_percent == @motion_percent and result.force_percent == @force_percent
   claim result.allowance == @allowance and result.stale_after == @stale_after.micros()
-  claim result.debt_limit == @debt_limit
+  claim result.debt_limit == @debt_limit and result.reserve == @reserve
 
   link.Settings {
     motion_percent: @motion_percent,
     force_percent: @force_percent,
     allowance: @allowance,
+    reserve: @reserve,
     debt_limit: @debt_limit,
     stale_after: Micros(@stale_after.micros()),
   }

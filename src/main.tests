@@ -4,7 +4,7 @@ import time
 import server/scenarios {
   checkpoint, power_loss, send_sigterm, set_disk_fault, start, udp_connect_to, wait, write_bytes,
 }
-import ./protocol { Feel, Grip, Kind, Reply, Request, Role, Sample }
+import ./protocol { Feel, Grip, Kind, Reply, Report, Request, Role, Sample, Totals }
 import ./vector { Vector, zero }
 
 with scenarios
@@ -517,5 +517,124 @@ test "with no options, a grip's debt may grow by a quarter of a joule" {
     // The allowance pays for the first 2 mJ.
     expect handle.feel(252_000, 1000) == (0, :no_arm)
     expect handle.feel(252_001, 1) == (0, :cut_out)
+  })
+}
+
+// ## Budgets
+
+// Gives the scenario a budgeting handle that has sent its first sample, and an arm. Both are at 0,
+// with the arm pushing back by 500 mN.
+fn with_budget(scenario: fn(edit Device, edit Device)) {
+  with_options("--stale-after 10s --allowance 1000 --reserve 600 --debt-limit 1000", () => {
+    var arm = Device(:arm), handle = Device(:budgeting_handle)
+    _ = arm.report(0, -500)
+    expect handle.spend(0, 0, (0, 0, 0)) == (-500, :unchanged, 600)
+    scenario(edit handle, edit arm)
+  })
+}
+
+// The totals are given, taken and softened.
+fn Device.budgeting_request(
+  edit self,
+  x: i32,
+  force: i32,
+  totals: (u64, u64, u64),
+  asked: i32? = none,
+) -> Request {
+  :handle(sample, grip, _) = @request(x, force) else panic("that isn't a handle")
+  (given, taken, softened) = totals
+  :handle(sample, grip, Report {
+    asked: Vector { x: asked else force },
+    totals: Totals { given, taken, softened },
+  })
+}
+
+// Like `feel`, for a budgeting handle, and also returns its budget.
+fn Device.spend(
+  edit self,
+  x: i32,
+  force: i32,
+  totals: (u64, u64, u64),
+  asked: i32? = none,
+) -> (i32, Feel, u64) {
+  some(:force(stamp, sent, feel, some(budget))) =
+    send("handle", @budgeting_request(x, force, totals, asked)) else panic("no budget")
+  expect stamp.sequence == @sequence
+  @time = stamp.time
+  (sent.x, feel, budget)
+}
+
+// Takes the whole allowance. Three samples are lost, and the last is softened.
+fn Device.spend_everything(edit self) {
+  expect @spend(-1, -500, (0, 500, 0)) == (-500, :unchanged, 1000)
+  @sequence += 3
+  expect @spend(-5, -100, (0, 1000, 3), asked: -500) == (-500, :unchanged, 1000)
+}
+
+test "a budget is paid for as it's granted, and topped up as far as the balance goes" {
+  with_budget((handle, arm) => {
+    expect_status(["to_handle_nj 600", "balance_nj 400"])
+    expect send("handle", :hello(:handle, 1)) == :busy(1)
+
+    expect handle.spend(-1, -500, (0, 500, 0)) == (-500, :unchanged, 1000)
+    expect arm.report(0, -500) == -1
+    expect_status(["balance_nj 0"])
+  })
+}
+
+test "an unsound sample is ignored, and doesn't use up its number" {
+  with_budget((handle, _) => {
+    handle.spend_everything()
+    before = ask("status")
+    for attempt in 0..3 {
+      request = match attempt {
+        0 => handle.budgeting_request(-3, -500, (0, 999, 3))
+        1 => handle.budgeting_request(-3, -501, (0, 1000, 3), asked: -500)
+        else => handle.request(-3, -500)
+      }
+
+      expect send("handle", request) is none
+      handle.sequence = 6
+    }
+
+    expect ask("status").filter(line => not before.has(line)) == ["ignored_samples 3"]
+    expect handle.spend(-3, -500, (1000, 1000, 3)) == (-500, :unchanged, 1600)
+    expect_status(["balance_nj 400"])
+  })
+}
+
+test "what's taken and given back in lost samples cuts nothing out" {
+  with_budget((handle, _) => {
+    handle.spend_everything()
+    handle.sequence = 11
+    expect handle.spend(-5, 0, (1300, 2200, 3)) == (-500, :unchanged, 2300)
+    expect_status(["owed_nj 0", "cut_outs 0"])
+  })
+}
+
+test "a budget outlasts a grip, and lapses with its ticket" {
+  with_budget((handle, arm) => {
+    handle.grip = protocol.disengaged
+    expect handle.spend(-1, -500, (0, 500, 0)) == (0, :disengaged, 600)
+    expect_status(["balance_nj 400"])
+
+    for _ in 0..3 {
+      wait(4s)
+      _ = arm.report(0, -500)
+    }
+
+    expect_status(["handle absent", "balance_nj 400"])
+    handle = Device(:budgeting_handle)
+    expect handle.spend(0, 0, (7000, 5000, 9)) == (-500, :unchanged, 5400)
+    expect_status(["from_handle_nj 0", "to_handle_nj 1000"])
+  })
+}
+
+test "with no options, the reserve is 50 mJ" {
+  with_options("--stale-after 10s --allowance 60000000", () => {
+    var arm = Device(:arm), handle = Device(:budgeting_handle)
+    expect handle.spend(0, 0, (0, 0, 0)) == (0, :no_arm, 0)
+    _ = arm.report(0)
+    expect handle.spend(0, 0, (0, 0, 0)) == (0, :unchanged, 50_000_000)
   })
 }

@@ -9,6 +9,7 @@ test "a full backlog leaves a counted gap in the record, and forces are still so
     motion_percent: 100,
     force_percent: 100,
     allowance: 0,
+    reserve: 0,
     debt_limit: 0,
     stale_after: 9,
   }

@@ -78,6 +78,17 @@ fn dim(part: i32, gain: Gain) -> i32 {
   i32(Int(part) * gain / full_gain)
 }
 
+// Whether any part is stronger than the original's, or points the other way.
+pub fn Vector.exceeds(self, original: Vector) -> Bool {
+  claim result == not @is_within(original)
+
+  part_exceeds(@x, original.x) or part_exceeds(@y, original.y) or part_exceeds(@z, original.z)
+}
+
+fn part_exceeds(part: i32, original: i32) -> Bool {
+  (part > 0 and part > original) or (part < 0 and part < original)
+}
+
 // ## Terms for claims
 
 // Whether each part is that fraction of the same part of the original, rounded toward zero.

@@ -10,6 +10,7 @@ test "the bench says once that it's cut out, and only if it is" with Console = F
     motion_percent: 100,
     force_percent: 100,
     allowance: 2_000_000,
+    reserve: 50_000_000,
     debt_limit: 250_000_000,
     stale_after: 500_000,
   })

@@ -8,6 +8,7 @@ import /src/vector { Percent }
 
 const home = net.fake_sender([127, 0, 0, 1], 1)
 const usual_allowance: u64 = 2_000_000
+const usual_reserve: u64 = 50_000_000
 const usual_debt_limit: u64 = 250_000_000
 
 data Outcome { shake: F64, mean_force: F64, interventions: Int, cut_outs: Int }
@@ -41,6 +42,7 @@ fn press_wall(
     motion_percent: scales.motion,
     force_percent: scales.force,
     allowance,
+    reserve: usual_reserve,
     debt_limit: usual_debt_limit,
     stale_after: 500_000,
   })
