@@ -1,8 +1,8 @@
-// A force that the relay softened or cut out, and how much feel that cost.
+// A force that was softened or cut out, and how much feel that cost.
 import ./vector { Energy, Vector }
 
 pub data Intervention {
-  sequence: u64,  // Of the handle's sample that it answered.
+  sequence: u64,  // Of the handle's sample that it answered, or that reported it.
   asked: Vector,  // The arm's force, at the handle's scale.
   sent: Vector,
   withheld: Energy,  // How much less work the force does over the handle's step, or 0 if free.

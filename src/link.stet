@@ -37,6 +37,7 @@ pub type Link {
   pub readonly settings: Settings,
   pub readonly accounts: Accounts,
   pub readonly cut_outs: Int = 0,
+  pub readonly unreported: i128 = 0,  // Steps that a handle softened in samples that were lost.
   handle_seat: Seat? = none,
   arm_seat: Seat? = none,
   handle: Handle? = none,
@@ -50,12 +51,17 @@ pub type Link {
   // A budget never passes to a plain handle.
   claim @budget is none or @handle_seat?.kind == Kind.budgeting_handle
 
-pub data Answer { reply: Reply, intervention: Intervention? = none }
+pub data Answer {
+  reply: Reply,
+  by_handle: Intervention? = none,  // In the step that a sample reports.
+  by_relay: Intervention? = none,   // In the reply's force.
+}
 
 pub fn Link.new(settings: Settings) -> Link {
   claim result.settings == settings
   claim result.accounts.tally() == Tally { allowance: settings.allowance }
   claim result.handle_seat is none and result.arm_seat is none and result.cut_outs == 0
+  claim result.unreported == 0
 
   Link { settings, accounts: Accounts(settings.allowance) }
 }
@@ -193,24 +199,24 @@ pub fn Link.receive(
       and if is_grip_cut_out(old self, sample, report, grip) {
         sent == vector.zero
           and feel == :cut_out
-          and is_withholding_reported(old self, sample, now, answer.intervention)
+          and is_withholding_reported(old self, sample, now, answer.by_relay)
       } else if grip != disengaged and present_arm(old self, now) is some(arm) {
         (report is none or sent == arm.scaled_force)
           and (report is not none
             or (is_paid_for(old self, self, sample, arm.scaled_force, sent)
               and is_all_that_can_be_paid(old self, sample, arm.scaled_force, sent)))
-          and is_reported(old self, sample, arm.scaled_force, sent, answer.intervention)
+          and is_reported(old self, sample, arm.scaled_force, sent, answer.by_relay)
           and feel == if sent == arm.scaled_force { :unchanged } else { :softened }
       } else {
         sent == vector.zero
-          and answer.intervention is none
+          and answer.by_relay is none
           and feel == if grip == disengaged { :disengaged } else { :no_arm }
       }
   }
 
   claim if result?.reply is some(:force(_, _, _, _)) { request is :handle(_, _, _) }
   claim result?.reply is some(:force(_, _, :cut_out, _))
-    or (result?.intervention is not none) == (result?.reply is some(:force(_, _, :softened, _)))
+    or (result?.by_relay is not none) == (result?.reply is some(:force(_, _, :softened, _)))
 
   // **No runaway.** A hand whose debt is past the limit gets no force and moves no arm, and nor
   // does one that was cut out, until it grips or dials in again.
@@ -265,6 +271,16 @@ pub fn Link.receive(
     is_growth_booked(old self, self, report)
   }
 
+  // **A handle's softening.** An accepted sample whose force isn't what was asked is an
+  // intervention, whatever its reply. The rest of the growth in `softened` is unreported.
+  claim if request is :handle(sample, _, some(report))
+      and is_accepted(old self, sample, report, now) {
+    is_softening_reported(old self, sample, report, result?.by_handle)
+      and is_softening_counted(old self, self, report, result?.by_handle)
+  } else {
+    result?.by_handle is none and @unreported == old @unreported
+  }
+
   // Nothing refills the allowance, or changes a scale.
   claim @accounts.allowance == old @accounts.allowance and @settings == old @settings
 
@@ -311,7 +327,7 @@ fn Link.withhold(self, stamp: Stamp, asked: Vector, cost: Energy) -> Answer {
   if asked == vector.zero { return @no_force(stamp, :cut_out) }
 
   intervention = Intervention { sequence: stamp.sequence, asked, sent: vector.zero, withheld: cost }
-  Answer { ..@no_force(stamp, :cut_out), intervention }
+  Answer { ..@no_force(stamp, :cut_out), by_relay: intervention }
 }
 
 // The seat, if a device holds it now.
@@ -320,6 +336,11 @@ pub fn Link.seat(self, role: Role, now: Micros) -> Seat? {
 
   held = try if role is :handle { @handle_seat } else { @arm_seat }
   if held.is_held(now) { held } else { none }
+}
+
+// What a budgeting handle may still take, which lapses with its seat.
+pub fn Link.unspent(self, now: Micros) -> u64 {
+  if @seat(:handle, now) is none { 0 } else { @budget?.unspent else 0 }
 }
 
 fn Link.is_seated(self, role: Role, ticket: u64, now: Micros) -> Bool {
@@ -377,16 +398,42 @@ fn Link.follow_handle(
 ) -> Answer {
   (from, to) = (@handle?.position else sample.position, sample.position)
 
+  // A force lasts until the next sample, however many were lost before this one.
+  start = vector.start_of_last_step(from, to, steps)
+
   // Forces reach the handle late, so only its own report says what it really took or gave.
+  var by_handle: Intervention? = none
   match report {
-    some(made) => {
-      var booked = @budget else Budget(made.totals)
-      booked.book(made.totals, edit @accounts)
-      @budget = booked
-    }
+    some(made) => by_handle = @book_report(sample, made, start)
     none => @accounts.book(:handle, work(sample.force, from, to))
   }
 
+  Answer { ..@answer_step(from, start, to, grip, stamp), by_handle }
+}
+
+// Books a budgeting handle's totals, and returns its intervention in the step from `start`, if any.
+fn Link.book_report(edit self, sample: Sample, report: Report, start: Vector) -> Intervention? {
+  (asked, sent, to) = (report.asked, sample.force, sample.position)
+  var booked = @budget else Budget(report.totals)
+  softened = i128(report.totals.softened) - booked.totals.softened
+  @unreported += if sent == asked { softened } else { max(softened - 1, 0) }
+  booked.book(report.totals, edit @accounts)
+  @budget = booked
+
+  if sent == asked { return none }
+  withheld = max(work(asked, start, to) - work(sent, start, to), 0)
+  Intervention { sequence: sample.sequence, asked, sent, withheld }
+}
+
+// Answers a motion that has been booked. Its last step began at `start`.
+fn Link.answer_step(
+  edit self,
+  from: Vector,
+  start: Vector,
+  to: Vector,
+  grip: Grip,
+  stamp: Stamp,
+) -> Answer {
   is_same_grip = @handle?.grip == grip
   is_cut_out = @track_grip(to, grip)
   if grip == disengaged { return @no_force(stamp, :disengaged) }
@@ -395,8 +442,6 @@ fn Link.follow_handle(
   if @seat(:arm, stamp.time) is none { return without_arm }
   edit arm = @arm else return without_arm
 
-  // A force lasts until the next sample, however many were lost before this one.
-  start = vector.start_of_last_step(from, to, steps)
   asked = arm.scaled_force
   if is_cut_out {
     return @withhold(stamp, asked, max(work(asked, start, to), 0))
@@ -417,7 +462,7 @@ fn Link.follow_handle(
   withheld = work(asked, start, to) - work(sent, start, to)
   Answer {
     ..@force_answer(stamp, sent, :softened),
-    intervention: Intervention { sequence: sample.sequence, asked, sent, withheld },
+    by_relay: Intervention { sequence: stamp.sequence, asked, sent, withheld },
   }
 }
 

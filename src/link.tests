@@ -271,7 +271,7 @@ test "a softened force comes with what was asked, what was sent and the energy w
   var bench = Bench()
   _ = bench.target(force: 400)
   bench.move_through([0])
-  expect bench.link.receive(bench.motion(10), home, 0, 99)?.intervention
+  expect bench.link.receive(bench.motion(10), home, 0, 99)?.by_relay
     == Intervention { sequence: 2, asked: along_x(400), sent: along_x(100), withheld: 3000 }
 }
 
@@ -282,15 +282,15 @@ test "a cut-out records each force that it withholds, scaled and priced over one
 
   // This force scales to zero.
   _ = bench.target(force: 1)
-  expect bench.link.receive(bench.motion(10), home, 0, 99)?.intervention is none
+  expect bench.link.receive(bench.motion(10), home, 0, 99)?.by_relay is none
 
   _ = bench.target(force: 400)
   _lost = bench.motion(20)
-  expect bench.link.receive(bench.motion(30), home, 0, 99)?.intervention
+  expect bench.link.receive(bench.motion(30), home, 0, 99)?.by_relay
     == Intervention { sequence: 5, asked: along_x(200), sent: vector.zero, withheld: 2000 }
 
   bench.outwait(waiting => waiting.move_through([30]))
-  expect bench.link.receive(bench.motion(40), home, bench.now, 99)?.intervention is none
+  expect bench.link.receive(bench.motion(40), home, bench.now, 99)?.by_relay is none
   expect bench.force(40) == (0, :cut_out)
 }
 

@@ -250,3 +250,30 @@ spec fn is_growth_booked(before: Link, after: Link, report: Report) -> Bool {
     and spent_by_handle(after) - spent_by_handle(before) == report.totals.taken - last.taken
     and after.accounts.prepaid == before.accounts.prepaid
 }
+
+spec fn is_softening_reported(
+  link: Link,
+  sample: Sample,
+  report: Report,
+  intervention: Intervention?,
+) -> Bool {
+  made = intervention else return sample.force == report.asked
+  withheld = work_over_step(link, sample, report.asked) - work_over_step(link, sample, sample.force)
+  sample.force != report.asked
+    and made.asked == report.asked
+    and made.sent == sample.force
+    and made.sequence == sample.sequence
+    and made.withheld == max(withheld, 0)
+}
+
+// Each step that the total grew by is counted once.
+spec fn is_softening_counted(
+  before: Link,
+  after: Link,
+  report: Report,
+  intervention: Intervention?,
+) -> Bool {
+  growth = report.totals.softened - last_totals(before, report).softened
+  recorded = if intervention is none { 0 } else { 1 }
+  recorded + after.unreported - before.unreported == max(growth, recorded)
+}

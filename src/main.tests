@@ -353,7 +353,7 @@ test "the console shows the accounts, and what each intervention cost" {
       == "run 1, handle present, arm present, allowance_nj 1000, from_handle_nj 400, to_arm_nj 0, "
         + "from_arm_nj 0, to_handle_nj 1400, balance_nj 0, owed_nj 0, owed_for_handle_nj 0, "
         + "cut_outs 0, ignored_samples 1, unchanged_forces 2, interventions 1, "
-        + "feel_lost_percent 21.67, unsaved 0, unrecorded 0"
+        + "feel_lost_percent 21.67, unsaved 0, unrecorded 0, unreported 0, unspent_nj 0"
 
     [header, row] = ask("records")[..] else panic("there should be one record")
     expect row.starts_with("1,1,") and row.ends_with("Z,3,400,0,0,140,0,0,260.0,65.00,2600,relay")
@@ -573,18 +573,51 @@ fn Device.spend_everything(edit self) {
 
 test "a budget is paid for as it's granted, and topped up as far as the balance goes" {
   with_budget((handle, arm) => {
-    expect_status(["to_handle_nj 600", "balance_nj 400"])
+    expect_status(["to_handle_nj 600", "balance_nj 400", "unspent_nj 600"])
     expect send("handle", :hello(:handle, 1)) == :busy(1)
 
     expect handle.spend(-1, -500, (0, 500, 0)) == (-500, :unchanged, 1000)
     expect arm.report(0, -500) == -1
-    expect_status(["balance_nj 0"])
+    expect_status(["balance_nj 0", "unspent_nj 500"])
+  })
+}
+
+test "a step that the handle softened is recorded, and those in lost samples are counted" {
+  with_budget((handle, arm) => {
+    handle.spend_everything()
+    expect arm.report(0, -500) == -5
+    expect_status(["owed_nj 0", "unreported 2", "unchanged_forces 2", "feel_lost_percent 26.67"])
+    expect saved_rows() == ["6,-500,0,0,-100,0,0,400.0,80.00,400,handle"]
+  })
+}
+
+test "a handle that overspends is cut out, and the relay's row follows the handle's" {
+  with_budget((handle, arm) => {
+    handle.spend_everything()
+    expect handle.spend(-9, -300, (0, 2200, 4), asked: -500) == (0, :cut_out, 2200)
+    expect arm.report(0, -500) == -5
+    expect_status(["owed_for_handle_nj 1200", "unreported 2"])
+    expect saved_rows()[1..]
+      == ["7,-500,0,0,-300,0,0,200.0,40.00,800,handle", "7,-500,0,0,0,0,0,500.0,100.00,2000,relay"]
+  })
+}
+
+test "a handle's softening is recorded whatever the reply, and never withholds less than nothing" {
+  with_relay(() => {
+    var handle = Device(:budgeting_handle)
+    expect handle.spend(7, 30, (0, 0, 5), asked: 40) == (0, :no_arm, 0)
+    handle.grip = protocol.disengaged
+    expect handle.spend(6, 20, (20, 0, 5), asked: 40) == (0, :disengaged, 0)
+    expect saved_rows()
+      == ["1,40,0,0,30,0,0,10.0,25.00,0,handle", "2,40,0,0,20,0,0,20.0,50.00,0,handle"]
+    expect_status(["unreported 0"])
   })
 }
 
 test "an unsound sample is ignored, and doesn't use up its number" {
   with_budget((handle, _) => {
     handle.spend_everything()
+    wait(200ms)  // Its intervention is saved, which changes the status too.
     before = ask("status")
     for attempt in 0..3 {
       request = match attempt {
@@ -616,17 +649,17 @@ test "a budget outlasts a grip, and lapses with its ticket" {
   with_budget((handle, arm) => {
     handle.grip = protocol.disengaged
     expect handle.spend(-1, -500, (0, 500, 0)) == (0, :disengaged, 600)
-    expect_status(["balance_nj 400"])
+    expect_status(["balance_nj 400", "unspent_nj 100"])
 
     for _ in 0..3 {
       wait(4s)
       _ = arm.report(0, -500)
     }
 
-    expect_status(["handle absent", "balance_nj 400"])
+    expect_status(["handle absent", "balance_nj 400", "unspent_nj 0"])
     handle = Device(:budgeting_handle)
     expect handle.spend(0, 0, (7000, 5000, 9)) == (-500, :unchanged, 5400)
-    expect_status(["from_handle_nj 0", "to_handle_nj 1000"])
+    expect_status(["from_handle_nj 0", "to_handle_nj 1000", "unreported 0"])
   })
 }
 

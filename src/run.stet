@@ -1,8 +1,9 @@
 // One run of the relay: its link, its totals, and the interventions that are waiting to be saved.
 import net { Peer }
+import ./intervention { Intervention }
 import ./link { Answer, Link }
 import ./protocol { Micros, Reply, Request, Role }
-import ./records { Key, Record }
+import ./records { Key, Record, Softener }
 import ./vector { distance, zero }
 
 // That's ten minutes of softening every force at 1 kHz.
@@ -76,33 +77,28 @@ pub fn Run.receive(
   // The link decides, by the time since the run began, and its reply is passed on as it is.
   claim @link == outcome.0 and result == outcome.1?.reply
 
-  // **The record.** Each intervention gets the next number, and joins the backlog unless that's
-  // full. Then it's counted.
-  claim match outcome.1?.intervention {
-    some(intervention) => @interventions == old @interventions + 1
-      and if (old @backlog).size < @max_backlog {
-        waiting(self)
-            == waiting(old self) + [((@number, @interventions), Record { time, intervention })]
-          and @unrecorded == old @unrecorded
-      } else {
-        waiting(self) == waiting(old self) and @unrecorded == old @unrecorded + 1
-      }
-    none => waiting(self) == waiting(old self)
-      and @interventions == old @interventions
-      and @unrecorded == old @unrecorded
-  }
+  // **The record.** Each intervention gets the next number, the handle's first, and joins the
+  // backlog unless that's full. Then it's counted.
+  claim ledger(self)
+    == ledger(old self)
+      .with_record(outcome.1?.by_handle, :handle, time)
+      .with_record(outcome.1?.by_relay, :relay, time)
 
   answer = @link.receive(request, sender, @age(now), new_ticket) else {
     @ignored_samples += 1
     return none
   }
 
-  if answer.reply is :force(_, sent, :unchanged, _) {
+  if answer.reply is :force(_, sent, :unchanged, _) and answer.by_handle is none {
     @unchanged_forces += 1
     @force_asked += distance(sent, zero)
   }
 
-  if answer.intervention is some(intervention) { @add(Record { time, intervention }) }
+  if answer.by_handle is some(intervention) {
+    @add(Record { time, intervention, made_by: :handle })
+  }
+
+  if answer.by_relay is some(intervention) { @add(Record { time, intervention, made_by: :relay }) }
   answer.reply
 }
 
@@ -121,6 +117,35 @@ fn tried(
 
 spec fn waiting(run: Run) -> [(Key, Record)] {
   range_list(0, run.backlog.size).map(i => run.backlog[i])
+}
+
+// A plain model of a run's record.
+spec data Ledger {
+  run: Int,
+  max_waiting: Int,
+  waiting: List<(Key, Record)>,
+  count: Int,
+  unrecorded: Int,
+}
+
+spec fn ledger(run: Run) -> Ledger {
+  Ledger {
+    run: run.number,
+    max_waiting: run.max_backlog,
+    waiting: waiting(run),
+    count: run.interventions,
+    unrecorded: run.unrecorded,
+  }
+}
+
+spec fn Ledger.with_record(self, made: Intervention?, made_by: Softener, time: Moment) -> Ledger {
+  intervention = made else return self
+  counted = Ledger { ..self, count: @count + 1 }
+  if @waiting.size >= @max_waiting { return Ledger { ..counted, unrecorded: @unrecorded + 1 } }
+  Ledger {
+    ..counted,
+    waiting: @waiting + [((@run, counted.count), Record { time, intervention, made_by })],
+  }
 }
 
 // A reply never waits for the disk, since delay is what makes a handle shake. If the disk has been
@@ -160,6 +185,8 @@ pub fn Run.status(self) -> Text {
     feel_lost_percent {lost_percent.to_fixed(2)}
     unsaved {@backlog.size}
     unrecorded {@unrecorded}
+    unreported {@link.unreported}
+    unspent_nj {@link.unspent(@age(now))}
 
     """
 }

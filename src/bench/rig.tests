@@ -55,7 +55,7 @@ fn press_wall(
       edit line = if request is :arm(_) { arm_line } else { handle_line }
       arrived = try line.requests.carry(request, faults, edit dice)
       answer = try relay.receive(arrived, home, u64(1000 * ms), 1)
-      if answer.intervention is not none { interventions += 1 }
+      if answer.by_relay is not none { interventions += 1 }
       line.replies.carry(answer.reply, faults, edit dice)
     }))
   }
