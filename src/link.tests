@@ -1,4 +1,5 @@
 import net
+import ./protocol { Totals }
 
 const home = net.fake_sender([127, 0, 0, 1], 1)
 const handle_ticket: u64 = 11
@@ -171,8 +172,7 @@ test "both kinds of handle want the same seat, and a hello of the other kind isn
 
 test "a plain sample from a budgeting handle changes nothing" {
   var bench = Bench(plain, :budgeting_handle)
-  before = bench.link
-  expect bench.send(bench.motion(0)) is none and bench.link == before
+  bench.expect_ignored(bench.motion(0))
 }
 
 test "one device's ticket doesn't work for the other" {
@@ -469,5 +469,132 @@ test "a grip is cut out exactly when its debt has ever grown by more than the li
 
       if has_arm { expect bench.target(arm) == target }
     }
+  }
+}
+
+// ## Budgets
+
+// A step with no motion and no force.
+fn Bench.report(edit self, totals: Totals) -> Request {
+  :handle(@sample(handle_ticket, 0), 1, Report { asked: vector.zero, totals })
+}
+
+fn Bench.expect_ignored(edit self, request: Request) {
+  before = @link
+  expect @send(request) is none and @link == before
+}
+
+test "a budgeting sample from a plain handle changes nothing" {
+  var bench = Bench()
+  bench.expect_ignored(bench.report(Totals {}))
+}
+
+test "a sample changes nothing if any one total has gone back" {
+  var bench = Bench(plain, :budgeting_handle)
+  totals = Totals { given: 5, taken: 5, softened: 5 }
+  expect bench.send(bench.report(totals)) is not none
+
+  // An ignored sample doesn't keep the seat either.
+  bench.now = 1
+  lower = each(
+    Totals { ..totals, given: 4 },
+    Totals { ..totals, taken: 4 },
+    Totals { ..totals, softened: 4 },
+  )
+  bench.expect_ignored(bench.report(lower))
+}
+
+test "a sample changes nothing if its force is stronger than asked, or opposite, on any axis" {
+  var bench = Bench(plain, :budgeting_handle)
+  force = each(
+    Vector { x: 6 },
+    Vector { x: -1 },
+    Vector { y: -6 },
+    Vector { y: 1 },
+    Vector { z: 1 },
+    Vector { z: -1 },
+  )
+  sample = Sample { ..bench.sample(handle_ticket, 0), force }
+  bench.expect_ignored(:handle(sample, 1, Report {
+    asked: Vector { x: 5, y: -5 },
+    totals: Totals {},
+  }))
+}
+
+test "the largest totals are booked exactly, ticket after ticket" {
+  most = u64.max_value()
+  var bench = Bench(Settings { ..plain, reserve: most }, :budgeting_handle)
+  for _ in 0..3 {
+    _ = bench.send(bench.report(Totals {}))
+    expect bench.send(bench.report(Totals { given: most, taken: most, softened: most }))
+        is some(:force(_, _, _, some(budget)))
+      and budget == most
+    bench.outwait(waiting => { _ = waiting.target() })
+    bench.dial(:budgeting_handle)
+  }
+
+  expect bench.link.accounts.from_handle == 3 * i128(most)
+  expect bench.link.unreported == 3 * i128(most)
+}
+
+type Little = Int where 0 <= it <= 20
+data Effort { given: Little, taken: Little, is_softened: Bool, is_engaged: Bool }
+
+// `arrivals` picks from the handle's samples, so they're lost, repeated and reordered.
+data Visit { efforts: List<Effort>, arrivals: List<u8> }
+
+// Each visit has a ticket of its own, and the handle's totals run on through them all. The model
+// keeps the offer, where the link keeps what's unspent.
+test "whatever the network does, budgets and reports agree with a plain tally" (
+  reserve: Little,
+  visits: List<Visit>,
+) {
+  var bench = Bench(Settings { ..plain, allowance: 30, reserve: u64(reserve) }, :budgeting_handle)
+  var totals = Totals {}, funds: i128 = 30, given: i128 = 0, softened: i128 = 0, recorded = 0
+  for visit in visits {
+    var requests = List<Request>(), history = List<Totals>()
+    for effort in visit.efforts {
+      totals.given += u64(effort.given)
+      totals.taken += u64(effort.taken)
+      if effort.is_softened { totals.softened += 1 }
+      history.push(totals)
+      report = Report { asked: along_x(if effort.is_softened { 1 } else { 0 }), totals }
+      grip: Grip = if effort.is_engaged { 1 } else { disengaged }
+      requests.push(:handle(bench.sample(handle_ticket, 0), grip, report))
+    }
+
+    if requests.is_empty() { continue }
+    var newest: Int? = none, offer: i128 = 0
+    for arrival in visit.arrivals {
+      i = Int(arrival) % requests.size
+      if i <= (newest else -1) {
+        bench.expect_ignored(requests[i])
+        continue
+      }
+
+      answer = bench.link.receive(requests[i], home, bench.now, 99) else panic("no answer")
+      (latest, effort) = (history[i], visit.efforts[i])
+      expect (answer.by_handle is not none) == effort.is_softened
+      if newest is some(last) {
+        given += latest.given - history[last].given
+        funds += latest.given - history[last].given - max(latest.taken - offer, 0)
+        softened += latest.softened - history[last].softened
+        if effort.is_softened { recorded += 1 }
+      }
+
+      (newest, offer) = (i, max(offer, i128(latest.taken)))
+      while effort.is_engaged and funds > 0 and offer < i128(latest.taken) + reserve {
+        (offer, funds) = (offer + 1, funds - 1)
+      }
+
+      expect answer.reply is :force(_, _, _, some(budget)) and budget == offer
+      expect bench.link.accounts.balance() - bench.link.accounts.owed() == funds
+      expect bench.link.accounts.from_handle == given
+      expect recorded + bench.link.unreported == softened
+    }
+
+    bench.outwait(waiting => { _ = waiting.target() })
+    expect bench.link.unspent(bench.now) == 0
+    bench.dial(:budgeting_handle)
   }
 }

@@ -663,6 +663,21 @@ test "a budget outlasts a grip, and lapses with its ticket" {
   })
 }
 
+test "copies of a report that arrive at once, as the arm talks, are booked once" {
+  with_budget((handle, arm) => {
+    requests = [handle.budgeting_request(-1, -300, (0, 300, 2), asked: -500), arm.request(0, -500)]
+    replies = simulate(only: [], () => {
+      tasks.map(
+        [("handle", 0), ("stranger", 0), ("arm", 1)],
+        ((name, i)) => send(name, requests[i]),
+      )
+    })
+
+    expect replies.count(reply => reply is some(:force(_, _, _, some(900)))) == 1
+    expect_status(["to_handle_nj 900", "ignored_samples 1", "interventions 1", "unreported 1"])
+  })
+}
+
 test "with no options, the reserve is 50 mJ" {
   with_options("--stale-after 10s --allowance 60000000", () => {
     var arm = Device(:arm), handle = Device(:budgeting_handle)
