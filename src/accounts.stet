@@ -179,7 +179,7 @@ pub proof fn softening_spends_the_balance(
 
 // This searches, because dividing the balance by the cost isn't safe. Rounding down a part of the
 // force that resists the motion makes the whole cost more.
-fn affordable_gain(force: Vector, from: Vector, to: Vector, balance: Energy) -> Gain {
+pub fn affordable_gain(force: Vector, from: Vector, to: Vector, balance: Energy) -> Gain {
   require balance >= 0
   claim work(force.dimmed(result), from, to) <= balance
   claim (result == full_gain) == (work(force, from, to) <= balance)

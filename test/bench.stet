@@ -12,8 +12,11 @@ fn main() {
   relay = start_relay(port, "30s")
 
   :ok(socket) = Udp.connect("127.0.0.1", port) else panic("can't open a socket")
-  shake =
-    bench.press_wall(Delays { handle: 0, arm: 20 }, request => bench.exchange(socket, request))
+  shake = bench.press_wall(
+    :handle,
+    Delays { handle: 0, arm: 20 },
+    request => bench.exchange(socket, request),
+  )
   if shake >= 1.0 { panic("the handle shakes") }
 
   while not ask(port, "status").contains("\nunsaved 0\n") { _ = tasks.sleep(100ms) }

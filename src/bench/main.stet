@@ -3,7 +3,7 @@ import cli
 import net
 import settings
 import tasks
-import /src/protocol { Reply, Request }
+import /src/protocol { Kind, Reply, Request }
 import ./rig { Delays, Reading, Rig }
 
 type Delay = Duration where 0ms <= it <= 1s, "must be from 0ms to 1s"
@@ -13,6 +13,7 @@ data Options is cli.Cli {
   relay: settings.Peer,       // the relay's UDP address
   handle_delay: Delay = 0ms,  // each way between the handle and the relay
   arm_delay: Delay = 20ms,    // each way between the arm and the relay
+  budgeting: Bool = false,    // the handle softens its own forces, within a budget
 }
 
 pub data CantConnect {}
@@ -26,8 +27,8 @@ pub fn exchange(socket: net.Socket, request: Request) -> Reply? {
 }
 
 // Prints a line for each second and one at a cut-out, and returns the last second's shake.
-pub fn press_wall(delays: Delays, ask_relay: fn(Request) -> Reply?) -> F64 {
-  var bench = Rig(delays, ask_relay), shake = 0.0
+pub fn press_wall(handle: Kind, delays: Delays, ask_relay: fn(Request) -> Reply?) -> F64 {
+  var bench = Rig(handle, delays, ask_relay), shake = 0.0
   for second in 1..=5 {
     var readings = List<Reading>()
     for _ in 0..1000 {
@@ -52,5 +53,6 @@ fn main() {
   options = cli.read<Options>("bench")
   :ok(socket) = Udp.connect(options.relay.host, options.relay.port) else fail CantConnect {}
   delays = Delays { handle: Size(options.handle_delay.ms()), arm: Size(options.arm_delay.ms()) }
-  _ = press_wall(delays, request => exchange(socket, request))
+  handle: Kind = if options.budgeting { :budgeting_handle } else { :handle }
+  _ = press_wall(handle, delays, request => exchange(socket, request))
 }

@@ -5,7 +5,8 @@ import /src/link { Link, Settings }
 const home = net.fake_sender([127, 0, 0, 1], 1)
 
 test "the bench says once that it's cut out, and only if it is" with Console = FakeStdout.new() {
-  (handle, expected) = each((30, 1), (10, 0))
+  (kind, handle, expected) =
+    each((Kind.handle, 30, 1), (Kind.handle, 10, 0), (Kind.budgeting_handle, 30, 0))
   var relay = Link(Settings {
     motion_percent: 100,
     force_percent: 100,
@@ -16,6 +17,6 @@ test "the bench says once that it's cut out, and only if it is" with Console = F
   })
 
   delays = Delays { handle, arm: 20 }
-  _ = press_wall(delays, request => relay.receive(request, home, 0, 1)?.reply)
+  _ = press_wall(kind, delays, request => relay.receive(request, home, 0, 1)?.reply)
   expect Console.print.calls.count(call => call.args.t.starts_with("cut out")) == expected
 }

@@ -2,6 +2,7 @@
 // meets a wall after 5 mm. Each reaches the relay through a line that delays its packets.
 import /src/protocol { Kind, Micros, Reply, Request, Role, Sample }
 import /src/vector { Vector }
+import ./spender { Spender }
 
 // Both devices send a sample at each tick.
 pub const tick = 1ms
@@ -41,6 +42,7 @@ type Client {
   sequence: u64 = 0,
   answered: u64 = 0,  // The highest sequence in a reply so far.
   is_cut_out: Bool = false,
+  spender: Spender? = none,
   delay: Size,
   outgoing: Deque<Request> = Deque(),
   incoming: Deque<Reply?> = Deque(),
@@ -50,10 +52,12 @@ fn Client.dial(kind: Kind, delay: Size, exchange: fn(Request) -> Reply?) -> Clie
   role = kind.role
   some(:welcome(_, ticket, time)) = exchange(:hello(kind, u64(Random.below(Int.max_value()))))
     else fail NotSeated { role }
-  Client { role, ticket, time, delay }
+  spender = if kind is :budgeting_handle { Spender(vector.zero) } else { none }
+  Client { role, ticket, time, spender, delay }
 }
 
-// Sends a sample, and returns the force or the target that arrives in this tick.
+// Sends a sample, and returns the force or the target that arrives in this tick. A budgeting handle
+// has a force of its own at every tick.
 fn Client.report(edit self, meters: F64, newtons: F64, exchange: fn(Request) -> Reply?) -> i32? {
   @sequence += 1
   sample = Sample {
@@ -64,7 +68,15 @@ fn Client.report(edit self, meters: F64, newtons: F64, exchange: fn(Request) -> 
     force: along_x(newtons * 1e3),
   }
 
-  @outgoing.push_back(if @role is :handle { :handle(sample, 1, none) } else { :arm(sample) })
+  var made: protocol.Report? = none
+  if edit @spender is some(own) { made = own.end_step(sample.position, sample.force) }
+  @outgoing.push_back(if @role is :handle { :handle(sample, 1, made) } else { :arm(sample) })
+  arrived = @run_line(exchange)
+  if edit @spender is some(own) { own.begin_step().x } else { arrived }
+}
+
+// Moves the packets along by one tick, and returns the force or the target that arrives.
+fn Client.run_line(edit self, exchange: fn(Request) -> Reply?) -> i32? {
   if @outgoing.size > @delay and @outgoing.pop_front() is some(request) {
     @incoming.push_back(exchange(request))
   }
@@ -76,6 +88,10 @@ fn Client.report(edit self, meters: F64, newtons: F64, exchange: fn(Request) -> 
       if stamp.ticket != @ticket or stamp.sequence <= @answered { return none }
       (@answered, @time) = (stamp.sequence, stamp.time)
       @is_cut_out = reply is :force(_, _, :cut_out, _)
+      if reply is :force(_, _, _, some(budget)) and edit @spender is some(own) {
+        own.hear(value, budget)
+      }
+
       value.x
     }
     :welcome(_, _, _) | :busy(_) | :unseated(_) => fail NotSeated { role: @role }
@@ -96,9 +112,9 @@ pub type Rig {
   seconds: F64 = 0.0,
 }
 
-pub fn Rig.new(delays: Delays, exchange: fn(Request) -> Reply?) -> Rig {
+pub fn Rig.new(handle: Kind, delays: Delays, exchange: fn(Request) -> Reply?) -> Rig {
   Rig {
-    handle_client: Client.dial(:handle, delays.handle, exchange),
+    handle_client: Client.dial(handle, delays.handle, exchange),
     arm_client: Client.dial(:arm, delays.arm, exchange),
   }
 }

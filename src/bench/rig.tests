@@ -37,6 +37,7 @@ fn press_wall(
   allowance: u64,
   scales: Scales = Scales {},
   faults: Faults = Faults {},
+  kind: Kind = :handle,
 ) -> Outcome {
   var relay = Link(Settings {
     motion_percent: scales.motion,
@@ -48,14 +49,14 @@ fn press_wall(
   })
 
   var handle_line = Line {}, arm_line = Line {}, dice = random.new(faults.seed)
-  var rig = Rig(delays, request => relay.receive(request, home, 0, 1)?.reply)
+  var rig = Rig(kind, delays, request => relay.receive(request, home, 0, 1)?.reply)
   var readings = List<Reading>(), interventions = 0
   for ms in 0..5000 {
     readings.push(rig.advance(request => {
       edit line = if request is :arm(_) { arm_line } else { handle_line }
       arrived = try line.requests.carry(request, faults, edit dice)
       answer = try relay.receive(arrived, home, u64(1000 * ms), 1)
-      if answer.by_relay is not none { interventions += 1 }
+      interventions += [answer.by_handle, answer.by_relay].count(made => made is not none)
       line.replies.carry(answer.reply, faults, edit dice)
     }))
   }
@@ -93,6 +94,22 @@ test "a handle that's too far away to be steadied doesn't run away" {
 test "a handle that can be steadied isn't cut out" {
   delays = each(Delays { handle: 10, arm: 20 }, Delays { handle: 0, arm: 100 })
   expect press_wall(delays, usual_allowance).cut_outs == 0
+}
+
+test "a budgeting handle is steady far from the relay, and still feels the wall" {
+  (handle, arm) = each((30, 20), (50, 50), (100, 20))
+  outcome = press_wall(Delays { handle, arm }, usual_allowance, kind: :budgeting_handle)
+  expect outcome.cut_outs == 0 and outcome.interventions > 0
+  expect outcome.shake < 1.0 and -1.7 < outcome.mean_force < -1.3
+}
+
+test "a budgeting handle is steady when packets are lost, reordered and repeated" {
+  (lost, late, repeated) = each((20, 0, 0), (0, 20, 0), (10, 10, 10))
+  faults = Faults { lost, late, repeated, seed: u64(each(0..3)) }
+  delays = Delays { handle: each(30, 100), arm: 20 }
+  outcome = press_wall(delays, usual_allowance, faults: faults, kind: :budgeting_handle)
+  expect outcome.cut_outs == 0
+  outcome.expect_steady_at(Scales {})
 }
 
 // The force on a hand at rest, if nothing were softened. The servo and the wall are springs in
