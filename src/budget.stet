@@ -19,11 +19,7 @@ pub fn Budget.new(totals: Totals) -> Budget {
 }
 
 // What the handle's `taken` may rise to.
-pub fn Budget.ceiling(self) -> u64 {
-  claim result == @totals.taken + @unspent
-
-  @totals.taken + @unspent
-}
+pub fn Budget.ceiling(self) -> u64 { @totals.taken + @unspent }
 
 // Running totals never go back.
 pub fn Budget.can_book(self, totals: Totals) -> Bool {

@@ -396,6 +396,8 @@ fn Link.follow_handle(
   steps: u64,
   stamp: Stamp,
 ) -> Answer {
+  proved require @is_sound(sample, report)
+
   (from, to) = (@handle?.position else sample.position, sample.position)
 
   // A force lasts until the next sample, however many were lost before this one.
@@ -413,6 +415,8 @@ fn Link.follow_handle(
 
 // Books a budgeting handle's totals, and returns its intervention in the step from `start`, if any.
 fn Link.book_report(edit self, sample: Sample, report: Report, start: Vector) -> Intervention? {
+  proved require @is_sound(sample, report)
+
   (asked, sent, to) = (report.asked, sample.force, sample.position)
   var booked = @budget else Budget(report.totals)
   softened = i128(report.totals.softened) - booked.totals.softened
