@@ -1,5 +1,9 @@
 # Notes
 
+## Open questions
+- Should a grip's debt that builds up slowly count toward a cut-out? Today it does, by rule 7, so a
+  hand that's held steadily against the bench's wall is cut out after about 40 minutes.
+
 ## Rules that must always hold
 1. In the relay's accounts, energy delivered never exceeds energy received plus the starting
    allowance.

@@ -3,7 +3,8 @@
 A UDP relay between a force-feedback handle and a simulated robot arm. Delay can make such a link
 give out more energy than it was given, and then the handle shakes. The relay totals the energy that
 enters and leaves at each end, softens a force that would return too much, and records each time
-that it does. If the handle runs away even so, the relay cuts out.
+that it does. A distant handle can soften its own forces instead, within a budget that the relay
+grants. If the handle runs away even so, the relay cuts out.
 
 ## Try it
 
@@ -23,16 +24,17 @@ the relay with `--allowance 1000000000000000`, which is too much ever to run out
 | `--motion-percent` | 100 | How far the arm moves, for each 100 that the handle does. From 1 to 10,000 |
 | `--force-percent` | 100 | The force on the handle, for each 100 on the arm. From 1 to 10,000 |
 | `--allowance` | 2000000 | The energy that the accounts start with, in nanojoules |
+| `--reserve` | 50000000 | How much unspent budget a budgeting handle may hold, in nanojoules |
 | `--debt-limit` | 250000000 | How much the handle's debt may grow in one grip, in nanojoules |
 | `--stale-after` | 500ms | How old a sample may be, and how long a device may be silent |
 | `--data` | data | The folder that holds the record |
 
-**Run the relay close to the handle.** It prices a force by the handle's latest motion, which has to
-be recent. The bench is steady with 100 ms each way to the arm, or 10 ms each way to the handle. With
-15 ms to the handle it swings by 25 mm until it's cut out in its fourth second, and with 30 ms by
-125 mm, in the second that it's cut out. Losing 100 ms of the handle's packets at a time shakes it
-too. And while the balance is empty, the force comes and goes as the hand changes direction, which
-may be felt as a buzz.
+**Run the relay close to the handle, or use a [budgeting handle](#a-budgeting-handle).** The relay
+prices a plain handle's force by its latest motion, which has to be recent. The bench is steady with
+100 ms each way to the arm, or 10 ms each way to the handle. With 15 ms to the handle it swings by
+25 mm until it's cut out in its fourth second, and with 30 ms by 125 mm, in the second that it's cut
+out. Losing 100 ms of the handle's packets at a time shakes it too. And while the balance is empty,
+the force comes and goes as the hand changes direction, which may be felt as a buzz.
 
 **Sliding along a wall can still shake.** All three axes share one balance, so a force whose friction
 resists the motion is free, even while it bounces the hand off the wall. With 20 ms to the arm, that
@@ -64,7 +66,7 @@ The console takes one line over TCP, answers it and closes.
 times motion, in nanojoules at the handle's scale.
 
 - Energy is received when a device reports a motion in which it worked against the link.
-- A force for the handle is paid for before it's sent. It costs the work that it would do over the
+- A force for a plain handle is paid for before it's sent. It costs the work that it would do over the
   handle's latest step, so one that resists the motion is free. If the balance can't cover it, the
   whole force is scaled down until it can. A step is one sample's motion, or after lost samples their
   average.
@@ -74,7 +76,9 @@ times motion, in nanojoules at the handle's scale.
 `records` gives a CSV row for each force that was softened or cut out, and `records 3` just those of
 the third run. A row has the time, the handle's sequence number, the force that was asked for and the
 one that was sent, the feel that was lost (`lost_mn` and `lost_percent`), the energy that was
-withheld, and who withheld it (`by`).
+withheld, and who withheld it (`by`), which is `relay` or `handle`. Rows that were saved before there
+was such a column say `relay`. A release from before then won't start on data that has a row by a
+handle.
 
 ## Cut-outs
 
@@ -96,6 +100,56 @@ leaves the debt more than `--debt-limit` above the mark, the grip is cut out.
 the bench is cut out at 0.25 J, and its debt ends at about 1 J. And each grip has a mark of its own,
 so gripping again and again can build up any debt.
 
+**A long, steady grip can be cut out too.** A force is free after a step with no motion, so a hand that
+trembles by a micrometer slowly runs up a debt. Held against the wall, the bench is cut out after
+about 40 minutes, with either kind of handle, or 20 with a plain one that's 10 ms away.
+
+## A budgeting handle
+
+Such a handle is sent the arm's force whole, with a budget of energy that's already paid for, and
+softens the force itself by its own latest motion. With the default options, the bench is then steady
+with 100 ms each way to the handle, and feels 1.5 N of the wall's 1.65:
+
+    tmp/bench --relay 127.0.0.1:9000 --handle-delay 100ms --budgeting
+
+To write one, dial in with `G`, start with no force and no budget, and do this at every tick.
+src/bench/spender.stet does it in Stet.
+
+    step = position - last_position
+    work = dot(applied, step)                # what the hand took, in nanojoules
+    if work > 0: taken += work
+    else:        given -= work
+    if applied != asked: softened += 1
+    send g with position, applied, grip, asked, given, taken and softened
+
+    if a newer E has come: force, budget = its force and its budget
+
+    asked = force
+    remaining = max(budget - taken, 0)
+    applied = the largest share of asked for which dot(applied, step) <= remaining
+    put applied on the hand
+
+**The handle must keep to its budget itself.** The relay can't soften its forces, and can only cut it
+out once it has run up too much debt. Drop the budget when you dial in again, since it lapses with its
+ticket.
+
+**It gets at most one reserve per round trip,** since a budget is only topped up for what the relay
+has heard was taken. The default 50 mJ, with 100 ms each way, is a quarter of a watt.
+
+- The relay books what the totals have grown by since the last accepted sample, so a lost one loses
+  no energy. A ticket's first accepted sample only sets the starting totals.
+- Growth in `taken` comes out of the unspent budget, then the balance, and the rest is the handle's
+  debt. Then growth in `given` is received. Cut-outs are as for a plain handle.
+- Where a plain handle would get feel 0 or 1, this one gets feel 0, and its unspent budget is topped
+  up to `--reserve`, as far as the balance goes and `budget` fits a u64. That counts as delivered at
+  once. Other replies have a zero force and no top-up.
+- `budget` is the sample's `taken` plus what's unspent, which `status` shows as `unspent_nj`. That
+  outlasts a grip, but isn't refunded when the ticket lapses, since the handle may have spent it.
+- An accepted sample whose force differs from `asked` is an intervention by the handle, and its reply
+  isn't among the `unchanged_forces`. Its withheld energy is over that sample's step, or 0 if that's
+  negative. If a cut-out withholds the reply's force, that's a second row.
+- Any other growth in `softened` was in lost samples, and `status` counts it as `unreported`.
+
 ## The protocol
 
 A datagram is `FFR`, a letter, and its fields. Numbers are big-endian, and are u64 unless the table
@@ -103,18 +157,25 @@ says otherwise. A position (in micrometers) or a force (in millinewtons) is thre
 
 | A device sends | Fields | The relay answers |
 |-|-|-|
-| `H` or `A`, to dial in as the handle or the arm | nonce, 16 bytes of padding | `W` nonce, ticket, time. Or `B` nonce, if another device has the seat |
-| `h`, a sample of the handle | ticket, sequence, echo, position, force, grip (u32) | `F` ticket, sequence, time, force, feel (u8) |
+| `H`, `G` or `A`, to dial in as a plain handle, a budgeting one or the arm | nonce, 16 bytes of padding | `W` nonce, ticket, time. Or `B` nonce, if another device has the seat |
+| `h`, a sample of a plain handle | ticket, sequence, echo, position, force, grip (u32) | `F` ticket, sequence, time, force, feel (u8) |
+| `g`, a sample of a budgeting handle | those of `h`, then asked (a force), given, taken, softened | `E` those of `F`, then budget |
 | `a`, a sample of the arm | ticket, sequence, echo, position, force | `T` ticket, sequence, time, target position |
 
 - Pick a new **nonce** for each dial-in, and repeat the hello until it's answered. It counts as the
-  holder's only if its nonce, address and port all match. Then send samples steadily, as at 1 kHz,
-  even while disengaged. They go by their ticket, wherever they come from. The answer `U` ticket
-  means that the ticket is void, so dial in again.
+  holder's only if its letter, nonce, address and port all match. Then send samples steadily, as at
+  1 kHz, even while disengaged. They go by their ticket, wherever they come from. The answer `U`
+  ticket means that the ticket is void, so dial in again.
 - **sequence** counts up from 1, and **echo** is the latest time that the relay has sent you. A sample
   gets no answer if its sequence isn't the highest so far, or its echo is older than `--stale-after`.
 - **force** is what the handle really put on the hand during the step, or what the world puts on the
   arm. The position is the measured one.
+- **asked** is the step's force before the handle softened it. **given** and **taken** are running
+  totals of the energy that the hand gave and took, and **softened** counts the softened steps.
+  **budget** is what `taken` may rise to.
+- A handle's sample is *unsound*, and ignored like a stale one, if it's the wrong kind for its hello,
+  if a total is below the last accepted one, or if its force is stronger than `asked` or opposite to
+  it on any axis.
 - **grip** is 0 while the handle is disengaged, and a new number each time that it's engaged.
 - **feel** is 0 for an unchanged force, 1 for a softened one, 2 if disengaged, 3 if there's no arm and
   4 if the grip is cut out.
@@ -129,20 +190,30 @@ These are proved for every request, on all three axes and at every scale.
 
 **Energy**
 - In the accounts, energy delivered never exceeds energy received plus the allowance. That leaves
-  out what's `owed`, which has no limit. No force that costs energy is sent while anything is owed,
-  but apart from a cut-out, free ones are, and the arm still moves.
-- The accounts hold the work in each accepted sample and the cost of each force that's sent, and
-  nothing else. What the handle reports taking is set against what its forces have cost. A hello or
-  an ignored sample books nothing. Whether a device reports truly is up to the device.
+  out what's `owed`, which has no limit. While anything is owed, no budget is topped up, and a plain
+  handle is sent no force that costs energy. Apart from a cut-out, it gets free ones, and the arm
+  still moves.
+- The accounts hold the work that each accepted sample reports, the cost of each force that's sent to
+  a plain handle and each top-up, and nothing else. What a plain handle reports taking is set against
+  what its forces have cost. A hello or an ignored sample books nothing. Whether a device reports
+  truly is up to the device.
 - A force is priced over one sample's motion, however many were lost before it.
 
 **Forces**
 - While the arm is there, an engaged handle that isn't cut out gets its scaled force unchanged
-  exactly when the balance covers it. A disengaged handle, or one with no arm, gets none. `feel` says
-  which it was.
-- A softened force is the same share of the real one on every axis, rounded toward zero, so no part
-  is stronger or reversed. What it leaves of the balance is at most the cost of a ten-thousandth of
-  the force, and of a millinewton on each axis.
+  exactly when the balance covers it, or always if it's a budgeting one. A disengaged handle, or one
+  with no arm, gets none. `feel` says which it was.
+- A force that the relay softens is the same share of the real one on every axis, rounded toward zero,
+  so no part is stronger or reversed. What it leaves of the balance is at most the cost of a
+  ten-thousandth of the force, and of a millinewton on each axis.
+
+**Budgets**
+- Whatever a budget offers beyond what the handle has taken is already paid for. None is offered
+  twice, even after dialing in again, and none comes out of what was paid for a plain handle.
+- Each budget and each top-up is just as large as described above. Keeping to it is up to the handle.
+- However many samples are lost, repeated or reordered, a handle's reports book exactly what its totals
+  have grown by, from its ticket's first accepted sample to its latest.
+- Each step that `softened` grows by over those samples is an intervention, or counted as unreported.
 
 **Cut-outs**
 - Once a sample leaves a grip's debt more than the limit above its mark, the handle is sent no force
@@ -150,19 +221,21 @@ These are proved for every request, on all three axes and at every scale.
   that is counts once. That doesn't bound the debt, or how far the hand swings.
 
 **Motion**
-- A duplicate, overtaken or old sample changes nothing in the link, and gets no force or target.
-  Every other sample with its seat's ticket is answered, except an arm's whose force is too large to
-  scale. That a new ticket differs from the old ones rests on its being random, and is only tested.
+- A duplicate, overtaken, old or unsound sample changes nothing in the link, and gets no force or
+  target. Every other sample with its seat's ticket is answered, except an arm's whose force is too
+  large to scale. That a new ticket differs from the old ones rests on its being random, and is only
+  tested.
 - The arm's target starts where the arm is, and moves only between two accepted samples of the same
   engaged grip. While the arm is there it does follow each such step, at the scale that was set,
   unless the grip is cut out or that would take it out of range.
 - A hello takes a free seat, and can't disturb one that's held. It's given a held seat's ticket
-  exactly when it has the nonce, address and port that the holder dialed in with.
+  exactly when it has the letter, nonce, address and port that the holder dialed in with.
 
 **The record**
-- Each softened force makes one intervention, with its sequence, both forces and the energy
-  withheld, and so does each nonzero force that a cut-out withholds. That's numbered and queued, or
-  counted as `unrecorded` if 600,000 are already waiting.
+- Each force that the relay softens makes one intervention, with its sequence, both forces and the
+  energy withheld. So does each nonzero force that a cut-out withholds, and each accepted sample
+  whose force differs from `asked`. That's numbered and queued with who made it, the handle's first,
+  or counted as `unrecorded` if 600,000 are already waiting.
 - A record leaves the queue only after a save of its batch has succeeded. Adding a batch to the
   table leaves none of its keys without a record. That a save does add its batch, that it outlasts a
   power cut, and that saves happen every 100 ms and at the end, are only tested.
@@ -178,5 +251,6 @@ These are proved for every request, on all three axes and at every scale.
 The rest is only tested: parsing the options, the datagrams' layout, the feel that was lost
 (`lost_mn` and the percentages), the console, that a slow disk holds up no force (if strace is
 installed), that a hangup loses no record, and that the shaking stops. The last is tried on the
-simulated bench, along one axis, with delays, at several scales, and with scattered packets lost,
-reordered and repeated. Overflow is checked at run time, and the totals have 128 bits.
+simulated bench, along one axis, with delays, and with scattered packets lost, reordered and repeated,
+and for a plain handle at several scales. Overflow is checked at run time, and the accounts' totals
+have 128 bits.
