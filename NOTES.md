@@ -1,8 +1,10 @@
 # Notes
 
 ## Open questions
-- Should a grip's debt that builds up slowly count toward a cut-out? Today it does, by rule 7, so a
-  hand that's held steadily against the bench's wall is cut out after about 40 minutes.
+- Should a cut-out drop the motion that `--max-step` has held back? Making it up then would break
+  rule 7, so today it waits, and the arm makes it up once the hand grips again.
+- Should letting go stop the arm at once? Today, unless the grip was cut out, held-back motion is
+  still made up while the handle is disengaged or absent, so that a move arrives whole.
 
 ## Rules that must always hold
 1. In the relay's accounts, energy delivered never exceeds energy received plus the starting
@@ -25,24 +27,31 @@
 11. However many samples are lost, repeated or reordered, my reports book exactly what my totals have
     grown by.
 12. Every step that my `softened` total grows by is an intervention, or counted as unreported.
+13. From one reply to the next under its ticket, my arm's target never changes by more than
+    `--max-step` on any axis.
+14. Making up motion never carries the target past where my hand has asked for it to be.
 
 ## Other rules
 - One balance serves both directions and all three axes, since one for each axis would shake a hand
   that slides along a slanted wall. The shaking from sliding and from large scales is a stated limit.
 - Energy that's heard of afterward is shown as owed, and counts as delivered once later receipts have
-  paid for it. Only a restart forgives it. Apart from a cut-out, free forces pass and the arm isn't
-  held back.
+  paid for it. Only a restart forgives it. Apart from a cut-out, free forces pass and debt doesn't
+  slow the arm.
+- Debt that builds up slowly counts toward a cut-out. That's a stated limit.
 - A sample that ends a grip is booked, but can't cut that grip out. An arm that dials in afresh
   during a cut-out starts from where it is, as at any other time.
+- After a cut-out, held-back motion waits for the next grip, even if the handle lets go, falls silent
+  or dials in again. Motion from between the arm's last reply and the cut-out is still sent if it all
+  fits and nothing was held back, as it is with no limit. Otherwise it waits too.
 - Each start of the relay is a new run, with fresh accounts, and takes a number even if it then can't
   listen. Dialing in again doesn't refill the accounts.
 - A repeated hello gets the same ticket, and doesn't keep a seat alive. Only accepted samples do.
   The same link-local address on another network interface counts as elsewhere.
 - A device's first sample moves nothing and costs nothing. Motion of the handle while there's no arm
   is dropped, and isn't caught up later.
-- While the handle is disengaged or absent, the arm keeps its target. The handle feels a silent arm's
-  last force until the arm's seat lapses, and then none. A zero force for those reasons isn't an
-  intervention.
+- While the handle is disengaged or absent, the arm's target moves only to make up held-back motion.
+  The handle feels a silent arm's last force until the arm's seat lapses, and then none. A zero force
+  for those reasons isn't an intervention.
 - A step that would take the target outside an i32 is dropped, and so is an arm's sample whose scaled
   force wouldn't fit one.
 - A plain handle is charged what its forces cost, topped up whenever it reports having taken more.
