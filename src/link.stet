@@ -6,6 +6,7 @@ import net { Peer }
 import ./accounts { Accounts, is_softened_to_fit }
 import ./budget { Budget }
 import ./intervention { Intervention }
+import ./pacing { MaxStep, Order }
 import ./protocol {
   Feel, Grip, Kind, Micros, Reply, Report, Request, Role, Sample, Stamp, disengaged,
 }
@@ -21,6 +22,7 @@ pub data Settings {
   reserve: u64,
   debt_limit: u64,
   stale_after: Micros,
+  max_step: MaxStep = pacing.no_limit,
 }
 
 // What's known of each device, from the latest sample that was accepted.
@@ -31,7 +33,12 @@ data Handle {
   is_cut_out: Bool,
 }
 
-data Arm { position: Vector, scaled_force: Vector, target: Target }
+data Arm {
+  position: Vector,
+  scaled_force: Vector,
+  target: Target,  // All the motion that the hand has asked for.
+  order: Order,    // How much of that the latest reply sent.
+}
 
 pub type Link {
   pub readonly settings: Settings,
@@ -181,11 +188,12 @@ pub fn Link.receive(
     }
   }
 
-  // The arm is sent its target, which starts where the arm is.
+  // The arm's target starts where the arm is, and with no limit it's sent whole.
   claim if result?.reply is some(:target(_, goal)) {
     request is :arm(sample)
       and @arm is some(after)
-      and goal == after.target.position()
+      and goal == after.order.position
+      and (@settings.max_step < pacing.no_limit or goal == after.target.position())
       and (old @arm is not none or (goal == sample.position and after.target == Target.at(goal)))
   }
 
@@ -486,11 +494,13 @@ fn Link.track_grip(edit self, position: Vector, grip: Grip) -> Bool {
 
 fn Link.follow_arm(edit self, position: Vector, scaled_force: Vector, stamp: Stamp) -> Reply {
   // An arm's first target is where it already is.
-  previous = @arm else Arm { position, scaled_force, target: Target.at(position) }
-  @arm = Arm { ..previous, position, scaled_force }
+  previous = @arm
+    else Arm { position, scaled_force, target: Target.at(position), order: Order { position } }
+  order = previous.order.toward(previous.target.position(), @settings.max_step)
+  @arm = Arm { ..previous, position, scaled_force, order }
   given = at_handle_scale(work(scaled_force, previous.position, position), @settings.motion_percent)
   @accounts.book(:arm, -given)
-  :target(stamp, previous.target.position())
+  :target(stamp, order.position)
 }
 
 // The accounts are in the handle's units, so that scaling up isn't mistaken for making energy. This

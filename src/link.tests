@@ -598,3 +598,46 @@ test "whatever the network does, budgets and reports agree with a plain tally" (
     bench.dial(:budgeting_handle)
   }
 }
+
+// ## Limiting the arm's step
+
+const paced = Settings { ..plain, allowance: 0, debt_limit: 0, max_step: 100 }
+
+// The hand has leapt to 350, and the arm has been sent the first 100 of that.
+fn Bench.after_leap() -> Bench {
+  var bench = Bench(paced)
+  bench.move_through([0, 350])
+  expect bench.target() == 100
+  bench
+}
+
+fn Bench.targets(edit self, count: Size) -> List<i32> { List.filled_by(count, _ => @target()) }
+
+test "a sample of the arm that gets no target makes up no motion" {
+  var bench = Bench(Settings { ..paced, force_percent: 200 })
+  bench.move_through([0, 350])
+  (overtaken, latest) = (bench.sample(arm_ticket, 0), bench.sample(arm_ticket, 0))
+  expect bench.send(:arm(latest)) is some(:target(_, goal)) and goal.x == 100
+
+  too_strong = bench.sample(arm_ticket, 0, i32.max_value())
+  stale = Sample { ..bench.sample(arm_ticket, 0), echo: 1 }
+  for sample in [latest, overtaken, too_strong, stale] { bench.expect_ignored(:arm(sample)) }
+
+  expect bench.targets(4) == [200, 300, 350, 350]
+}
+
+test "a move arrives whole after the hand lets go, and repositioning adds nothing to it" {
+  var bench = Bench.after_leap()
+  bench.move_through([350, -5000], disengaged)
+  expect bench.targets(4) == [200, 300, 350, 350]
+}
+
+test "whether a step is out of range goes by the whole motion, and not by what was sent" {
+  var bench = Bench(paced)
+  bench.move_through([-1, i32.max_value() - 1])
+  expect bench.target() == 100
+
+  // The first of these is dropped, so the second takes the target back to 149.
+  bench.move_through([i32.max_value(), 149])
+  expect bench.targets(2) == [149, 149]
+}

@@ -1,4 +1,4 @@
-// Where the arm has been told to go.
+// Where the hand has asked for the arm to be.
 import ./vector { Percent, Vector, is_rounded }
 
 // In hundredths of a micrometer, so that scaled steps add up with no rounding. It has the range of
