@@ -50,6 +50,9 @@ pub type Link {
   handle: Handle? = none,
   arm: Arm? = none,
   budget: Budget? = none,  // From a budgeting handle's first accepted sample.
+
+  // From a cut-out until the next grip, even if the handle lets go or dials in again meanwhile.
+  is_halted: Bool = false,
 }
   // Each seat goes by the link's own limit.
   claim if @handle_seat is some(held) { held.stale_after == @settings.stale_after }
@@ -449,6 +452,7 @@ fn Link.answer_step(
   is_same_grip = @handle?.grip == grip
   is_cut_out = @track_grip(to, grip)
   if grip == disengaged { return @no_force(stamp, :disengaged) }
+  @is_halted = is_cut_out
 
   without_arm = @no_force(stamp, if is_cut_out { :cut_out } else { :no_arm })
   if @seat(:arm, stamp.time) is none { return without_arm }
@@ -496,11 +500,16 @@ fn Link.follow_arm(edit self, position: Vector, scaled_force: Vector, stamp: Sta
   // An arm's first target is where it already is.
   previous = @arm
     else Arm { position, scaled_force, target: Target.at(position), order: Order { position } }
-  order = previous.order.toward(previous.target.position(), @settings.max_step)
+  order = @next_order(previous)
   @arm = Arm { ..previous, position, scaled_force, order }
   given = at_handle_scale(work(scaled_force, previous.position, position), @settings.motion_percent)
   @accounts.book(:arm, -given)
   :target(stamp, order.position)
+}
+
+fn Link.next_order(self, arm: Arm) -> Order {
+  (goal, limit) = (arm.target.position(), @settings.max_step)
+  if @is_halted { arm.order.without_making_up(goal, limit) } else { arm.order.toward(goal, limit) }
 }
 
 // The accounts are in the handle's units, so that scaling up isn't mistaken for making energy. This

@@ -641,3 +641,50 @@ test "whether a step is out of range goes by the whole motion, and not by what w
   bench.move_through([i32.max_value(), 149])
   expect bench.targets(2) == [149, 149]
 }
+
+test "held-back motion waits out a cut-out, however the handle leaves that grip" {
+  var bench = Bench.after_leap()
+  expect bench.force(351, felt: 1) == (0, :cut_out)
+  expect bench.targets(2) == [100, 100]
+
+  if each(false, true) { bench.move_through([351, 9000], disengaged) }
+  if each(false, true) {
+    bench.outwait(waiting => { expect waiting.target() == 100 })
+    bench.dial(:handle)
+    if each(false, true) { bench.move_through([9000], disengaged) }
+  }
+
+  expect bench.targets(2) == [100, 100]
+  bench.move_through([-700], 2)
+  expect bench.targets(4) == [200, 300, 350, 350]
+}
+
+test "a cut-out makes up nothing, even if what's left would fit" {
+  var bench = Bench.after_leap()
+  expect bench.targets(2) == [200, 300]
+  expect bench.force(351, felt: 1) == (0, :cut_out)
+  expect bench.targets(2) == [300, 300]
+}
+
+test "motion from just before a cut-out is sent as with no limit, or else it all waits" {
+  (settings, x, sent) = each(
+    (Settings { ..paced, max_step: pacing.no_limit }, i32(350), i32(350)),
+    (paced, i32(100), i32(100)),
+    (paced, i32(101), i32(0)),
+  )
+  var bench = Bench(settings)
+  bench.move_through([0, x])
+  expect bench.force(x + 1, felt: 1) == (0, :cut_out)
+  expect bench.targets(2) == [sent, sent]
+}
+
+test "an arm that dials in during a cut-out has nothing to make up afterward" {
+  var bench = Bench.after_leap()
+  expect bench.force(351, felt: 1) == (0, :cut_out)
+  bench.outwait(waiting => waiting.move_through([351]))
+  bench.dial(:arm)
+  expect bench.target(5000) == 5000
+
+  bench.move_through([0], 2)
+  expect bench.targets(2) == [5000, 5000]
+}

@@ -19,6 +19,13 @@ pub fn Order.toward(self, goal: Vector, limit: MaxStep) -> Order {
   })
 }
 
+// Like `toward`, but it makes up no motion. A step that needs no holding back still goes through,
+// so a limit that's never reached changes nothing.
+pub fn Order.without_making_up(self, goal: Vector, limit: MaxStep) -> Order {
+  next = @toward(goal, limit)
+  if @held_back == 0 and next.held_back == 0 { next } else { order_for(goal, @position) }
+}
+
 fn step_toward(from: i32, to: i32, limit: MaxStep) -> i32 {
   i32(Int(to).clamp(from - limit, from + limit))
 }
