@@ -354,6 +354,11 @@ pub fn Link.unspent(self, now: Micros) -> u64 {
   if @seat(:handle, now) is none { 0 } else { @budget?.unspent else 0 }
 }
 
+// The most that the arm's latest reply held back on any axis, which lapses with its seat.
+pub fn Link.held_back(self, now: Micros) -> Int {
+  if @seat(:arm, now) is none { 0 } else { @arm?.order.held_back else 0 }
+}
+
 fn Link.is_seated(self, role: Role, ticket: u64, now: Micros) -> Bool {
   @seat(role, now) is some(held) and held.ticket == ticket
 }

@@ -10,6 +10,7 @@ import server/saved_state
 import server/saved_state_disk
 import ./console
 import ./link
+import ./pacing { MaxStep }
 import ./protocol { Micros }
 import ./recorder
 import ./records { database }
@@ -26,6 +27,7 @@ data Options is cli.Cli {
   data: cli.File?,                // the folder that holds the record (data by default)
   motion_percent: Percent = 100,  // how far the arm moves, for each 100 that the handle does
   force_percent: Percent = 100,   // the force on the handle, for each 100 on the arm
+  max_step: MaxStep?,             // how far one reply may move the arm's target, in micrometers
   allowance: u64 = 2_000_000,     // the energy to start with, in nanojoules
   reserve: u64 = 50_000_000,      // how much unspent budget a handle may hold, in nanojoules
   debt_limit: u64 = 250_000_000,  // how much the handle's debt may grow in a grip, in nanojoules
@@ -36,6 +38,7 @@ fn Options.settings(self) -> link.Settings {
   claim result.motion_percent == @motion_percent and result.force_percent == @force_percent
   claim result.allowance == @allowance and result.stale_after == @stale_after.micros()
   claim result.debt_limit == @debt_limit and result.reserve == @reserve
+  claim result.max_step == (@max_step else pacing.no_limit)
 
   link.Settings {
     motion_percent: @motion_percent,
@@ -44,6 +47,7 @@ fn Options.settings(self) -> link.Settings {
     reserve: @reserve,
     debt_limit: @debt_limit,
     stale_after: Micros(@stale_after.micros()),
+    max_step: @max_step else pacing.no_limit,
   }
 }
 

@@ -353,7 +353,8 @@ test "the console shows the accounts, and what each intervention cost" {
       == "run 1, handle present, arm present, allowance_nj 1000, from_handle_nj 400, to_arm_nj 0, "
         + "from_arm_nj 0, to_handle_nj 1400, balance_nj 0, owed_nj 0, owed_for_handle_nj 0, "
         + "cut_outs 0, ignored_samples 1, unchanged_forces 2, interventions 1, "
-        + "feel_lost_percent 21.67, unsaved 0, unrecorded 0, unreported 0, unspent_nj 0"
+        + "feel_lost_percent 21.67, unsaved 0, unrecorded 0, unreported 0, unspent_nj 0, "
+        + "held_back_um 0"
 
     [header, row] = ask("records")[..] else panic("there should be one record")
     expect row.starts_with("1,1,") and row.ends_with("Z,3,400,0,0,140,0,0,260.0,65.00,2600,relay")
@@ -684,5 +685,149 @@ test "with no options, the reserve is 50 mJ" {
     expect handle.spend(0, 0, (0, 0, 0)) == (0, :no_arm, 0)
     _ = arm.report(0)
     expect handle.spend(0, 0, (0, 0, 0)) == (0, :unchanged, 50_000_000)
+  })
+}
+
+// ## Limiting the arm's step
+
+const arm_start = Vector { x: 1000 }
+const leap = Vector { x: 250, y: -120, z: 30 }
+
+// Gives the scenario a handle that has sent its first sample, at 0, and an arm at `arm_start`.
+fn with_pair(options: Str, kind: Kind = :handle, scenario: fn(edit Device, edit Device)) {
+  with_options("--stale-after 10s {options}", () => {
+    var arm = Device(:arm), handle = Device(kind)
+    arm.expect_target(arm_start, held_back: 0)
+    handle.move_to(zero, 1, kind)
+    scenario(edit handle, edit arm)
+  })
+}
+
+fn Device.move_to(edit self, position: Vector, sequence: u64, kind: Kind = :handle) {
+  @sequence = sequence - 1
+  :handle(sample, grip, _) = @request_at(position, zero) else panic("that isn't a handle")
+  report = if kind is :handle { none } else { Report { asked: zero, totals: Totals {} } }
+  expect send("handle", :handle(sample, grip, report)) is some(:force(_, _, :unchanged, _))
+}
+
+fn expect_held_back(expected: Int) { expect ask("status").last() == "held_back_um {expected}" }
+
+fn Device.expect_target(edit self, target: Vector, held_back: Int) {
+  expect @report_at(arm_start) == target
+  expect_held_back(held_back)
+}
+
+// The handle's samples 2 to 49 are lost, and the arm gets its first reply after that.
+fn with_leap(kind: Kind = :handle, scenario: fn(edit Device, edit Device)) {
+  with_pair("--max-step 100", kind, (handle, arm) => {
+    handle.move_to(leap, 50, kind)
+    expect_held_back(0)
+    arm.expect_target(Vector { x: 1100, y: -100, z: 30 }, held_back: 150)
+    scenario(edit handle, edit arm)
+  })
+}
+
+test "a step of just the limit on two axes is sent whole" {
+  with_pair("--max-step 100", (handle, arm) => {
+    handle.move_to(Vector { x: 100, y: -100 }, 2)
+    arm.expect_target(Vector { x: 1100, y: -100 }, held_back: 0)
+  })
+}
+
+test "a leap by either kind of handle arrives late but whole, and isn't an intervention" {
+  with_leap(each(Kind.handle, Kind.budgeting_handle), (_, arm) => {
+    arm.expect_target(Vector { x: 1200, y: -120, z: 30 }, held_back: 50)
+    for _ in 0..2 {
+      arm.expect_target(Vector { x: 1250, y: -120, z: 30 }, held_back: 0)
+    }
+
+    expect_status(["interventions 0"])
+  })
+}
+
+test "moving back cancels what's held back" {
+  with_leap((handle, arm) => {
+    handle.move_to(Vector { ..leap, x: 60 }, 51)
+    expect_held_back(150)
+    for _ in 0..2 {
+      arm.expect_target(Vector { x: 1060, y: -120, z: 30 }, held_back: 0)
+    }
+  })
+}
+
+test "the limit is for each reply, however many of the arm's samples were lost" {
+  with_leap((_, arm) => {
+    arm.sequence += 9
+    arm.expect_target(Vector { x: 1200, y: -120, z: 30 }, held_back: 50)
+  })
+}
+
+test "what's held back lapses with the arm's seat" {
+  with_leap((handle, arm) => {
+    wait(6s)
+    handle.move_to(leap, 51)
+    wait(6s)
+    expect_status(["handle present", "arm absent", "held_back_um 0"])
+
+    arm = Device(:arm)
+    expect_held_back(0)
+    for _ in 0..2 {
+      expect arm.report_at(Vector { x: 5000 }) == Vector { x: 5000 }
+    }
+  })
+}
+
+test "the limit is in the arm's micrometers, and holding back loses no fraction of one" {
+  with_pair("--max-step 100 --motion-percent 250", (handle, arm) => {
+    handle.move_to(Vector { x: 101 }, 2)
+    arm.expect_target(Vector { x: 1100 }, held_back: 152)
+    arm.expect_target(Vector { x: 1200 }, held_back: 52)
+    arm.expect_target(Vector { x: 1252 }, held_back: 0)
+
+    handle.move_to(Vector { x: 102 }, 3)
+    arm.expect_target(Vector { x: 1255 }, held_back: 0)
+  })
+}
+
+test "with no limit or the largest, a leap is sent whole" {
+  with_pair(each("", "--max-step 4294967295"), (handle, arm) => {
+    handle.move_to(leap, 50)
+    arm.expect_target(Vector { x: 1250, y: -120, z: 30 }, held_back: 0)
+  })
+}
+
+test "a limit that's out of range is a bad option" {
+  value = each("0", "4294967296", "-1", "1.5", "none")
+  scenarios.run(main, autostart: false, () => {
+    process = scenarios.start_command("{addresses} --max-step {value}")
+    expect process.wait_for_exit(10s) == 2 and process.stderr().contains("--max-step")
+  })
+}
+
+test "copies of the arm's sample that arrive at once, as the handle talks, make up one step" {
+  with_leap((handle, arm) => {
+    requests = [arm.request(1000), handle.request_at(leap, zero)]
+    replies = simulate(only: [], () => {
+      tasks.map(
+        [("arm", 0), ("stranger", 0), ("handle", 1)],
+        ((name, i)) => send(name, requests[i]),
+      )
+    })
+
+    expect replies.count(reply => reply is some(:target(_, _))) == 1
+    expect_held_back(50)
+  })
+}
+
+test "status shows the motion that's waiting out a cut-out" {
+  with_pair("--max-step 100 --allowance 0 --debt-limit 0", (handle, arm) => {
+    handle.move_to(Vector { x: 250 }, 2)
+    arm.expect_target(Vector { x: 1100 }, held_back: 150)
+    expect handle.feel(251, 1) == (0, :cut_out)
+    arm.expect_target(Vector { x: 1100 }, held_back: 150)
+
+    handle.grip = 2
+    handle.move_to(zero, 4)
+    arm.expect_target(Vector { x: 1200 }, held_back: 50)
   })
 }

@@ -187,6 +187,7 @@ pub fn Run.status(self) -> Text {
     unrecorded {@unrecorded}
     unreported {@link.unreported}
     unspent_nj {@link.unspent(@age(now))}
+    held_back_um {@link.held_back(@age(now))}
 
     """
 }
