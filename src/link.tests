@@ -688,3 +688,69 @@ test "an arm that dials in during a cut-out has nothing to make up afterward" {
   bench.move_through([0], 2)
   expect bench.targets(2) == [5000, 5000]
 }
+
+type SmallStep = Int where 1 <= it <= 30
+type Event = move([Small; 3]) | ask | lose_arm_sample | grip_again | let_go | overdraw | arm_redials
+
+// The model keeps the motion that's still to be sent, where the link keeps the whole target.
+test "whatever the hand and the arm do, targets agree with a plain tally of what's held back" (
+  limit: SmallStep,
+  events: List<Event>,
+) {
+  var bench = Bench(Settings { ..paced, motion_percent: 200, max_step: limit })
+  var hand = vector.zero, grip: Grip = 1, grips: Grip = 1, is_stopped = false
+  var told = [0, 0, 0], unsent = [0, 0, 0], held_back = 0
+  bench.move_through([0])
+  for event in events {
+    var felt = vector.zero
+    match event {
+      :move(step) => {
+        hand = Vector {
+          x: hand.x + i32(step[0]),
+          y: hand.y + i32(step[1]),
+          z: hand.z + i32(step[2]),
+        }
+
+        if grip != disengaged and not is_stopped {
+          for axis in 0..3 { unsent[axis] += 2 * step[axis] }
+        }
+      }
+      :ask => {
+        if not is_stopped or (held_back == 0 and unsent.all(part => part.abs() <= limit)) {
+          for axis in 0..3 {
+            part = unsent[axis].sign() * min(unsent[axis].abs(), limit)
+            told[axis] += part
+            unsent[axis] -= part
+          }
+        }
+
+        held_back = unsent.map(part => part.abs()).max() else 0
+        some(:target(_, goal)) =
+          bench.send(:arm(bench.sample(arm_ticket, 0))) else panic("no target")
+        expect [Int(goal.x), Int(goal.y), Int(goal.z)] == told
+      }
+      :lose_arm_sample => _ = bench.sample(arm_ticket, 0)
+      :grip_again => (grip, grips, is_stopped) = (grips + 1, grips + 1, false)
+      :let_go => grip = disengaged
+      :overdraw => {
+        (hand.x, felt.x) = (hand.x + 1, 1)
+        if grip != disengaged { is_stopped = true }
+      }
+      :arm_redials => {
+        bench.outwait(waiting => waiting.report_hand(hand, grip))
+        bench.dial(:arm)
+        expect bench.target() == 0
+        (told, unsent, held_back) = ([0, 0, 0], [0, 0, 0], 0)
+      }
+    }
+
+    // An `ask` may follow another with nothing from the handle in between.
+    if event is not :ask { bench.report_hand(hand, grip, felt) }
+    expect bench.link.held_back(bench.now) == held_back
+  }
+}
+
+fn Bench.report_hand(edit self, position: Vector, grip: Grip, force: Vector = vector.zero) {
+  sample = Sample { ..@sample(handle_ticket, 0), position, force }
+  expect @send(:handle(sample, grip, none)) is some(:force(_, _, _, none))
+}
