@@ -6,21 +6,15 @@ import /src/protocol { Kind, Sample }
 import /src/vector
 
 // The devices and the console use the same port number.
-pub fn relay_command(port: net.Port, stale_after: Str) -> exec.Command {
+pub fn relay_command(port: net.Port, stale_after: Str, more_options: [Text] = []) -> exec.Command {
   program = Env.get("PROGRAM") else panic("PROGRAM isn't set")
   address: Text = "127.0.0.1:{port}"
-  exec.any_program(program, [
-    "--listen",
-    address,
-    "--console",
-    address,
-    "--stale-after",
-    stale_after,
-  ])
+  options: List<Text> = ["--listen", address, "--console", address, "--stale-after", stale_after]
+  exec.any_program(program, options + more_options)
 }
 
-pub fn start_relay(port: net.Port, stale_after: Str) -> exec.Child {
-  command = relay_command(port, stale_after)
+pub fn start_relay(port: net.Port, stale_after: Str, more_options: [Text] = []) -> exec.Child {
+  command = relay_command(port, stale_after, more_options)
   :started(relay) = exec.start(command, exec.Start { output: :pipe, error: :inherit })
     else panic("the relay didn't start")
   if Exec.stream(relay, :output)?.next() is none { panic("the relay didn't start") }
