@@ -58,6 +58,12 @@ pub type Link {
   claim if @handle_seat is some(held) { held.stale_after == @settings.stale_after }
   claim if @arm_seat is some(held) { held.stale_after == @settings.stale_after }
 
+  // A grip that's cut out always halts the arm.
+  claim @is_halted or @handle?.is_cut_out != true
+
+  // With no limit, nothing is ever held back.
+  claim @settings.max_step < pacing.no_limit or (@arm?.order.held_back else 0) == 0
+
   // A budget never passes to a plain handle.
   claim @budget is none or @handle_seat?.kind == Kind.budgeting_handle
 
@@ -71,7 +77,7 @@ pub fn Link.new(settings: Settings) -> Link {
   claim result.settings == settings
   claim result.accounts.tally() == Tally { allowance: settings.allowance }
   claim result.handle_seat is none and result.arm_seat is none and result.cut_outs == 0
-  claim result.unreported == 0
+  claim result.unreported == 0 and result.arm is none and not result.is_halted
 
   Link { settings, accounts: Accounts(settings.allowance) }
 }
@@ -199,6 +205,44 @@ pub fn Link.receive(
       and (@settings.max_step < pacing.no_limit or goal == after.target.position())
       and (old @arm is not none or (goal == sample.position and after.target == Target.at(goal)))
   }
+
+  // What the arm was last told changes only by a reply to it, and is forgotten only with its
+  // ticket.
+  claim result?.reply is some(:target(_, _))
+    or @arm?.order == old @arm?.order
+    or (request is :hello(:arm, _) and held_seat(old self, :arm, now) is none and @arm is none)
+
+  // **No leaps.** No axis is told to go further than the limit at once, or past where the hand has
+  // asked for it to be, or away from there.
+  claim if result?.reply is some(:target(_, sent)) and old @arm is some(before) {
+    largest_gap(before.order.position, sent) <= @settings.max_step
+      and is_between(before.order.position, sent, before.target.position())
+  }
+
+  // **Making up.** Each reply goes as far as the limit allows, and notes what it left. In a halt it
+  // stays put instead, unless nothing was held back and nothing would be.
+  claim if result?.reply is some(:target(_, sent)) and @arm is some(after) {
+    after.order.held_back == largest_gap(sent, after.target.position())
+      and if old @arm is some(before) {
+        if old @is_halted and needs_making_up(before, @settings.max_step) {
+          sent == before.order.position
+        } else {
+          is_full_step(before.order.position, sent, before.target.position(), @settings.max_step)
+        }
+      } else {
+        true
+      }
+  }
+
+  // A halt lasts from a cut-out until a sample of another grip is accepted.
+  claim @is_halted
+    == if request is :handle(sample, grip, report)
+        and is_accepted(old self, sample, report, now)
+        and grip != disengaged {
+          is_grip_cut_out(old self, sample, report, grip)
+        } else {
+          old @is_halted
+        }
 
   // **Forces.** While both devices are there, an engaged handle gets the arm's force, unless the
   // grip is cut out or the accounts can't pay for it, and then there's an intervention that says
@@ -356,6 +400,8 @@ pub fn Link.unspent(self, now: Micros) -> u64 {
 
 // The most that the arm's latest reply held back on any axis, which lapses with its seat.
 pub fn Link.held_back(self, now: Micros) -> Int {
+  claim result == (present_arm(self, now)?.order.held_back else 0)
+
   if @seat(:arm, now) is none { 0 } else { @arm?.order.held_back else 0 }
 }
 
@@ -457,7 +503,6 @@ fn Link.answer_step(
   is_same_grip = @handle?.grip == grip
   is_cut_out = @track_grip(to, grip)
   if grip == disengaged { return @no_force(stamp, :disengaged) }
-  @is_halted = is_cut_out
 
   without_arm = @no_force(stamp, if is_cut_out { :cut_out } else { :no_arm })
   if @seat(:arm, stamp.time) is none { return without_arm }
@@ -494,10 +539,12 @@ fn Link.track_grip(edit self, position: Vector, grip: Grip) -> Bool {
     is_cut_out = last.is_cut_out or debt - last.mark > @settings.debt_limit
     if is_cut_out and not last.is_cut_out { @cut_outs += 1 }
     @handle = Handle { ..last, position, is_cut_out }
+    @is_halted = is_cut_out
     return is_cut_out
   }
 
   @handle = Handle { position, grip, mark: debt, is_cut_out: false }
+  if grip != disengaged { @is_halted = false }
   false
 }
 

@@ -277,3 +277,29 @@ spec fn is_softening_counted(
   recorded = if intervention is none { 0 } else { 1 }
   recorded + after.unreported - before.unreported == max(growth, recorded)
 }
+
+// ## Limiting the arm's step
+
+spec fn gap(a: Int, b: Int) -> Int { max(a - b, b - a) }
+
+spec fn largest_gap(a: Vector, b: Vector) -> Int {
+  max(gap(a.x, b.x), max(gap(a.y, b.y), gap(a.z, b.z)))
+}
+
+spec fn is_between(from: Vector, sent: Vector, goal: Vector) -> Bool {
+  min(from.x, goal.x) <= sent.x <= max(from.x, goal.x)
+    and min(from.y, goal.y) <= sent.y <= max(from.y, goal.y)
+    and min(from.z, goal.z) <= sent.z <= max(from.z, goal.z)
+}
+
+// Whether each axis moves by the limit, or by what's left on that axis if that's less.
+spec fn is_full_step(from: Vector, sent: Vector, goal: Vector, limit: Int) -> Bool {
+  gap(from.x, sent.x) == min(gap(from.x, goal.x), limit)
+    and gap(from.y, sent.y) == min(gap(from.y, goal.y), limit)
+    and gap(from.z, sent.z) == min(gap(from.z, goal.z), limit)
+}
+
+// Whether the last reply held motion back, or the next would have to.
+spec fn needs_making_up(arm: Arm, limit: Int) -> Bool {
+  arm.order.held_back != 0 or largest_gap(arm.order.position, arm.target.position()) > limit
+}
