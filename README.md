@@ -23,6 +23,7 @@ the relay with `--allowance 1000000000000000`, which is too much ever to run out
 |-|-|-|
 | `--motion-percent` | 100 | How far the arm moves, for each 100 that the handle does. From 1 to 10,000 |
 | `--force-percent` | 100 | The force on the handle, for each 100 on the arm. From 1 to 10,000 |
+| `--max-step` | no limit | [How far one reply may move the arm's target](#limiting-the-arms-step) on each axis, in the arm's micrometers. From 1 to 4,294,967,295 |
 | `--allowance` | 2000000 | The energy that the accounts start with, in nanojoules |
 | `--reserve` | 50000000 | How much unspent budget a budgeting handle may hold, in nanojoules |
 | `--debt-limit` | 250000000 | How much the handle's debt may grow in one grip, in nanojoules |
@@ -80,6 +81,28 @@ withheld, and who withheld it (`by`), which is `relay` or `handle`. Rows that we
 was such a column say `relay`. A release from before then won't start on data that has a row by a
 handle.
 
+## Limiting the arm's step
+
+When the handle's packets are lost for a moment, the arm gets all the missed motion in one reply.
+With `--max-step`, each target differs from the one before it under the same ticket by at most that
+much on each axis, for either kind of handle. The limit is for each reply, however many of the arm's
+samples were lost, so at 1 kHz `--max-step 500` allows 0.5 m/s.
+
+- Motion that doesn't fit is *held back*. The replies that follow move each axis by the limit, or by
+  what's left if that's less, so a quick move arrives late but whole.
+- New motion adds to what's held back, so moving back cancels it. Scaling, rounding and dropping a
+  step that's out of range go by the whole motion.
+- An arm that dials in again starts from where it is, with nothing held back.
+- Holding back isn't an intervention, and forces and accounts are worked out as without it.
+- `status` ends with `held_back_um`, the most that the latest `T` held back on any axis, or 0 if
+  there's no arm.
+
+**An arm that misses replies can still see a larger step,** since each reply counts whether or not it
+arrives. After missing nine, the arm may see ten times the limit.
+
+**The arm may still be moving after you let go,** until it has made up what was held back. A
+[cut-out](#cut-outs) does stop it, until you grip again.
+
 ## Cut-outs
 
 The handle's *debt* is the part of `owed` that it took, and receipts pay that before the arm's part.
@@ -90,7 +113,8 @@ leaves the debt more than `--debt-limit` above the mark, the grip is cut out.
 - From that sample on, the grip gets a zero force with feel 4, arm or no arm, and doesn't move the
   target. Its reports are still booked.
 - Paying the debt doesn't end a cut-out. Grip again to carry on. No debt is forgiven, and no motion
-  is caught up.
+  that was made during the cut-out is caught up.
+- Earlier motion that `--max-step` held back waits, and is made up once you grip again.
 - Each nonzero force that's withheld is an intervention, with all its feel lost. Its withheld energy
   is what it would have cost, or 0 if it was free.
 - `status` has the debt as `owed_for_handle_nj`, and counts this run's grips that were cut out as
@@ -225,9 +249,16 @@ These are proved for every request, on all three axes and at every scale.
   target. Every other sample with its seat's ticket is answered, except an arm's whose force is too
   large to scale. That a new ticket differs from the old ones rests on its being random, and is only
   tested.
-- The arm's target starts where the arm is, and moves only between two accepted samples of the same
-  engaged grip. While the arm is there it does follow each such step, at the scale that was set,
-  unless the grip is cut out or that would take it out of range.
+- Where the hand has asked for the arm to be starts where the arm is, and moves only between two
+  accepted samples of the same engaged grip. While the arm is there it does follow each such step, at
+  the scale that was set, unless the grip is cut out or that would take it out of range. With no
+  `--max-step`, that's the target in every reply.
+- From one reply to the next under its ticket, the target changes by at most `--max-step` on each
+  axis. It only moves toward where the hand has asked for it to be, and never past there.
+- Each reply moves each axis by the limit, or by what's left if that's less. The exception is from a
+  cut-out until the next grip, when the target stays put if any motion was or would be held back.
+- The link's figure for what's held back is the most that the latest reply left on any axis, or 0 with
+  no arm. That `status` shows it is only tested.
 - A hello takes a free seat, and can't disturb one that's held. It's given a held seat's ticket
   exactly when it has the letter, nonce, address and port that the holder dialed in with.
 
