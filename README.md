@@ -221,7 +221,7 @@ These are proved for every request, on all three axes and at every scale.
   a plain handle and each top-up, and nothing else. What a plain handle reports taking is set against
   what its forces have cost. A hello or an ignored sample books nothing. Whether a device reports
   truly is up to the device.
-- A force is priced over one sample's motion, however many were lost before it.
+- A force is priced over the handle's latest step, or after lost samples over their average step.
 
 **Forces**
 - While the arm is there, an engaged handle that isn't cut out gets its scaled force unchanged
@@ -239,28 +239,36 @@ These are proved for every request, on all three axes and at every scale.
   have grown by, from its ticket's first accepted sample to its latest.
 - Each step that `softened` grows by over those samples is an intervention, or counted as unreported.
 
-**Cut-outs**
-- Once a sample leaves a grip's debt more than the limit above its mark, the handle is sent no force
-  and doesn't move the target, until it grips or dials in again. No other grip is cut out, and each
-  that is counts once. That doesn't bound the debt, or how far the hand swings.
-
-**Motion**
-- A duplicate, overtaken, old or unsound sample changes nothing in the link, and gets no force or
-  target. Every other sample with its seat's ticket is answered, except an arm's whose force is too
-  large to scale. That a new ticket differs from the old ones rests on its being random, and is only
-  tested.
-- Where the hand has asked for the arm to be starts where the arm is, and moves only between two
-  accepted samples of the same engaged grip. While the arm is there it does follow each such step, at
-  the scale that was set, unless the grip is cut out or that would take it out of range. With no
-  `--max-step`, that's the target in every reply.
-- From one reply to the next under its ticket, the target changes by at most `--max-step` on each
-  axis. It only moves toward where the hand has asked for it to be, and never past there.
-- Each reply moves each axis by the limit, or by what's left if that's less. The exception is from a
-  cut-out until the next grip, when the target stays put if any motion was or would be held back.
-- The link's figure for what's held back is the most that the latest reply left on any axis, or 0 with
-  no arm. That `status` shows it is only tested.
+**Seats and samples**
 - A hello takes a free seat, and can't disturb one that's held. It's given a held seat's ticket
   exactly when it has the letter, nonce, address and port that the holder dialed in with.
+- A duplicate, overtaken, old or unsound sample gets no force or target, and has no effect on the
+  seats, the accounts or any later reply.
+- Every other sample with a held seat's ticket is answered, except an arm's whose force is too large
+  to scale. That a new ticket differs from the old ones rests on its being random, and is only tested.
+
+**Motion.** The *goal* is where the hand has asked for the arm to be, and the *target* is what a reply
+tells the arm. With no `--max-step`, every target is the goal.
+- The goal starts where the arm is. It moves only by the handle's motion between two accepted samples
+  of the same engaged grip. So repositioning never moves it, as long as the handle gives each grip a
+  new number.
+- While the arm is there, the goal follows all such motion at the scale that was set, unless the grip
+  is cut out or that would take it out of range. That includes motion from before the arm dialed in,
+  if the relay only hears of it afterward, which is a bug (see REVIEWS.md).
+- From one reply to the next under its ticket, the target changes by at most `--max-step` on each
+  axis. An arm that misses replies can see more.
+- The target only moves toward the goal, and never past it. Apart from a cut-out, each reply moves
+  each axis by the limit, or by what's left if that's less, even after the hand has let go.
+- `held_back_um` is the most that the latest reply held back on any axis, or 0 with no arm.
+
+**Cut-outs**
+- Once a sample leaves its grip's debt more than the limit above the mark, the handle is sent no force
+  and doesn't move the goal. No other grip is cut out, and each that is counts once. That doesn't
+  bound the debt, or how far the hand swings.
+- The target may still move once, by the motion from just before the cut-out, if that all fits
+  `--max-step` and nothing was held back. Otherwise it stays put.
+- All that lasts until the next grip begins. A handle that dials in again while it's engaged begins
+  one, even if the hand never let go.
 
 **The record**
 - Each force that the relay softens makes one intervention, with its sequence, both forces and the
@@ -274,14 +282,16 @@ These are proved for every request, on all three axes and at every scale.
   checked at each change too. These proofs take the store's own code on trust.
 
 **Between the socket and the rules**
-- The link gets the scales and limits in the parsed options. It's given only decoded requests, and
-  the only replies that are sent are its own, to whoever asked. That each one is sent is only
-  tested.
+- The rules above get the scales and limits in the parsed options, and only requests that were
+  decoded. The only replies that are sent are theirs, to whoever asked. That every request reaches
+  them, and that every reply is sent, are only tested.
 - Decoding a datagram can't panic.
 
 The rest is only tested: parsing the options, the datagrams' layout, the feel that was lost
-(`lost_mn` and the percentages), the console, that a slow disk holds up no force (if strace is
-installed), that a hangup loses no record, and that the shaking stops. The last is tried on the
-simulated bench, along one axis, with delays, and with scattered packets lost, reordered and repeated,
-and for a plain handle at several scales. Overflow is checked at run time, and the accounts' totals
-have 128 bits.
+(`lost_mn` and the percentages), what `status` and `records` print, that a slow disk holds up no force
+(if strace is installed), and that a hangup loses no record. Overflow is checked at run time, and the
+accounts' totals have 128 bits.
+
+**That the shaking stops is only tested too.** It's tried on the simulated bench, along one axis, with
+delays, and with scattered packets lost, reordered and repeated, and for a plain handle at several
+scales. No test tries it with `--max-step`.
