@@ -831,3 +831,51 @@ test "status shows the motion that's waiting out a cut-out" {
     arm.expect_target(Vector { x: 1200 }, held_back: 50)
   })
 }
+
+// ## An arm that joins
+
+// Like `feel`, for a sample with no force from either kind of handle.
+fn Device.feel_as(edit self, kind: Kind, x: i32) -> (i32, Feel) {
+  if kind is :handle { return @feel(x) }
+  (sent, feel, _) = @spend(x, 0, (0, 0, 0))
+  (sent, feel)
+}
+
+// For 600 ms, which lapses a seat by default, only this device is heard.
+fn Device.talk_alone(edit self, x: i32, force: i32 = 0) {
+  for _ in 0..3 {
+    wait(200ms)
+    _ = @report(x, force)
+  }
+}
+
+test "an arm that has just joined isn't sent motion from before it came" {
+  (kind, options) = (each(Kind.handle, Kind.budgeting_handle), each("", "--max-step 500"))
+  lost_samples = each(u64(99), 0)
+  with_options(options, () => {
+    var handle = Device(kind)
+    expect handle.feel_as(kind, 0) == (0, :no_arm)
+    var arm = Device(:arm)
+    expect arm.report(1000) == 1000
+
+    handle.sequence += lost_samples
+    expect handle.feel_as(kind, 38_000) == (0, :unchanged) and arm.report(1000) == 1000
+    expect handle.feel_as(kind, 38_010) == (0, :unchanged) and arm.report(1000) == 1010
+  })
+}
+
+test "an arm follows lost samples while it's there, but not those from before it came back" {
+  with_options("", () => {
+    var arm = Device(:arm), handle = Device(:handle)
+    _ = (arm.report(1000), handle.report(0))
+    handle.sequence = 100
+    _ = handle.report(38_000)
+    expect arm.report(1000) == 39_000
+
+    handle.talk_alone(38_000)
+    arm = Device(:arm)
+    expect arm.report(5000) == 5000
+    _ = handle.report(76_000)
+    expect arm.report(5000) == 5000
+  })
+}
