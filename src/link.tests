@@ -754,3 +754,120 @@ fn Bench.report_hand(edit self, position: Vector, grip: Grip, force: Vector = ve
   sample = Sample { ..@sample(handle_ticket, 0), position, force }
   expect @send(:handle(sample, grip, none)) is some(:force(_, _, _, none))
 }
+
+// ## Sessions with outages
+
+type FewGrips = Grip where it <= 2
+
+type Happening =
+  | hand_moves(Small)
+  | loses_sample(Small)
+  | grips(FewGrips)
+  | handle_redials(is_budgeting: Bool)
+  | arm_reports
+  | arm_leaves
+  | arm_redials
+
+// All that the devices themselves know of a session. An arm has joined at its first reply.
+type Seen =
+  | handle_dialed
+  | hand(x: i32, grip: Grip, force: i32, feel: Feel)
+  | arm_joined(x: i32, target: i32)
+  | arm_told(target: i32)
+
+// The arm stands still and pushes back, and each ticket finds it somewhere new.
+type Session {
+  bench: Bench,
+  kind: Kind = :handle,
+  hand: i32 = 0,
+  grip: Grip = 1,
+  arm: i32 = 0,
+  has_arm: Bool = true,
+  has_arm_joined: Bool = true,
+  seen: List<Seen> = [:arm_joined(0, 0)],
+}
+
+fn Session.new(settings: Settings, happenings: [Happening]) -> Session {
+  var session = Session { bench: Bench(settings) }
+  for happening in happenings { session.play(happening) }
+
+  session.report_arm()
+  session
+}
+
+fn Session.play(edit self, happening: Happening) {
+  match happening {
+    :hand_moves(step) => {
+      @hand += i32(step)
+      @report_hand()
+    }
+    :loses_sample(step) => {
+      @hand += i32(step)
+      _ = @bench.sample(handle_ticket, @hand)
+    }
+    :grips(grip) => @grip = grip
+    :handle_redials(is_budgeting) => {
+      @outwait(waiting => waiting.report_arm())
+      @kind = if is_budgeting { :budgeting_handle } else { :handle }
+      @bench.dial(@kind)
+      @seen.push(:handle_dialed)
+    }
+    :arm_reports => @report_arm()
+    :arm_leaves => {
+      @outwait(waiting => waiting.report_hand())
+      @has_arm = false
+    }
+    :arm_redials => {
+      @play(:arm_leaves)
+      @bench.dial(:arm)
+      (@arm, @has_arm, @has_arm_joined) = (@arm + 1000, true, false)
+    }
+  }
+}
+
+// Like `Bench.outwait`.
+fn Session.outwait(edit self, keep_talking: fn(edit Session)) {
+  for _ in 0..2 {
+    @bench.now += @bench.link.settings.stale_after
+    keep_talking(edit self)
+  }
+}
+
+fn Session.report_hand(edit self) {
+  sample = @bench.sample(handle_ticket, @hand)
+  report = if @kind is :handle { none } else { Report { asked: vector.zero, totals: Totals {} } }
+  some(:force(_, sent, feel, _)) =
+    @bench.send(:handle(sample, @grip, report)) else panic("no force")
+  @seen.push(:hand(@hand, @grip, sent.x, feel))
+}
+
+fn Session.report_arm(edit self) {
+  if not @has_arm { return }
+  target = @bench.target(@arm, force: -5)
+  @seen.push(if @has_arm_joined { :arm_told(target) } else { :arm_joined(@arm, target) })
+  @has_arm_joined = true
+}
+
+// An arm knows nothing of the hand from before it joined, so the model forgets that too.
+test "whoever comes and goes, an arm gets just the motion that was made since it joined" (
+  happenings: List<Happening>,
+) {
+  var last_hand: (i32, Grip)? = none, goal: i32 = 0
+  for seen in Session(plain, happenings).seen {
+    match seen {
+      :handle_dialed => last_hand = none
+      :hand(x, grip, _, _) => {
+        if last_hand is some((from, last_grip)) and grip == last_grip and grip != disengaged {
+          goal += x - from
+        }
+
+        last_hand = (x, grip)
+      }
+      :arm_joined(x, target) => {
+        expect target == x
+        (last_hand, goal) = (none, x)
+      }
+      :arm_told(target) => expect target == goal
+    }
+  }
+}
