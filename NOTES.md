@@ -30,6 +30,8 @@
 13. From one reply to the next under its ticket, my arm's target never changes by more than
     `--max-step` on any axis.
 14. Making up motion never carries the target past where my hand has asked for it to be.
+15. My arm never follows motion from before it joined. It follows a step only if both of its samples
+    were accepted after the arm's first under its ticket.
 
 ## Other rules
 - One balance serves both directions and all three axes, since one for each axis would shake a hand
@@ -47,8 +49,8 @@
   listen. Dialing in again doesn't refill the accounts.
 - A repeated hello gets the same ticket, and doesn't keep a seat alive. Only accepted samples do.
   The same link-local address on another network interface counts as elsewhere.
-- A device's first sample moves nothing and costs nothing. Motion of the handle while there's no arm
-  is dropped, and isn't caught up later.
+- A device's first sample moves nothing and costs nothing. A step that spans the arm's joining is
+  dropped whole, though it's booked and its force is priced like any other.
 - While the handle is disengaged or absent, the arm's target moves only to make up held-back motion.
   The handle feels a silent arm's last force until the arm's seat lapses, and then none. A zero force
   for those reasons isn't an intervention.

@@ -252,9 +252,10 @@ tells the arm. With no `--max-step`, every target is the goal.
 - The goal starts where the arm is. It moves only by the handle's motion between two accepted samples
   of the same engaged grip. So repositioning never moves it, as long as the handle gives each grip a
   new number.
-- While the arm is there, the goal follows all such motion at the scale that was set, unless the grip
-  is cut out or that would take it out of range. That includes motion from before the arm dialed in,
-  if the relay only hears of it afterward, which is a bug (see REVIEWS.md).
+- It follows a step only if both samples were accepted after the arm's first under its ticket. That
+  goes by when they reach the relay, so a distant handle may have made them a little earlier.
+- While the arm is there, the goal follows every such step at the scale that was set, unless the grip
+  is cut out or that would take it out of range.
 - From one reply to the next under its ticket, the target changes by at most `--max-step` on each
   axis. An arm that misses replies can see more.
 - The target only moves toward the goal, and never past it. Apart from a cut-out, each reply moves

@@ -38,6 +38,10 @@ data Arm {
   scaled_force: Vector,
   target: Target,  // All the motion that the hand has asked for.
   order: Order,    // How much of that the latest reply sent.
+
+  // Whether a handle's sample has been accepted since this arm's first. Until then, the handle's
+  // next step began before the arm joined.
+  has_met_hand: Bool = false,
 }
 
 pub type Link {
@@ -171,8 +175,20 @@ pub fn Link.receive(
         == before.target.moved(last.position, sample.position, @settings.motion_percent)
   }
 
-  // **Following.** And it does move for every such step that the arm is there for, unless the
-  // grip is cut out or that would take it out of range.
+  // **Joining.** An arm meets the hand at the first sample that's accepted after its own first, and
+  // no motion up to then moves its target.
+  claim if @arm is some(after) {
+    after.has_met_hand
+      == (old @arm is some(before)
+        and (before.has_met_hand or result?.reply is some(:force(_, _, _, _))))
+  }
+
+  claim if old @arm is some(before) and not before.has_met_hand and @arm is some(after) {
+    after.target == before.target
+  }
+
+  // **Following.** From then on it does move for every step of a grip that the arm is there for,
+  // unless the grip is cut out or that would take it out of range.
   claim if request is :handle(sample, grip, report) and is_accepted(old self, sample, report, now) {
     @arm?.target == (followed_target(old self, sample, report, grip, now) else old @arm?.target)
   }
@@ -472,7 +488,9 @@ fn Link.follow_handle(
     none => @accounts.book(:handle, work(sample.force, from, to))
   }
 
-  Answer { ..@answer_step(from, start, to, grip, stamp), by_handle }
+  answer = @answer_step(from, start, to, grip, stamp)
+  if edit @arm is some(arm) { arm.has_met_hand = true }
+  Answer { ..answer, by_handle }
 }
 
 // Books a budgeting handle's totals, and returns its intervention in the step from `start`, if any.
@@ -513,7 +531,9 @@ fn Link.answer_step(
     return @withhold(stamp, asked, max(work(asked, start, to), 0))
   }
 
-  if is_same_grip and arm.target.moved(from, to, @settings.motion_percent) is some(moved) {
+  if is_same_grip
+      and arm.has_met_hand
+      and arm.target.moved(from, to, @settings.motion_percent) is some(moved) {
     arm.target = moved
   }
 

@@ -148,6 +148,8 @@ test "an arm that dials in again stays where it is, whatever the handle did mean
   bench.dial(:arm)
   expect bench.target(77) == 77
   bench.move_through([5001])
+  expect bench.target() == 77
+  bench.move_through([5002])
   expect bench.target() == 78
 }
 
@@ -425,7 +427,7 @@ test "a grip is cut out exactly when its debt has ever grown by more than the li
 ) {
   var bench = Bench(Settings { ..plain, allowance: 2, debt_limit: u64(limit) })
   var hand: i32 = 0, arm: i32 = 0, target: i32 = 0, grip: Grip = 1, has_arm = true
-  var booked = List<(Grip, Energy)>()
+  var booked = List<(Grip, Energy)>(), strokes_with_arm = 0
   for (mishap, strokes) in spells {
     match mishap {
       :nothing => {}
@@ -443,7 +445,7 @@ test "a grip is cut out exactly when its debt has ever grown by more than the li
       :arm_leaves => {
         bench.outwait(waiting => waiting.move_through([hand], grip))
         booked.push((grip, bench.link.accounts.owed_for_handle))
-        has_arm = false
+        (has_arm, strokes_with_arm) = (false, 0)
       }
       :arm_returns => {
         bench.dial(:arm)
@@ -456,6 +458,7 @@ test "a grip is cut out exactly when its debt has ever grown by more than the li
       if has_arm { _ = bench.target(arm, i32(stroke.arm_force)) }
       (sent, feel) = bench.force(hand, i32(stroke.felt), grip)
       booked.push((grip, bench.link.accounts.owed_for_handle))
+      if has_arm { strokes_with_arm += 1 }
 
       first = (booked.find_last_where(entry => entry.0 != grip) else -1) + 1
       debts = booked[first..].map(entry => entry.1)
@@ -463,7 +466,7 @@ test "a grip is cut out exactly when its debt has ever grown by more than the li
       expect (feel is :cut_out) == is_cut_out
       if is_cut_out {
         expect sent == 0
-      } else if grip != disengaged and debts.size > 1 {
+      } else if grip != disengaged and debts.size > 1 and strokes_with_arm > 1 {
         target += i32(stroke.hand_step)
       }
 

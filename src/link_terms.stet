@@ -105,7 +105,7 @@ spec fn followed_target(
 ) -> Target? {
   last = continued_grip(link, grip) else return none
   arm = present_arm(link, now) else return none
-  if is_grip_cut_out(link, sample, report, grip) { return none }
+  if not arm.has_met_hand or is_grip_cut_out(link, sample, report, grip) { return none }
   arm.target.moved(last.position, sample.position, link.settings.motion_percent)
 }
 
