@@ -879,3 +879,48 @@ test "an arm follows lost samples while it's there, but not those from before it
     expect arm.report(5000) == 5000
   })
 }
+
+// ## After a cut-out
+
+// The hand leaps 38 mm, and is cut out by its next sample. With a limit of 100, the arm is sent the
+// start of that leap. With none, it doesn't report in time.
+fn with_runaway(is_limited: Bool = true, scenario: fn(edit Device, edit Device)) {
+  limit = if is_limited { "--max-step 100" } else { "" }
+  with_options("--allowance 0 --debt-limit 10 {limit}", () => {
+    var arm = Device(:arm), handle = Device(:handle)
+    _ = (arm.report(1000, -500), handle.report(0), handle.report(38_000))
+    if is_limited { expect arm.report(1000, -500) == 1100 }
+    expect handle.feel(38_010, 5000) == (0, :cut_out)
+    scenario(edit handle, edit arm)
+  })
+}
+
+test "a cut-out lasts through an outage, whichever kind of handle dials in again" {
+  kind = each(Kind.handle, Kind.budgeting_handle)
+  with_runaway((handle, arm) => {
+    arm.talk_alone(1000, -500)
+    handle = Device(kind)
+    for x in [i32(38_010), 38_030] { expect handle.feel_as(kind, x) == (0, :cut_out) }
+
+    expect arm.report(1000, -500) == 1100
+    expect_status(["cut_outs 1", "interventions 3"])
+
+    handle.grip = 2
+    expect handle.feel_as(kind, 38_030) == (-500, :unchanged)
+  })
+}
+
+test "a new ticket whose first sample has another grip number, or none, ends a cut-out" {
+  has_let_go = each(false, true)
+  with_runaway((handle, arm) => {
+    arm.talk_alone(1000, -500)
+    handle = Device(:handle)
+    if has_let_go {
+      handle.grip = protocol.disengaged
+      expect handle.feel(38_010) == (0, :disengaged)
+    }
+
+    handle.grip = if has_let_go { 1 } else { 2 }
+    expect handle.feel(38_030) == (-500, :unchanged)
+  })
+}
