@@ -766,6 +766,7 @@ type Happening =
   | hand_moves(Small)
   | loses_sample(Small)
   | grips(FewGrips)
+  | overdraws
   | handle_redials(is_budgeting: Bool)
   | arm_reports
   | arm_leaves
@@ -775,6 +776,7 @@ type Happening =
 type Seen =
   | handle_dialed
   | hand(x: i32, grip: Grip, force: i32, feel: Feel)
+  | overdrawing  // In the handle's next sample.
   | arm_joined(x: i32, target: i32)
   | arm_told(target: i32)
 
@@ -784,6 +786,7 @@ type Session {
   kind: Kind = :handle,
   hand: i32 = 0,
   grip: Grip = 1,
+  totals: Totals = Totals {},
   arm: i32 = 0,
   has_arm: Bool = true,
   has_arm_joined: Bool = true,
@@ -809,6 +812,14 @@ fn Session.play(edit self, happening: Happening) {
       _ = @bench.sample(handle_ticket, @hand)
     }
     :grips(grip) => @grip = grip
+    :overdraws => {
+      // Either kind of handle takes one nanojoule, in a step of its own.
+      @report_hand()
+      @seen.push(:overdrawing)
+      @hand += 1
+      @totals.taken += 1
+      @report_hand(felt: 1)
+    }
     :handle_redials(is_budgeting) => {
       @outwait(waiting => waiting.report_arm())
       @kind = if is_budgeting { :budgeting_handle } else { :handle }
@@ -836,9 +847,9 @@ fn Session.outwait(edit self, keep_talking: fn(edit Session)) {
   }
 }
 
-fn Session.report_hand(edit self) {
-  sample = @bench.sample(handle_ticket, @hand)
-  report = if @kind is :handle { none } else { Report { asked: vector.zero, totals: Totals {} } }
+fn Session.report_hand(edit self, felt: i32 = 0) {
+  sample = @bench.sample(handle_ticket, @hand, felt)
+  report = if @kind is :handle { none } else { Report { asked: sample.force, totals: @totals } }
   some(:force(_, sent, feel, _)) =
     @bench.send(:handle(sample, @grip, report)) else panic("no force")
   @seen.push(:hand(@hand, @grip, sent.x, feel))
@@ -871,6 +882,28 @@ test "whoever comes and goes, an arm gets just the motion that was made since it
         (last_hand, goal) = (none, x)
       }
       :arm_told(target) => expect target == goal
+      :overdrawing => {}
     }
   }
+}
+
+// The hand knows nothing of tickets, so nor does the model.
+test "whoever comes and goes, a cut-out lasts just as long as its grip number, and counts once" (
+  happenings: List<Happening>,
+) {
+  session = Session(paced, happenings)
+  var last_grip = disengaged, has_overdrawn = false, cut_outs = 0, was_cut_out = false
+  for seen in session.seen {
+    if seen is :overdrawing { has_overdrawn = true }
+    :hand(_, grip, force, feel) = seen else continue
+    if grip != last_grip { (has_overdrawn, was_cut_out) = (false, false) }
+    is_cut_out = has_overdrawn and grip != disengaged
+    expect (feel is :cut_out) == is_cut_out
+    if is_cut_out { expect force == 0 }
+
+    if is_cut_out and not was_cut_out { cut_outs += 1 }
+    (last_grip, was_cut_out) = (grip, is_cut_out)
+  }
+
+  expect session.bench.link.cut_outs == cut_outs
 }
