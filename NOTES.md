@@ -19,7 +19,7 @@
    exceptions are a crash and a disk that stays broken, which are below, and the lost samples of a
    budgeting handle (rule 12).
 7. Once a grip's debt has grown by more than the limit, I feel no force and the arm's target stays
-   put, until I grip again. No other grip is ever cut out.
+   put, until I grip again, even if my handle dials in again. No other grip is ever cut out.
 8. While my device holds a seat, no hello from elsewhere is given its ticket.
 9. A hangup loses no record.
 10. Whatever budget I'm offered beyond what I've taken is already paid for. It's never offered twice,
@@ -42,6 +42,8 @@
 - Debt that builds up slowly counts toward a cut-out. That's a stated limit.
 - A sample that ends a grip is booked, but can't cut that grip out. An arm that dials in afresh
   during a cut-out starts from where it is, as at any other time.
+- A cut-out outlasts any number of tickets, with no time limit, but not a restart of the relay. A grip
+  that isn't cut out gets a new mark when its handle dials in again.
 - After a cut-out, held-back motion waits for the next grip, even if the handle lets go, falls silent
   or dials in again. Motion from between the arm's last reply and the cut-out is still sent if it all
   fits and nothing was held back, as it is with no limit. Otherwise it waits too.

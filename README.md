@@ -107,13 +107,16 @@ arrives. After missing nine, the arm may see ten times the limit.
 
 The handle's *debt* is the part of `owed` that it took, and receipts pay that before the arm's part.
 A grip begins with an accepted, engaged sample that has a different grip number from the last, or is
-the first under its ticket. Its *mark* is the debt once that sample is booked. If a later sample
-leaves the debt more than `--debt-limit` above the mark, the grip is cut out.
+the first under its ticket and doesn't carry on a cut-out. Its *mark* is the debt once that sample is
+booked. If a later sample leaves the debt more than `--debt-limit` above the mark, the grip is cut out.
 
 - From that sample on, the grip gets a zero force with feel 4, arm or no arm, and doesn't move the
   target. Its reports are still booked.
 - Paying the debt doesn't end a cut-out. Grip again to carry on. No debt is forgiven, and no motion
   that was made during the cut-out is caught up.
+- Nor does dialing in again. If the last accepted sample of any handle was cut out, and a new ticket's
+  first has the same grip number, it's the same grip, whichever kind of handle sends it. So **a handle
+  that restarts with that number has to grip again.** The bench picks a random number for each run.
 - Earlier motion that `--max-step` held back waits, and is made up once you grip again.
 - Each nonzero force that's withheld is an intervention, with all its feel lost. Its withheld energy
   is what it would have cost, or 0 if it was free.
@@ -200,7 +203,8 @@ says otherwise. A position (in micrometers) or a force (in millinewtons) is thre
 - A handle's sample is *unsound*, and ignored like a stale one, if it's the wrong kind for its hello,
   if a total is below the last accepted one, or if its force is stronger than `asked` or opposite to
   it on any axis.
-- **grip** is 0 while the handle is disengaged, and a new number each time that it's engaged.
+- **grip** is 0 while the handle is disengaged, and a new number each time that it's engaged. Keep
+  the number when you dial in again, if the hand hasn't let go.
 - **feel** is 0 for an unchanged force, 1 for a softened one, 2 if disengaged, 3 if there's no arm and
   4 if the grip is cut out.
 - Replies can be reordered and lost too. So ignore one for another ticket, or whose sequence isn't
@@ -268,8 +272,8 @@ tells the arm. With no `--max-step`, every target is the goal.
   bound the debt, or how far the hand swings.
 - The target may still move once, by the motion from just before the cut-out, if that all fits
   `--max-step` and nothing was held back. Otherwise it stays put.
-- All that lasts until the next grip begins. A handle that dials in again while it's engaged begins
-  one, even if the hand never let go.
+- A cut-out lasts until a sample with another grip number is accepted, however often either kind of
+  handle dials in meanwhile.
 
 **The record**
 - Each force that the relay softens makes one intervention, with its sequence, both forces and the

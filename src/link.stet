@@ -30,7 +30,6 @@ data Handle {
   position: Vector,
   grip: Grip,
   mark: Energy,  // The handle's debt when this grip began.
-  is_cut_out: Bool,
 }
 
 data Arm {
@@ -55,6 +54,10 @@ pub type Link {
   arm: Arm? = none,
   budget: Budget? = none,  // From a budgeting handle's first accepted sample.
 
+  // The grip of the latest sample that was accepted, if it's cut out. This outlasts the handle's
+  // ticket, since an outage isn't letting go.
+  cut_out_grip: Grip? = none,
+
   // From a cut-out until the next grip, even if the handle lets go or dials in again meanwhile.
   is_halted: Bool = false,
 }
@@ -62,8 +65,10 @@ pub type Link {
   claim if @handle_seat is some(held) { held.stale_after == @settings.stale_after }
   claim if @arm_seat is some(held) { held.stale_after == @settings.stale_after }
 
-  // A grip that's cut out always halts the arm.
-  claim @is_halted or @handle?.is_cut_out != true
+  // Only the latest grip can be cut out, and that always halts the arm.
+  claim if @cut_out_grip is some(grip) {
+    grip != disengaged and (@handle?.grip else grip) == grip and @is_halted
+  }
 
   // With no limit, nothing is ever held back.
   claim @settings.max_step < pacing.no_limit or (@arm?.order.held_back else 0) == 0
@@ -82,6 +87,7 @@ pub fn Link.new(settings: Settings) -> Link {
   claim result.accounts.tally() == Tally { allowance: settings.allowance }
   claim result.handle_seat is none and result.arm_seat is none and result.cut_outs == 0
   claim result.unreported == 0 and result.arm is none and not result.is_halted
+  claim result.cut_out_grip is none
 
   Link { settings, accounts: Accounts(settings.allowance) }
 }
@@ -142,7 +148,7 @@ pub fn Link.receive(
       and known.position == sample.position
       and known.grip == grip
       and known.mark == grip_mark(old self, sample, report, grip)
-      and known.is_cut_out == is_grip_cut_out(old self, sample, report, grip)
+      and (@cut_out_grip is not none) == is_grip_cut_out(old self, sample, report, grip)
   }
 
   claim if old @handle_seat is some(before) {
@@ -289,26 +295,34 @@ pub fn Link.receive(
   claim result?.reply is some(:force(_, _, :cut_out, _))
     or (result?.by_relay is not none) == (result?.reply is some(:force(_, _, :softened, _)))
 
-  // **No runaway.** A hand whose debt is past the limit gets no force and moves no arm, and nor
-  // does one that was cut out, until it grips or dials in again.
+  // **No runaway.** A hand whose debt is past the limit is cut out, and gets no force and moves no
+  // arm.
   claim if old @handle is some(before)
       and @handle is some(after)
       and after.grip == before.grip
       and after.grip != disengaged {
     after.mark == before.mark
-      and if before.is_cut_out
+      and if old @cut_out_grip is not none
           or (result?.reply is some(:force(_, _, _, _))
             and @accounts.owed_for_handle > before.mark + @settings.debt_limit) {
-              after.is_cut_out and is_inert(old self, self, result)
+              @cut_out_grip == after.grip and is_inert(old self, self, result)
             } else {
-              not after.is_cut_out
+              @cut_out_grip is none
             }
+  }
+
+  // That lasts until a sample with another grip number is answered, whoever dials in meanwhile. And
+  // nothing but an answer that says so begins one.
+  claim if old @cut_out_grip is some(grip) and not is_other_grip_answered(request, grip, result) {
+    @cut_out_grip == grip and is_inert(old self, self, result)
+  } else {
+    (@cut_out_grip is not none) == (result?.reply is some(:force(_, _, :cut_out, _)))
   }
 
   // Each grip that's cut out is counted once, at its first reply that says so.
   claim @cut_outs
     == old @cut_outs
-      + if result?.reply is some(:force(_, _, :cut_out, _)) and old @handle?.is_cut_out != true {
+      + if result?.reply is some(:force(_, _, :cut_out, _)) and old @cut_out_grip is none {
         1
       } else {
         0
@@ -555,17 +569,25 @@ fn Link.answer_step(
 // Takes note of a sample that has been booked, and returns whether its grip is cut out.
 fn Link.track_grip(edit self, position: Vector, grip: Grip) -> Bool {
   debt = @accounts.owed_for_handle
-  if grip != disengaged and @handle is some(last) and last.grip == grip {
-    is_cut_out = last.is_cut_out or debt - last.mark > @settings.debt_limit
-    if is_cut_out and not last.is_cut_out { @cut_outs += 1 }
-    @handle = Handle { ..last, position, is_cut_out }
-    @is_halted = is_cut_out
-    return is_cut_out
+  mark = if grip != disengaged and @handle is some(last) and last.grip == grip {
+    last.mark
+  } else {
+    debt
   }
 
-  @handle = Handle { position, grip, mark: debt, is_cut_out: false }
-  if grip != disengaged { @is_halted = false }
-  false
+  @handle = Handle { position, grip, mark }
+  if @cut_out_grip == grip { return true }
+
+  if debt - mark <= @settings.debt_limit {
+    @cut_out_grip = none
+    if grip != disengaged { @is_halted = false }
+    return false
+  }
+
+  @cut_out_grip = grip
+  @cut_outs += 1
+  @is_halted = true
+  true
 }
 
 fn Link.follow_arm(edit self, position: Vector, scaled_force: Vector, stamp: Stamp) -> Reply {

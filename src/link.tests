@@ -419,8 +419,22 @@ fn Bench.outwait(edit self, keep_talking: fn(edit Bench)) {
   }
 }
 
-// The model lists the handle's debt after each accepted sample of its ticket, and keeps no mark or
-// flag. The numbers are tiny, so that a debt often lands just on the limit.
+// The debts of the last grip in the list, or none of them if the hand has let go.
+fn latest_debts(booked: [(Grip, Energy)]) -> List<Energy> {
+  grip = booked.last()?.0 else disengaged
+  if grip == disengaged { return [] }
+  first = (booked.find_last_where(entry => entry.0 != grip) else -1) + 1
+  booked[first..].map(entry => entry.1)
+}
+
+fn ends_in_cut_out(booked: [(Grip, Energy)], limit: Int) -> Bool {
+  debts = latest_debts(booked)
+  debts.any(debt => debt - debts[0] > limit)
+}
+
+// The model lists the handle's debt after each accepted sample, and keeps no mark or flag. A new
+// ticket starts the list afresh, unless it ends in a cut-out. The numbers are tiny, so that a debt
+// often lands just on the limit.
 test "a grip is cut out exactly when its debt has ever grown by more than the limit" (
   limit: TinyLimit,
   spells: List<(Mishap, List<Stroke>)>,
@@ -440,7 +454,7 @@ test "a grip is cut out exactly when its debt has ever grown by more than the li
         })
 
         bench.dial(:handle)
-        booked.clear()
+        if not ends_in_cut_out(booked, limit) { booked.clear() }
       }
       :arm_leaves => {
         bench.outwait(waiting => waiting.move_through([hand], grip))
@@ -460,13 +474,11 @@ test "a grip is cut out exactly when its debt has ever grown by more than the li
       booked.push((grip, bench.link.accounts.owed_for_handle))
       if has_arm { strokes_with_arm += 1 }
 
-      first = (booked.find_last_where(entry => entry.0 != grip) else -1) + 1
-      debts = booked[first..].map(entry => entry.1)
-      is_cut_out = grip != disengaged and debts.any(debt => debt - debts[0] > limit)
+      is_cut_out = ends_in_cut_out(booked, limit)
       expect (feel is :cut_out) == is_cut_out
       if is_cut_out {
         expect sent == 0
-      } else if grip != disengaged and debts.size > 1 and strokes_with_arm > 1 {
+      } else if latest_debts(booked).size > 1 and strokes_with_arm > 1 {
         target += i32(stroke.hand_step)
       }
 

@@ -84,9 +84,13 @@ spec fn grip_mark(link: Link, sample: Sample, report: Report?, grip: Grip) -> In
 }
 
 spec fn is_grip_cut_out(link: Link, sample: Sample, report: Report?, grip: Grip) -> Bool {
+  if link.cut_out_grip == grip { return true }
   last = continued_grip(link, grip) else return false
-  last.is_cut_out
-    or with_handle_report(link, sample, report).handle_debt > last.mark + link.settings.debt_limit
+  with_handle_report(link, sample, report).handle_debt > last.mark + link.settings.debt_limit
+}
+
+spec fn is_other_grip_answered(request: Request, grip: Grip, answer: Answer?) -> Bool {
+  request is :handle(_, other, _) and other != grip and answer?.reply is some(:force(_, _, _, _))
 }
 
 // Whether the hand is sent no force, and the arm's target stays put.

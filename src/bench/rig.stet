@@ -1,6 +1,6 @@
 // A simulated test bench. A hand presses a handle 15 mm forward and holds it there, and the arm
 // meets a wall after 5 mm. Each reaches the relay through a line that delays its packets.
-import /src/protocol { Kind, Micros, Reply, Request, Role, Sample }
+import /src/protocol { Grip, Kind, Micros, Reply, Request, Role, Sample }
 import /src/vector { Vector }
 import ./spender { Spender }
 
@@ -41,6 +41,7 @@ type Client {
   time: Micros,
   sequence: u64 = 0,
   answered: u64 = 0,  // The highest sequence in a reply so far.
+  grip: Grip,
   is_cut_out: Bool = false,
   spender: Spender? = none,
   delay: Size,
@@ -53,7 +54,10 @@ fn Client.dial(kind: Kind, delay: Size, exchange: fn(Request) -> Reply?) -> Clie
   some(:welcome(_, ticket, time)) = exchange(:hello(kind, u64(Random.below(Int.max_value()))))
     else fail NotSeated { role }
   spender = if kind is :budgeting_handle { Spender(vector.zero) } else { none }
-  Client { role, ticket, time, spender, delay }
+
+  // With the last run's grip number, this one would carry on that run's cut-out.
+  grip = Grip(1 + Random.below(u32.max_value()))
+  Client { role, ticket, time, grip, spender, delay }
 }
 
 // Sends a sample, and returns the force or the target that arrives in this tick. A budgeting handle
@@ -70,7 +74,7 @@ fn Client.report(edit self, meters: F64, newtons: F64, exchange: fn(Request) -> 
 
   var made: protocol.Report? = none
   if edit @spender is some(own) { made = own.end_step(sample.position, sample.force) }
-  @outgoing.push_back(if @role is :handle { :handle(sample, 1, made) } else { :arm(sample) })
+  @outgoing.push_back(if @role is :handle { :handle(sample, @grip, made) } else { :arm(sample) })
   arrived = @run_line(exchange)
   if edit @spender is some(own) { own.begin_step().x } else { arrived }
 }

@@ -158,7 +158,7 @@ test "the shaking stops when packets are lost, reordered and repeated" {
 }
 
 test "a client ignores a reply that was overtaken, or is for another ticket" {
-  var client = Client { role: :handle, ticket: 7, time: 0, delay: 0 }
+  var client = Client { role: :handle, ticket: 7, time: 0, grip: 1, delay: 0 }
   for (ticket, sequence, expected) in [
     (7, 2, true),
     (7, 1, false),
