@@ -924,3 +924,20 @@ test "a new ticket whose first sample has another grip number, or none, ends a c
     expect handle.feel(38_030) == (-500, :unchanged)
   })
 }
+
+test "motion from before a cut-out never reaches the arm afterward" {
+  (is_limited, last_sent) = each((true, i32(1100)), (false, i32(1000)))
+  with_runaway(is_limited, (handle, arm) => {
+    if is_limited { expect_held_back(37_900) }
+    for _ in 0..2 {
+      expect arm.report(1000, -500) == last_sent
+      expect_held_back(0)
+    }
+
+    handle.grip = 2
+    _ = handle.report(38_010)
+    expect arm.report(1000, -500) == last_sent
+    _ = handle.report(38_030)
+    expect arm.report(1000, -500) == last_sent + 20
+  })
+}
