@@ -70,6 +70,11 @@ pub type Link {
     grip != disengaged and (@handle?.grip else grip) == grip and @is_halted
   }
 
+  // A cut-out leaves no motion to be sent later, not even part of a micrometer.
+  claim if @cut_out_grip is not none and @arm is some(arm) {
+    arm.target == Target.at(arm.order.position)
+  }
+
   // With no limit, nothing is ever held back.
   claim @settings.max_step < pacing.no_limit or (@arm?.order.held_back else 0) == 0
 
@@ -317,6 +322,11 @@ pub fn Link.receive(
     @cut_out_grip == grip and is_inert(old self, self, result)
   } else {
     (@cut_out_grip is not none) == (result?.reply is some(:force(_, _, :cut_out, _)))
+  }
+
+  // Meanwhile the arm is told just what it was told last, and nothing is held back.
+  claim if old @cut_out_grip is not none and result?.reply is some(:target(_, sent)) {
+    sent == (old @arm?.order.position else sent) and @arm?.order.held_back == 0
   }
 
   // Each grip that's cut out is counted once, at its first reply that says so.

@@ -874,26 +874,37 @@ fn Session.report_arm(edit self) {
   @has_arm_joined = true
 }
 
-// An arm knows nothing of the hand from before it joined, so the model forgets that too.
-test "whoever comes and goes, an arm gets just the motion that was made since it joined" (
+// An arm knows nothing of the hand from before it joined, so the model forgets that too. Its goal
+// is in half micrometers, since a cut-out has to drop those as well.
+test "whoever comes and goes, an arm gets just the motion since it joined that no cut-out dropped" (
+  limit: SmallStep?,
   happenings: List<Happening>,
 ) {
-  var last_hand: (i32, Grip)? = none, goal: i32 = 0
-  for seen in Session(plain, happenings).seen {
+  max_step: MaxStep = limit else pacing.no_limit
+  var last_hand: (i32, Grip)? = none, goal = 0, told = 0
+  for seen in Session(Settings { ..paced, motion_percent: 150, max_step }, happenings).seen {
     match seen {
       :handle_dialed => last_hand = none
-      :hand(x, grip, _, _) => {
-        if last_hand is some((from, last_grip)) and grip == last_grip and grip != disengaged {
-          goal += x - from
+      :hand(x, grip, _, feel) => {
+        if feel is :cut_out {
+          goal = 2 * told
+        } else if last_hand is some((from, last_grip))
+            and grip == last_grip
+            and grip != disengaged {
+          goal += 3 * (x - from)
         }
 
         last_hand = (x, grip)
       }
       :arm_joined(x, target) => {
         expect target == x
-        (last_hand, goal) = (none, x)
+        (last_hand, goal, told) = (none, 2 * Int(x), Int(x))
       }
-      :arm_told(target) => expect target == goal
+      :arm_told(target) => {
+        unsent = goal / 2 - told
+        told += unsent.sign() * min(unsent.abs(), max_step)
+        expect target == told
+      }
       :overdrawing => {}
     }
   }
