@@ -1,8 +1,6 @@
 # Notes
 
 ## Open questions
-- Should a cut-out drop the motion that `--max-step` has held back? Making it up then would break
-  rule 7, so today it waits, and the arm makes it up once the hand grips again.
 - Should letting go stop the arm at once? Today, unless the grip was cut out, held-back motion is
   still made up while the handle is disengaged or absent, so that a move arrives whole.
 
@@ -18,8 +16,8 @@
 6. Every force that's softened or cut out is in the record, with how much feel it cost. The
    exceptions are a crash and a disk that stays broken, which are below, and the lost samples of a
    budgeting handle (rule 12).
-7. Once a grip's debt has grown by more than the limit, I feel no force and the arm's target stays
-   put, until I grip again, even if my handle dials in again. No other grip is ever cut out.
+7. Once a grip's debt has grown by more than the limit, I feel no force and my arm's target doesn't
+   change at all until I grip again, even if my handle dials in again. No other grip is ever cut out.
 8. While my device holds a seat, no hello from elsewhere is given its ticket.
 9. A hangup loses no record.
 10. Whatever budget I'm offered beyond what I've taken is already paid for. It's never offered twice,
@@ -32,6 +30,7 @@
 14. Making up motion never carries the target past where my hand has asked for it to be.
 15. My arm never follows motion from before it joined. It follows a step only if both of its samples
     were accepted after the arm's first under its ticket.
+16. My arm never follows motion that a cut-out dropped, which is all that it hadn't been sent.
 
 ## Other rules
 - One balance serves both directions and all three axes, since one for each axis would shake a hand
@@ -44,9 +43,6 @@
   during a cut-out starts from where it is, as at any other time.
 - A cut-out outlasts any number of tickets, with no time limit, but not a restart of the relay. A grip
   that isn't cut out gets a new mark when its handle dials in again.
-- After a cut-out, held-back motion waits for the next grip, even if the handle lets go, falls silent
-  or dials in again. Motion from between the arm's last reply and the cut-out is still sent if it all
-  fits and nothing was held back, as it is with no limit. Otherwise it waits too.
 - Each start of the relay is a new run, with fresh accounts, and takes a number even if it then can't
   listen. Dialing in again doesn't refill the accounts.
 - A repeated hello gets the same ticket, and doesn't keep a seat alive. Only accepted samples do.

@@ -101,7 +101,7 @@ samples were lost, so at 1 kHz `--max-step 500` allows 0.5 m/s.
 arrives. After missing nine, the arm may see ten times the limit.
 
 **The arm may still be moving after you let go,** until it has made up what was held back. A
-[cut-out](#cut-outs) does stop it, until you grip again.
+[cut-out](#cut-outs) does stop it, and drops the rest.
 
 ## Cut-outs
 
@@ -117,7 +117,8 @@ booked. If a later sample leaves the debt more than `--debt-limit` above the mar
 - Nor does dialing in again. If the last accepted sample of any handle was cut out, and a new ticket's
   first has the same grip number, it's the same grip, whichever kind of handle sends it. So **a handle
   that restarts with that number has to grip again.** The bench picks a random number for each run.
-- Earlier motion that `--max-step` held back waits, and is made up once you grip again.
+- All earlier motion that the arm hasn't been sent is dropped, with or without `--max-step`. The next
+  grip starts from the last target that was sent, and `held_back_um` is 0 from the arm's next reply.
 - Each nonzero force that's withheld is an intervention, with all its feel lost. Its withheld energy
   is what it would have cost, or 0 if it was free.
 - `status` has the debt as `owed_for_handle_nj`, and counts this run's grips that were cut out as
@@ -253,25 +254,26 @@ These are proved for every request, on all three axes and at every scale.
 
 **Motion.** The *goal* is where the hand has asked for the arm to be, and the *target* is what a reply
 tells the arm. With no `--max-step`, every target is the goal.
-- The goal starts where the arm is. It moves only by the handle's motion between two accepted samples
-  of the same engaged grip. So repositioning never moves it, as long as the handle gives each grip a
-  new number.
+- The goal starts where the arm is. Apart from a cut-out, it moves only by the handle's motion between
+  two accepted samples of the same engaged grip. So repositioning never moves it, as long as the
+  handle gives each grip a new number.
 - It follows a step only if both samples were accepted after the arm's first under its ticket. That
   goes by when they reach the relay, so a distant handle may have made them a little earlier.
 - While the arm is there, the goal follows every such step at the scale that was set, unless the grip
   is cut out or that would take it out of range.
 - From one reply to the next under its ticket, the target changes by at most `--max-step` on each
   axis. An arm that misses replies can see more.
-- The target only moves toward the goal, and never past it. Apart from a cut-out, each reply moves
-  each axis by the limit, or by what's left if that's less, even after the hand has let go.
+- The target only moves toward the goal, and never past it. Each reply moves each axis by the limit,
+  or by what's left if that's less, even after the hand has let go.
 - `held_back_um` is the most that the latest reply held back on any axis, or 0 with no arm.
 
 **Cut-outs**
-- Once a sample leaves its grip's debt more than the limit above the mark, the handle is sent no force
-  and doesn't move the goal. No other grip is cut out, and each that is counts once. That doesn't
-  bound the debt, or how far the hand swings.
-- The target may still move once, by the motion from just before the cut-out, if that all fits
-  `--max-step` and nothing was held back. Otherwise it stays put.
+- Once a sample leaves its grip's debt more than the limit above the mark, the handle is sent no force.
+  No other grip is cut out, and each that is counts once. That doesn't bound the debt, or how far the
+  hand swings.
+- From that sample on, the goal is exactly the last target that was sent, and each reply repeats that
+  target with nothing held back. An arm that dials in afresh is told to stay where it is. One that
+  missed replies may still be on its way to that target.
 - A cut-out lasts until a sample with another grip number is accepted, however often either kind of
   handle dials in meanwhile.
 

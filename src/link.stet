@@ -35,7 +35,7 @@ data Handle {
 data Arm {
   position: Vector,
   scaled_force: Vector,
-  target: Target,  // All the motion that the hand has asked for.
+  target: Target,  // The motion that the hand has asked for, less any that was dropped.
   order: Order,    // How much of that the latest reply sent.
 
   // Whether a handle's sample has been accepted since this arm's first. Until then, the handle's
@@ -57,21 +57,17 @@ pub type Link {
   // The grip of the latest sample that was accepted, if it's cut out. This outlasts the handle's
   // ticket, since an outage isn't letting go.
   cut_out_grip: Grip? = none,
-
-  // From a cut-out until the next grip, even if the handle lets go or dials in again meanwhile.
-  is_halted: Bool = false,
 }
   // Each seat goes by the link's own limit.
   claim if @handle_seat is some(held) { held.stale_after == @settings.stale_after }
   claim if @arm_seat is some(held) { held.stale_after == @settings.stale_after }
 
-  // Only the latest grip can be cut out, and that always halts the arm.
-  claim if @cut_out_grip is some(grip) {
-    grip != disengaged and (@handle?.grip else grip) == grip and @is_halted
-  }
+  // Only the latest grip can be cut out.
+  claim if @cut_out_grip is some(grip) { grip != disengaged and (@handle?.grip else grip) == grip }
 
-  // A cut-out leaves no motion to be sent later, not even part of a micrometer.
-  claim if @cut_out_grip is not none and @arm is some(arm) {
+  // A cut-out leaves no motion to be sent later, not even part of a micrometer. Nor is there any
+  // when an arm has just joined.
+  claim if @arm is some(arm) and (@cut_out_grip is not none or not arm.has_met_hand) {
     arm.target == Target.at(arm.order.position)
   }
 
@@ -91,8 +87,7 @@ pub fn Link.new(settings: Settings) -> Link {
   claim result.settings == settings
   claim result.accounts.tally() == Tally { allowance: settings.allowance }
   claim result.handle_seat is none and result.arm_seat is none and result.cut_outs == 0
-  claim result.unreported == 0 and result.arm is none and not result.is_halted
-  claim result.cut_out_grip is none
+  claim result.unreported == 0 and result.arm is none and result.cut_out_grip is none
 
   Link { settings, accounts: Accounts(settings.allowance) }
 }
@@ -176,14 +171,18 @@ pub fn Link.receive(
   }
 
   // **Repositioning.** The target moves only for a handle that's still in the grip of its last
-  // sample.
+  // sample. It follows that step, or at a cut-out goes back to what the arm was last told.
   claim if old @arm is some(before) and @arm is some(after) and after.target != before.target {
     request is :handle(sample, grip, _)
       and grip != disengaged
       and old @handle is some(last)
       and last.grip == grip
-      and after.target
-        == before.target.moved(last.position, sample.position, @settings.motion_percent)
+      and if result?.reply is some(:force(_, _, :cut_out, _)) {
+        after.target == Target.at(before.order.position)
+      } else {
+        after.target
+          == before.target.moved(last.position, sample.position, @settings.motion_percent)
+      }
   }
 
   // **Joining.** An arm meets the hand at the first sample that's accepted after its own first, and
@@ -200,8 +199,10 @@ pub fn Link.receive(
 
   // **Following.** From then on it does move for every step of a grip that the arm is there for,
   // unless the grip is cut out or that would take it out of range.
-  claim if request is :handle(sample, grip, report) and is_accepted(old self, sample, report, now) {
-    @arm?.target == (followed_target(old self, sample, report, grip, now) else old @arm?.target)
+  claim if request is :handle(sample, grip, report)
+      and is_accepted(old self, sample, report, now)
+      and not is_grip_cut_out(old self, sample, report, grip) {
+    @arm?.target == (followed_target(old self, sample, grip, now) else old @arm?.target)
   }
 
   // What's known of a device changes only by its own packets, apart from that target.
@@ -246,30 +247,15 @@ pub fn Link.receive(
       and is_between(before.order.position, sent, before.target.position())
   }
 
-  // **Making up.** Each reply goes as far as the limit allows, and notes what it left. In a halt it
-  // stays put instead, unless nothing was held back and nothing would be.
+  // **Making up.** Each reply goes as far as the limit allows, and notes what it left.
   claim if result?.reply is some(:target(_, sent)) and @arm is some(after) {
     after.order.held_back == largest_gap(sent, after.target.position())
       and if old @arm is some(before) {
-        if old @is_halted and needs_making_up(before, @settings.max_step) {
-          sent == before.order.position
-        } else {
-          is_full_step(before.order.position, sent, before.target.position(), @settings.max_step)
-        }
+        is_full_step(before.order.position, sent, before.target.position(), @settings.max_step)
       } else {
         true
       }
   }
-
-  // A halt lasts from a cut-out until a sample of another grip is accepted.
-  claim @is_halted
-    == if request is :handle(sample, grip, report)
-        and is_accepted(old self, sample, report, now)
-        and grip != disengaged {
-          is_grip_cut_out(old self, sample, report, grip)
-        } else {
-          old @is_halted
-        }
 
   // **Forces.** While both devices are there, an engaged handle gets the arm's force, unless the
   // grip is cut out or the accounts can't pay for it, and then there's an intervention that says
@@ -590,13 +576,14 @@ fn Link.track_grip(edit self, position: Vector, grip: Grip) -> Bool {
 
   if debt - mark <= @settings.debt_limit {
     @cut_out_grip = none
-    if grip != disengaged { @is_halted = false }
     return false
   }
 
   @cut_out_grip = grip
   @cut_outs += 1
-  @is_halted = true
+
+  // Whatever the arm hasn't been sent is part of the runaway.
+  if edit @arm is some(arm) { arm.target = Target.at(arm.order.position) }
   true
 }
 
@@ -604,16 +591,11 @@ fn Link.follow_arm(edit self, position: Vector, scaled_force: Vector, stamp: Sta
   // An arm's first target is where it already is.
   previous = @arm
     else Arm { position, scaled_force, target: Target.at(position), order: Order { position } }
-  order = @next_order(previous)
+  order = previous.order.toward(previous.target.position(), @settings.max_step)
   @arm = Arm { ..previous, position, scaled_force, order }
   given = at_handle_scale(work(scaled_force, previous.position, position), @settings.motion_percent)
   @accounts.book(:arm, -given)
   :target(stamp, order.position)
-}
-
-fn Link.next_order(self, arm: Arm) -> Order {
-  (goal, limit) = (arm.target.position(), @settings.max_step)
-  if @is_halted { arm.order.without_making_up(goal, limit) } else { arm.order.toward(goal, limit) }
 }
 
 // The accounts are in the handle's units, so that scaling up isn't mistaken for making energy. This

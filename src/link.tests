@@ -657,7 +657,7 @@ test "whether a step is out of range goes by the whole motion, and not by what w
   expect bench.targets(2) == [149, 149]
 }
 
-test "held-back motion waits out a cut-out, however the handle leaves that grip" {
+test "a cut-out drops held-back motion, however the handle leaves that grip" {
   var bench = Bench.after_leap()
   expect bench.force(351, felt: 1) == (0, :cut_out)
   expect bench.targets(2) == [100, 100]
@@ -671,7 +671,7 @@ test "held-back motion waits out a cut-out, however the handle leaves that grip"
 
   expect bench.targets(2) == [100, 100]
   bench.move_through([-700], 2)
-  expect bench.targets(4) == [200, 300, 350, 350]
+  expect bench.targets(4) == [100, 100, 100, 100]
 }
 
 test "a cut-out makes up nothing, even if what's left would fit" {
@@ -681,16 +681,25 @@ test "a cut-out makes up nothing, even if what's left would fit" {
   expect bench.targets(2) == [300, 300]
 }
 
-test "motion from just before a cut-out is sent as with no limit, or else it all waits" {
-  (settings, x, sent) = each(
-    (Settings { ..paced, max_step: pacing.no_limit }, i32(350), i32(350)),
-    (paced, i32(100), i32(100)),
-    (paced, i32(101), i32(0)),
+test "motion from just before a cut-out is dropped, even if the hand grips again at once" {
+  (settings, x) = each(
+    (Settings { ..paced, max_step: pacing.no_limit }, i32(350)),
+    (paced, i32(100)),
+    (paced, i32(101)),
   )
   var bench = Bench(settings)
   bench.move_through([0, x])
   expect bench.force(x + 1, felt: 1) == (0, :cut_out)
-  expect bench.targets(2) == [sent, sent]
+  if each(false, true) { bench.move_through([x + 1], 2) }
+  expect bench.targets(2) == [0, 0]
+}
+
+test "a cut-out drops the last part of a micrometer too" {
+  var bench = Bench(Settings { ..paced, motion_percent: 50 })
+  bench.move_through([0, 3])
+  expect bench.target() == 1 and bench.force(4, felt: 1) == (0, :cut_out)
+  bench.move_through([4, 5], 2)
+  expect bench.target() == 1
 }
 
 test "an arm that dials in during a cut-out has nothing to make up afterward" {
@@ -731,12 +740,10 @@ test "whatever the hand and the arm do, targets agree with a plain tally of what
         }
       }
       :ask => {
-        if not is_stopped or (held_back == 0 and unsent.all(part => part.abs() <= limit)) {
-          for axis in 0..3 {
-            part = unsent[axis].sign() * min(unsent[axis].abs(), limit)
-            told[axis] += part
-            unsent[axis] -= part
-          }
+        for axis in 0..3 {
+          part = unsent[axis].sign() * min(unsent[axis].abs(), limit)
+          told[axis] += part
+          unsent[axis] -= part
         }
 
         held_back = unsent.map(part => part.abs()).max() else 0
@@ -749,7 +756,7 @@ test "whatever the hand and the arm do, targets agree with a plain tally of what
       :let_go => grip = disengaged
       :overdraw => {
         (hand.x, felt.x) = (hand.x + 1, 1)
-        if grip != disengaged { is_stopped = true }
+        if grip != disengaged { (is_stopped, unsent) = (true, [0, 0, 0]) }
       }
       :arm_redials => {
         bench.outwait(waiting => waiting.report_hand(hand, grip))

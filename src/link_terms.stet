@@ -93,23 +93,18 @@ spec fn is_other_grip_answered(request: Request, grip: Grip, answer: Answer?) ->
   request is :handle(_, other, _) and other != grip and answer?.reply is some(:force(_, _, _, _))
 }
 
-// Whether the hand is sent no force, and the arm's target stays put.
+// Whether the hand is sent no force, and the arm's target is just what it was last told.
 spec fn is_inert(before: Link, after: Link, answer: Answer?) -> Bool {
   if answer?.reply is some(:force(_, sent, _, _)) and sent != vector.zero { return false }
-  before.arm is none or after.arm is none or after.arm?.target == before.arm?.target
+  arm = before.arm else return true
+  after.arm is none or after.arm?.target == Target.at(arm.order.position)
 }
 
 // Where a step of the handle takes the target, if it's one that the arm should follow.
-spec fn followed_target(
-  link: Link,
-  sample: Sample,
-  report: Report?,
-  grip: Grip,
-  now: Micros,
-) -> Target? {
+spec fn followed_target(link: Link, sample: Sample, grip: Grip, now: Micros) -> Target? {
   last = continued_grip(link, grip) else return none
   arm = present_arm(link, now) else return none
-  if not arm.has_met_hand or is_grip_cut_out(link, sample, report, grip) { return none }
+  if not arm.has_met_hand { return none }
   arm.target.moved(last.position, sample.position, link.settings.motion_percent)
 }
 
@@ -301,9 +296,4 @@ spec fn is_full_step(from: Vector, sent: Vector, goal: Vector, limit: Int) -> Bo
   gap(from.x, sent.x) == min(gap(from.x, goal.x), limit)
     and gap(from.y, sent.y) == min(gap(from.y, goal.y), limit)
     and gap(from.z, sent.z) == min(gap(from.z, goal.z), limit)
-}
-
-// Whether the last reply held motion back, or the next would have to.
-spec fn needs_making_up(arm: Arm, limit: Int) -> Bool {
-  arm.order.held_back != 0 or largest_gap(arm.order.position, arm.target.position()) > limit
 }

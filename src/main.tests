@@ -479,7 +479,7 @@ test "a grip is cut out just past the limit, and paying the debt doesn't end tha
 
 test "a new grip starts from the debt and the target that a cut-out left" {
   with_small_debt_limit((handle, arm) => {
-    _ = (handle.feel(10, 100), handle.feel(11, 1))
+    _ = (handle.feel(10, 100), arm.report(0, -500), handle.feel(11, 1))
     handle.grip = 2
     expect handle.feel(50) == (-500, :unchanged) and arm.report(0, -500) == 10
     expect_status(["owed_for_handle_nj 1001"])
@@ -595,6 +595,7 @@ test "a step that the handle softened is recorded, and those in lost samples are
 test "a handle that overspends is cut out, and the relay's row follows the handle's" {
   with_budget((handle, arm) => {
     handle.spend_everything()
+    expect arm.report(0, -500) == -5
     expect handle.spend(-9, -300, (0, 2200, 4), asked: -500) == (0, :cut_out, 2200)
     expect arm.report(0, -500) == -5
     expect_status(["owed_for_handle_nj 1200", "unreported 2"])
@@ -819,16 +820,16 @@ test "copies of the arm's sample that arrive at once, as the handle talks, make 
   })
 }
 
-test "status shows the motion that's waiting out a cut-out" {
+test "status shows nothing held back once a cut-out has dropped it" {
   with_pair("--max-step 100 --allowance 0 --debt-limit 0", (handle, arm) => {
     handle.move_to(Vector { x: 250 }, 2)
     arm.expect_target(Vector { x: 1100 }, held_back: 150)
     expect handle.feel(251, 1) == (0, :cut_out)
-    arm.expect_target(Vector { x: 1100 }, held_back: 150)
+    arm.expect_target(Vector { x: 1100 }, held_back: 0)
 
     handle.grip = 2
     handle.move_to(zero, 4)
-    arm.expect_target(Vector { x: 1200 }, held_back: 50)
+    arm.expect_target(Vector { x: 1100 }, held_back: 0)
   })
 }
 

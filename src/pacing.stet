@@ -12,25 +12,16 @@ pub data Order { position: Vector, held_back: Int = 0 }
 
 // The order that follows this one, when the hand has asked for `goal`.
 pub fn Order.toward(self, goal: Vector, limit: MaxStep) -> Order {
-  order_for(goal, Vector {
+  position = Vector {
     x: step_toward(@position.x, goal.x, limit),
     y: step_toward(@position.y, goal.y, limit),
     z: step_toward(@position.z, goal.z, limit),
-  })
-}
+  }
 
-// Like `toward`, but it makes up no motion. A step that needs no holding back still goes through,
-// so a limit that's never reached changes nothing.
-pub fn Order.without_making_up(self, goal: Vector, limit: MaxStep) -> Order {
-  next = @toward(goal, limit)
-  if @held_back == 0 and next.held_back == 0 { next } else { order_for(goal, @position) }
+  (x, y, z) = (Int(goal.x) - position.x, Int(goal.y) - position.y, Int(goal.z) - position.z)
+  Order { position, held_back: max(x.abs(), max(y.abs(), z.abs())) }
 }
 
 fn step_toward(from: i32, to: i32, limit: MaxStep) -> i32 {
   i32(Int(to).clamp(from - limit, from + limit))
-}
-
-fn order_for(goal: Vector, position: Vector) -> Order {
-  (x, y, z) = (Int(goal.x) - position.x, Int(goal.y) - position.y, Int(goal.z) - position.z)
-  Order { position, held_back: max(x.abs(), max(y.abs(), z.abs())) }
 }
