@@ -942,3 +942,34 @@ test "motion from before a cut-out never reaches the arm afterward" {
     expect arm.report(1000, -500) == last_sent + 20
   })
 }
+
+// ## The feel that a budgeting handle lost
+
+// The handle's second sample gets `first` with no budget. Its third says that it lost all of that,
+// and gets `second`.
+fn with_lost_force(first: i32, second: i32, scenario: fn(edit Device, edit Device)) {
+  with_options("--allowance 0", () => {
+    var arm = Device(:arm), handle = Device(:budgeting_handle)
+    _ = (arm.report(1000), handle.spend(0, 0, (0, 0, 0)), arm.report(1000, first))
+    expect handle.spend(10, 0, (0, 0, 0)) == (first, :unchanged, 0)
+    _ = (arm.report(1000, second), handle.spend(20, 0, (0, 0, 1), asked: first))
+    scenario(edit handle, edit arm)
+  })
+}
+
+test "a force that's sent whole and then wholly softened is wholly lost" {
+  with_lost_force(1000, 0, (_, _) => {
+    expect_status(["feel_lost_percent 100.00", "unchanged_forces 2"])
+  })
+}
+
+test "a force that's felt counts whatever came before it, and lost samples count for nothing" {
+  with_lost_force(10, -5000, (handle, arm) => {
+    _ = (arm.report(1000), handle.spend(30, -5000, (50_000, 0, 1)))
+    expect_status(["feel_lost_percent 0.20"])
+
+    handle.sequence = 9
+    _ = handle.spend(90, 0, (50_000, 0, 5), asked: 990)
+    expect_status(["feel_lost_percent 16.67", "unreported 3"])
+  })
+}
