@@ -31,6 +31,7 @@
 15. My arm never follows motion from before it joined. It follows a step only if both of its samples
     were accepted after the arm's first under its ticket.
 16. My arm never follows motion that a cut-out dropped, which is all that it hadn't been sent.
+17. `feel_lost_percent` counts each force once.
 
 ## Other rules
 - One balance serves both directions and all three axes, since one for each axis would shake a hand

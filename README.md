@@ -63,8 +63,8 @@ The console takes one line over TCP, answers it and closes.
     echo records | nc 127.0.0.1 9001 > interventions.csv
 
 `status` gives this run's energy in each direction (`from_handle` and `to_arm`, `from_arm` and
-`to_handle`), the balance, and the share of all force that was lost to softening. Energy is force
-times motion, in nanojoules at the handle's scale.
+`to_handle`), the balance, and the share of all force that was lost to softening or a cut-out
+(`feel_lost_percent`). Energy is force times motion, in nanojoules at the handle's scale.
 
 - Energy is received when a device reports a motion in which it worked against the link.
 - A force for a plain handle is paid for before it's sent. It costs the work that it would do over the
@@ -177,6 +177,9 @@ has heard was taken. The default 50 mJ, with 100 ms each way, is a quarter of a 
   isn't among the `unchanged_forces`. Its withheld energy is over that sample's step, or 0 if that's
   negative. If a cut-out withholds the reply's force, that's a second row.
 - Any other growth in `softened` was in lost samples, and `status` counts it as `unreported`.
+- `feel_lost_percent` counts each accepted sample's `asked` once, and its difference from the sample's
+  force as lost. A force that's sent counts for nothing, and nor does a lost sample. One that a
+  cut-out withholds counts as asked for and wholly lost.
 
 ## The protocol
 

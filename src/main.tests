@@ -587,7 +587,7 @@ test "a step that the handle softened is recorded, and those in lost samples are
   with_budget((handle, arm) => {
     handle.spend_everything()
     expect arm.report(0, -500) == -5
-    expect_status(["owed_nj 0", "unreported 2", "unchanged_forces 2", "feel_lost_percent 26.67"])
+    expect_status(["owed_nj 0", "unreported 2", "unchanged_forces 2", "feel_lost_percent 40.00"])
     expect saved_rows() == ["6,-500,0,0,-100,0,0,400.0,80.00,400,handle"]
   })
 }

@@ -4,7 +4,7 @@ import ./intervention { Intervention }
 import ./link { Answer, Link }
 import ./protocol { Micros, Reply, Request, Role }
 import ./records { Key, Record, Softener }
-import ./vector { distance, zero }
+import ./vector { Vector, distance, zero }
 
 // That's ten minutes of softening every force at 1 kHz.
 const usual_max_backlog = 600_000
@@ -22,7 +22,7 @@ pub type Run {
   unchanged_forces: Int = 0,
   interventions: Int = 0,
 
-  // The sizes of all the forces that were asked for, and of the parts that weren't sent.
+  // The sizes of all the forces that were asked for, and of the parts that weren't felt.
   force_asked: F64 = 0.0,
   force_lost: F64 = 0.0,
 
@@ -89,17 +89,34 @@ pub fn Run.receive(
     return none
   }
 
-  if answer.reply is :force(_, sent, :unchanged, _) and answer.by_handle is none {
+  if answer.reply is :force(_, _, :unchanged, _) and answer.by_handle is none {
     @unchanged_forces += 1
-    @force_asked += distance(sent, zero)
   }
 
+  @count_feel(request, answer)
   if answer.by_handle is some(intervention) {
     @add(Record { time, intervention, made_by: :handle })
   }
 
   if answer.by_relay is some(intervention) { @add(Record { time, intervention, made_by: :relay }) }
   answer.reply
+}
+
+// Each force counts once, when it's known how much of it is felt. For one that's sent to a
+// budgeting handle, that's when the handle reports it.
+fn Run.count_feel(edit self, request: Request, answer: Answer) {
+  :force(_, sent, _, _) = answer.reply else return
+  if request is :handle(sample, _, some(report)) {
+    @count_force(report.asked, sample.force)
+    if answer.by_relay is none { return }
+  }
+
+  @count_force(answer.by_relay?.asked else sent, sent)
+}
+
+fn Run.count_force(edit self, asked: Vector, felt: Vector) {
+  @force_asked += distance(asked, zero)
+  @force_lost += distance(asked, felt)
 }
 
 // What a copy of the link does with a request. This is for claims, which can't make an edit.
@@ -152,8 +169,6 @@ spec fn Ledger.with_record(self, made: Intervention?, made_by: Softener, time: M
 // failing for so long that the backlog is full, an intervention is only counted.
 fn Run.add(edit self, record: Record) {
   @interventions += 1
-  @force_asked += distance(record.intervention.asked, zero)
-  @force_lost += record.intervention.lost_force()
   if @backlog.size < @max_backlog {
     @backlog.push_back(((@number, @interventions), record))
   } else {
