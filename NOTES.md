@@ -39,7 +39,8 @@
 - Energy that's heard of afterward is shown as owed, and counts as delivered once later receipts have
   paid for it. Only a restart forgives it. Apart from a cut-out, free forces pass and debt doesn't
   slow the arm.
-- Debt that builds up slowly counts toward a cut-out. That's a stated limit.
+- Debt that builds up slowly counts toward a cut-out, as does debt from a coarse, noisy or slow sensor.
+  Those are stated limits.
 - A sample that ends a grip is booked, but can't cut that grip out. An arm that dials in afresh
   during a cut-out starts from where it is, as at any other time.
 - A cut-out outlasts any number of tickets, with no time limit, but not a restart of the relay. A grip

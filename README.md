@@ -37,6 +37,16 @@ prices a plain handle's force by its latest motion, which has to be recent. The 
 out. Losing 100 ms of the handle's packets at a time shakes it too. And while the balance is empty,
 the force comes and goes as the hand changes direction, which may be felt as a buzz.
 
+**The handle needs a fine, quiet position sensor, and a new reading for each sample.** Either kind of
+handle has its forces priced by its latest step, so a step that's measured badly is priced badly. On
+the bench, with the default options and 20 ms to the arm:
+
+- A handle that measures in 55 µm steps shakes by 4 mm, and is cut out after 17 s. With 20 µm steps
+  it's steady.
+- One that sends each position twice is cut out in its first second. So don't send faster than you
+  measure.
+- Noise with a standard deviation of 10 µm cuts a steady grip out after about 33 s.
+
 **Sliding along a wall can still shake.** All three axes share one balance, so a force whose friction
 resists the motion is free, even while it bounces the hand off the wall. With 20 ms to the arm, that
 kept up a shake of 1 to 10 mm, depending on the speed and the friction. A cut-out doesn't catch it.
@@ -130,18 +140,19 @@ so gripping again and again can build up any debt.
 
 **A long, steady grip can be cut out too.** A force is free after a step with no motion, so a hand that
 trembles by a micrometer slowly runs up a debt. Held against the wall, the bench is cut out after
-about 40 minutes, with either kind of handle, or 20 with a plain one that's 10 ms away.
+about 40 minutes, with either kind of handle, or 20 with a plain one that's 10 ms away. That's with a
+sensor that's exact to the micrometer. [A real one](#try-it) can bring it down to seconds.
 
 ## A budgeting handle
 
 Such a handle is sent the arm's force whole, with a budget of energy that's already paid for, and
 softens the force itself by its own latest motion. With the default options, the bench is then steady
-with 100 ms each way to the handle, and feels 1.5 N of the wall's 1.65:
+with 100 ms each way to the handle, and feels 1.5 N while the wall pushes with about 2.3 N:
 
     tmp/bench --relay 127.0.0.1:9000 --handle-delay 100ms --budgeting
 
 To write one, dial in with `G`, start with no force and no budget, and do this at every tick.
-src/bench/spender.stet does it in Stet.
+src/bench/spender.stet does it in Stet. It needs [as good a sensor](#try-it) as a plain handle does.
 
     step = position - last_position
     work = dot(applied, step)                # what the hand took, in nanojoules
@@ -200,7 +211,7 @@ says otherwise. A position (in micrometers) or a force (in millinewtons) is thre
 - **sequence** counts up from 1, and **echo** is the latest time that the relay has sent you. A sample
   gets no answer if its sequence isn't the highest so far, or its echo is older than `--stale-after`.
 - **force** is what the handle really put on the hand during the step, or what the world puts on the
-  arm. The position is the measured one.
+  arm. The position is the measured one, and a handle's has to be [fine, quiet and new](#try-it).
 - **asked** is the step's force before the handle softened it. **given** and **taken** are running
   totals of the energy that the hand gave and took, and **softened** counts the softened steps.
   **budget** is what `taken` may rise to.
@@ -255,8 +266,8 @@ These are proved for every request, on all three axes and at every scale.
 - Every other sample with a held seat's ticket is answered, except an arm's whose force is too large
   to scale. That a new ticket differs from the old ones rests on its being random, and is only tested.
 
-**Motion.** The *goal* is where the hand has asked for the arm to be, and the *target* is what a reply
-tells the arm. With no `--max-step`, every target is the goal.
+**Motion.** The *goal* is where the hand has asked for the arm to be, less any motion that was dropped,
+and the *target* is what a reply tells the arm. With no `--max-step`, every target is the goal.
 - The goal starts where the arm is. Apart from a cut-out, it moves only by the handle's motion between
   two accepted samples of the same engaged grip. So repositioning never moves it, as long as the
   handle gives each grip a new number.
@@ -304,4 +315,5 @@ accounts' totals have 128 bits.
 
 **That the shaking stops is only tested too.** It's tried on the simulated bench, along one axis, with
 delays, and with scattered packets lost, reordered and repeated, and for a plain handle at several
-scales. No test tries it with `--max-step`.
+scales. No test tries it with `--max-step`. The limits on a sensor are tested with a plain handle, and
+were measured once with a budgeting one.

@@ -11,7 +11,7 @@ const usual_allowance: u64 = 2_000_000
 const usual_reserve: u64 = 50_000_000
 const usual_debt_limit: u64 = 250_000_000
 
-data Outcome { shake: F64, mean_force: F64, interventions: Int, cut_outs: Int }
+data Outcome { shake: F64, mean_force: F64, wall_force: F64, interventions: Int, cut_outs: Int }
 
 data Scales { motion: Percent = 100, force: Percent = 100 }
 
@@ -31,6 +31,17 @@ fn Lane.carry<T: Copy + Owned>(edit self, packet: T, faults: Faults, edit dice: 
 
 type Line { requests: Lane<Request> = Lane {}, replies: Lane<Reply> = Lane {} }
 
+fn usual_relay(allowance: u64 = usual_allowance, scales: Scales = Scales {}) -> Link {
+  Link(Settings {
+    motion_percent: scales.motion,
+    force_percent: scales.force,
+    allowance,
+    reserve: usual_reserve,
+    debt_limit: usual_debt_limit,
+    stale_after: 500_000,
+  })
+}
+
 // Runs for five seconds, and measures the last.
 fn press_wall(
   delays: Delays,
@@ -39,18 +50,10 @@ fn press_wall(
   faults: Faults = Faults {},
   kind: Kind = :handle,
 ) -> Outcome {
-  var relay = Link(Settings {
-    motion_percent: scales.motion,
-    force_percent: scales.force,
-    allowance,
-    reserve: usual_reserve,
-    debt_limit: usual_debt_limit,
-    stale_after: 500_000,
-  })
-
+  var relay = usual_relay(allowance, scales)
   var handle_line = Line {}, arm_line = Line {}, dice = random.new(faults.seed)
   var rig = Rig(kind, delays, request => relay.receive(request, home, 0, 1)?.reply)
-  var readings = List<Reading>(), interventions = 0
+  var readings = List<Reading>(), wall_forces = List<F64>(), interventions = 0
   for ms in 0..5000 {
     readings.push(rig.advance(request => {
       edit line = if request is :arm(_) { arm_line } else { handle_line }
@@ -59,12 +62,15 @@ fn press_wall(
       interventions += [answer.by_handle, answer.by_relay].count(made => made is not none)
       line.replies.carry(answer.reply, faults, edit dice)
     }))
+
+    wall_forces.push(rig.wall_force())
   }
 
   last = readings.last_items(1000)
   Outcome {
     shake: shake(last),
     mean_force: mean_force(last),
+    wall_force: wall_forces.last_items(1000).sum() / 1000.0,
     interventions,
     cut_outs: relay.cut_outs,
   }
@@ -170,4 +176,58 @@ test "a client ignores a reply that was overtaken, or is for another ticket" {
     felt = client.report(0.0, 0.0, _ => Reply.force(stamp, Vector { x: 5 }, :unchanged, none))
     expect (felt is not none) == expected
   }
+}
+
+// ## The limits that README.md gives
+
+type Sensor = steps(micrometers: F64) | each_twice | noisy(deviation: F64)
+
+// Runs until the grip is cut out, or for 40 seconds. Returns how many that took, and the shake in
+// the last.
+fn hold_wall(sensor: Sensor) -> (F64, F64) {
+  var relay = usual_relay(), dice = random.new(0), measured = 0.0, readings = List<Reading>()
+  var rig = Rig(
+    :handle,
+    Delays { handle: 0, arm: 20 },
+    request => relay.receive(request, home, 0, 1)?.reply,
+  )
+  while readings.size < 40_000 and not rig.is_cut_out() {
+    now = u64(1000 * readings.size)
+    readings.push(rig.advance(request => {
+      :handle(sample, grip, _) = request else return relay.receive(request, home, now, 1)?.reply
+      x = F64(sample.position.x)
+      measured = match sensor {
+        :steps(size) => (x / size).round() * size
+        :each_twice => if sample.sequence % 2 == 1 { x } else { measured }
+        :noisy(deviation) => x + deviation * dice.normal()
+      }
+
+      sensed = Sample { ..sample, position: along_x(measured) }
+      relay.receive(:handle(sensed, grip, none), home, now, 1)?.reply
+    }))
+  }
+
+  (F64(readings.size) / 1e3, shake(readings.last_items(1000)))
+}
+
+test "a sensor with 20 micrometer steps is steady, and one with 55 shakes until it's cut out" {
+  (fine_seconds, fine_shake) = hold_wall(:steps(20.0))
+  expect fine_seconds == 40.0 and fine_shake < 0.1
+
+  (seconds, millimeters) = hold_wall(:steps(55.0))
+  expect seconds.round() == 17.0 and millimeters.round() == 4.0
+}
+
+test "a handle that sends each position twice is cut out in its first second" {
+  expect hold_wall(:each_twice).0 < 1.0
+}
+
+test "10 micrometers of noise cut a steady grip out in about half a minute" {
+  (seconds, millimeters) = hold_wall(:noisy(10.0))
+  expect 32.0 < seconds < 35.0 and millimeters < 1.0
+}
+
+test "a budgeting handle that's 100 ms away feels 1.5 N of the wall's 2.3" {
+  outcome = press_wall(Delays { handle: 100, arm: 20 }, usual_allowance, kind: :budgeting_handle)
+  expect outcome.mean_force.to_fixed(1) == "-1.5" and outcome.wall_force.to_fixed(1) == "-2.3"
 }
