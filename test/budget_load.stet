@@ -40,6 +40,7 @@ fn main() {
   for line in [
     "from_handle_nj {most / 2}",
     "interventions {2 * steps}",
+    "feel_lost_percent 100.00",
     "unreported {most - u64(steps)}",
   ] {
     if not status.has(line) { panic("a wrong total") }
