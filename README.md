@@ -42,7 +42,7 @@ handle has its forces priced by its latest step, so a step that's measured badly
 the bench, with the default options and 20 ms to the arm:
 
 - A handle that measures in 55 µm steps shakes by 4 mm, and is cut out after 17 s. With 20 µm steps
-  it's steady.
+  it's steady, though a plain one is still cut out after about 20 minutes.
 - One that sends each position twice is cut out in its first second. So don't send faster than you
   measure.
 - Noise with a standard deviation of 10 µm cuts a steady grip out after about 33 s.
@@ -124,9 +124,10 @@ booked. If a later sample leaves the debt more than `--debt-limit` above the mar
   target. Its reports are still booked.
 - Paying the debt doesn't end a cut-out. Grip again to carry on. No debt is forgiven, and no motion
   that was made during the cut-out is caught up.
-- Nor does dialing in again. If the last accepted sample of any handle was cut out, and a new ticket's
-  first has the same grip number, it's the same grip, whichever kind of handle sends it. So **a handle
-  that restarts with that number has to grip again.** The bench picks a random number for each run.
+- Dialing in again doesn't end one either. If the last accepted sample of any handle was cut out, and
+  a new ticket's first has the same grip number, it's the same grip, whichever kind of handle sends
+  it. So **a handle that restarts with that number has to grip again.** The bench picks a random
+  number for each run.
 - All earlier motion that the arm hasn't been sent is dropped, with or without `--max-step`. The next
   grip starts from the last target that was sent, and `held_back_um` is 0 from the arm's next reply.
 - Each nonzero force that's withheld is an intervention, with all its feel lost. Its withheld energy
