@@ -973,3 +973,105 @@ test "a force that's felt counts whatever came before it, and lost samples count
     expect_status(["feel_lost_percent 16.67", "unreported 3"])
   })
 }
+
+// ## Seats, restarts and options
+
+test "a repeated hello doesn't keep a seat alive" {
+  with_options("", () => {
+    var handle = Device(:handle)
+    wait(300ms)
+    expect ticket_for("handle", :handle, 1) == handle.ticket
+    wait(300ms)
+    expect ticket_for("stranger", :handle, 2) != handle.ticket
+    expect send("handle", handle.request(0)) == :unseated(handle.ticket)
+  })
+}
+
+test "a restart ends a cut-out and forgives its debt, and keeps its record" {
+  with_options("--allowance 0 --debt-limit 10", () => {
+    var arm = Device(:arm), handle = Device(:handle)
+    _ = (arm.report(1000, -500), handle.report(0))
+    expect handle.feel(10, 5000) == (0, :cut_out)
+    send_sigterm()
+    start([])
+
+    (arm, handle) = (Device(:arm), Device(:handle))
+    _ = arm.report(1000, -500)
+    expect handle.feel(10) == (-500, :unchanged)
+    expect_status(["run 2", "cut_outs 0", "owed_nj 0"])
+    wait(200ms)
+    expect recorded() == ["1.1"]
+  })
+}
+
+test "a move arrives whole after the handle has fallen silent" {
+  with_options("--max-step 100", () => {
+    var arm = Device(:arm), handle = Device(:handle)
+    _ = (arm.report(1000), handle.report(0), handle.report(350))
+    expect arm.report(1000) == 1100
+    wait(300ms)
+    expect arm.report(1000) == 1200
+    wait(300ms)
+    expect_status(["handle absent"])
+    expect [arm.report(1000), arm.report(1000)] == [1300, 1350]
+    expect_held_back(0)
+  })
+}
+
+test "a grip that isn't cut out gets a new mark when its handle dials in again" {
+  with_options("--allowance 0 --debt-limit 10", () => {
+    var arm = Device(:arm), handle = Device(:handle)
+    _ = (arm.report(1000, -500), handle.report(0))
+    expect handle.feel(10, 1) == (-500, :unchanged)
+
+    arm.talk_alone(1000, -500)
+    handle = Device(:handle)
+    _ = handle.report(10)
+    expect handle.feel(20, 1) == (-500, :unchanged)
+    expect_status(["owed_for_handle_nj 20", "cut_outs 0"])
+    expect handle.feel(21, 1) == (0, :cut_out)
+  })
+}
+
+test "a sample that's softened and cut out loses the feel of both forces" {
+  with_options("--allowance 0 --debt-limit 10", () => {
+    var arm = Device(:arm), handle = Device(:budgeting_handle)
+    _ = (arm.report(1000, -500), handle.spend(0, 0, (0, 0, 0)))
+    expect handle.spend(10, 100, (0, 1000, 1), asked: 400) == (0, :cut_out, 1000)
+    expect_status(["feel_lost_percent 88.89"])
+    expect saved_rows()
+      == ["2,400,0,0,100,0,0,300.0,75.00,3000,handle", "2,-500,0,0,0,0,0,500.0,100.00,0,relay"]
+  })
+}
+
+test "a relay that can't have the data takes no run's number, but one that can't listen does" {
+  scenarios.run(main, autostart: false, () => {
+    first = scenarios.start_command(addresses)
+    scenarios.wait_for(10s, () => first.stdout().starts_with("relaying on "))
+    second = scenarios.start_command("--listen 127.0.0.1:9002 --console 127.0.0.1:8092")
+    expect second.wait_for_exit(30s) == 3
+    first.signal(:term)
+    expect first.wait_for_exit(10s) == 0
+
+    scenarios.udp_listen_at("squatter", 9002)
+    third = scenarios.start_command("--listen 127.0.0.1:9002 --console 127.0.0.1:8092")
+    expect third.wait_for_exit(10s) == 1
+
+    fourth = scenarios.start_command(addresses)
+    scenarios.wait_for(10s, () => fourth.stdout().starts_with("relaying on "))
+    expect_status(["run 3"])
+  })
+}
+
+test "a scale or a timeout that's out of range is a bad option" {
+  (option, value) = each(
+    ("--motion-percent", "0"),
+    ("--force-percent", "10001"),
+    ("--stale-after", "0ms"),
+    ("--stale-after", "2h"),
+  )
+  scenarios.run(main, autostart: false, () => {
+    process = scenarios.start_command("{addresses} {option} {value}")
+    expect process.wait_for_exit(10s) == 2 and process.stderr().contains(option)
+  })
+}
