@@ -12,7 +12,7 @@ import ./protocol {
 }
 import ./seat { Seat }
 import ./tally { Tally }
-import ./target { Target }
+import ./goal { Goal }
 import ./vector { Energy, Percent, Vector, work }
 
 pub data Settings {
@@ -35,8 +35,8 @@ data Handle {
 data Arm {
   position: Vector,
   scaled_force: Vector,
-  target: Target,  // The motion that the hand has asked for, less any that was dropped.
-  order: Order,    // How much of that the latest reply sent.
+  goal: Goal,    // Where the hand has asked for it to be, less any motion that was dropped.
+  order: Order,  // What the latest reply told it.
 
   // Whether a handle's sample has been accepted since this arm's first. Until then, the handle's
   // next step began before the arm joined.
@@ -68,7 +68,7 @@ pub type Link {
   // A cut-out leaves no motion to be sent later, not even part of a micrometer. Nor is there any
   // when an arm has just joined.
   claim if @arm is some(arm) and (@cut_out_grip is not none or not arm.has_met_hand) {
-    arm.target == Target.at(arm.order.position)
+    arm.goal == Goal.at(arm.order.target)
   }
 
   // With no limit, nothing is ever held back.
@@ -170,23 +170,22 @@ pub fn Link.receive(
         or (request is :hello(:arm, _) and after.ticket == new_ticket and @arm is none))
   }
 
-  // **Repositioning.** The target moves only for a handle that's still in the grip of its last
-  // sample. It follows that step, or at a cut-out goes back to what the arm was last told.
-  claim if old @arm is some(before) and @arm is some(after) and after.target != before.target {
+  // **Repositioning.** The goal moves only for a handle that's still in the grip of its last
+  // sample. It follows that step, or at a cut-out goes back to the last target.
+  claim if old @arm is some(before) and @arm is some(after) and after.goal != before.goal {
     request is :handle(sample, grip, _)
       and grip != disengaged
       and old @handle is some(last)
       and last.grip == grip
       and if result?.reply is some(:force(_, _, :cut_out, _)) {
-        after.target == Target.at(before.order.position)
+        after.goal == Goal.at(before.order.target)
       } else {
-        after.target
-          == before.target.moved(last.position, sample.position, @settings.motion_percent)
+        after.goal == before.goal.moved(last.position, sample.position, @settings.motion_percent)
       }
   }
 
   // **Joining.** An arm meets the hand at the first sample that's accepted after its own first, and
-  // no motion up to then moves its target.
+  // no motion up to then moves its goal.
   claim if @arm is some(after) {
     after.has_met_hand
       == (old @arm is some(before)
@@ -194,7 +193,7 @@ pub fn Link.receive(
   }
 
   claim if old @arm is some(before) and not before.has_met_hand and @arm is some(after) {
-    after.target == before.target
+    after.goal == before.goal
   }
 
   // **Following.** From then on it does move for every step of a grip that the arm is there for,
@@ -202,10 +201,10 @@ pub fn Link.receive(
   claim if request is :handle(sample, grip, report)
       and is_accepted(old self, sample, report, now)
       and not is_grip_cut_out(old self, sample, report, grip) {
-    @arm?.target == (followed_target(old self, sample, grip, now) else old @arm?.target)
+    @arm?.goal == (followed_goal(old self, sample, grip, now) else old @arm?.goal)
   }
 
-  // What's known of a device changes only by its own packets, apart from that target.
+  // What's known of a device changes only by its own packets, apart from that goal.
   claim request is :handle(_, _, _) | :hello(:handle | :budgeting_handle, _)
     or (@handle == old @handle and @handle_seat == old @handle_seat and @budget == old @budget)
   claim request is :arm(_) | :hello(:arm, _) or @arm_seat == old @arm_seat
@@ -225,13 +224,13 @@ pub fn Link.receive(
     }
   }
 
-  // The arm's target starts where the arm is, and with no limit it's sent whole.
-  claim if result?.reply is some(:target(_, goal)) {
+  // The goal starts where the arm is, and with no limit it's the target.
+  claim if result?.reply is some(:target(_, target)) {
     request is :arm(sample)
       and @arm is some(after)
-      and goal == after.order.position
-      and (@settings.max_step < pacing.no_limit or goal == after.target.position())
-      and (old @arm is not none or (goal == sample.position and after.target == Target.at(goal)))
+      and target == after.order.target
+      and (@settings.max_step < pacing.no_limit or target == after.goal.position())
+      and (old @arm is not none or (target == sample.position and after.goal == Goal.at(target)))
   }
 
   // What the arm was last told changes only by a reply to it, and is forgotten only with its
@@ -240,18 +239,18 @@ pub fn Link.receive(
     or @arm?.order == old @arm?.order
     or (request is :hello(:arm, _) and held_seat(old self, :arm, now) is none and @arm is none)
 
-  // **No leaps.** No axis is told to go further than the limit at once, or past where the hand has
-  // asked for it to be, or away from there.
-  claim if result?.reply is some(:target(_, sent)) and old @arm is some(before) {
-    largest_gap(before.order.position, sent) <= @settings.max_step
-      and is_between(before.order.position, sent, before.target.position())
+  // **No leaps.** No axis is told to go further than the limit at once, or past the goal, or away
+  // from it.
+  claim if result?.reply is some(:target(_, target)) and old @arm is some(before) {
+    largest_gap(before.order.target, target) <= @settings.max_step
+      and is_between(before.order.target, target, before.goal.position())
   }
 
   // **Making up.** Each reply goes as far as the limit allows, and notes what it left.
-  claim if result?.reply is some(:target(_, sent)) and @arm is some(after) {
-    after.order.held_back == largest_gap(sent, after.target.position())
+  claim if result?.reply is some(:target(_, target)) and @arm is some(after) {
+    after.order.held_back == largest_gap(target, after.goal.position())
       and if old @arm is some(before) {
-        is_full_step(before.order.position, sent, before.target.position(), @settings.max_step)
+        is_full_step(before.order.target, target, before.goal.position(), @settings.max_step)
       } else {
         true
       }
@@ -311,8 +310,8 @@ pub fn Link.receive(
   }
 
   // Meanwhile the arm is told just what it was told last, and nothing is held back.
-  claim if old @cut_out_grip is not none and result?.reply is some(:target(_, sent)) {
-    sent == (old @arm?.order.position else sent) and @arm?.order.held_back == 0
+  claim if old @cut_out_grip is not none and result?.reply is some(:target(_, target)) {
+    target == (old @arm?.order.target else target) and @arm?.order.held_back == 0
   }
 
   // Each grip that's cut out is counted once, at its first reply that says so.
@@ -543,8 +542,8 @@ fn Link.answer_step(
 
   if is_same_grip
       and arm.has_met_hand
-      and arm.target.moved(from, to, @settings.motion_percent) is some(moved) {
-    arm.target = moved
+      and arm.goal.moved(from, to, @settings.motion_percent) is some(moved) {
+    arm.goal = moved
   }
 
   if edit @budget is some(held) {
@@ -583,19 +582,19 @@ fn Link.track_grip(edit self, position: Vector, grip: Grip) -> Bool {
   @cut_outs += 1
 
   // Whatever the arm hasn't been sent is part of the runaway.
-  if edit @arm is some(arm) { arm.target = Target.at(arm.order.position) }
+  if edit @arm is some(arm) { arm.goal = Goal.at(arm.order.target) }
   true
 }
 
 fn Link.follow_arm(edit self, position: Vector, scaled_force: Vector, stamp: Stamp) -> Reply {
-  // An arm's first target is where it already is.
+  // An arm's goal starts where it already is.
   previous = @arm
-    else Arm { position, scaled_force, target: Target.at(position), order: Order { position } }
-  order = previous.order.toward(previous.target.position(), @settings.max_step)
+    else Arm { position, scaled_force, goal: Goal.at(position), order: Order { target: position } }
+  order = previous.order.toward(previous.goal.position(), @settings.max_step)
   @arm = Arm { ..previous, position, scaled_force, order }
   given = at_handle_scale(work(scaled_force, previous.position, position), @settings.motion_percent)
   @accounts.book(:arm, -given)
-  :target(stamp, order.position)
+  :target(stamp, order.target)
 }
 
 // The accounts are in the handle's units, so that scaling up isn't mistaken for making energy. This

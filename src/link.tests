@@ -54,8 +54,8 @@ fn Bench.move_through(edit self, xs: [i32], grip: Grip = 1) {
 
 // Reports the arm's position, and returns where it's told to go.
 fn Bench.target(edit self, x: i32 = 0, force: i32 = 0) -> i32 {
-  some(:target(_, goal)) = @send(:arm(@sample(arm_ticket, x, force))) else panic("no target")
-  goal.x
+  some(:target(_, target)) = @send(:arm(@sample(arm_ticket, x, force))) else panic("no target")
+  target.x
 }
 
 // Reports the handle's position, and returns the force that it's told to apply.
@@ -84,8 +84,8 @@ test "motion and force each have their own scale, on all three axes" {
   some(:force(_, sent, _, none)) = bench.send(:handle(moved, 1, none)) else panic("no force")
   expect sent == Vector { x: -3, y: 6, z: -9 }
 
-  some(:target(_, goal)) = bench.send(:arm(bench.sample(arm_ticket, 0))) else panic("no target")
-  expect goal == Vector { x: 10, y: -20, z: 30 }
+  some(:target(_, target)) = bench.send(:arm(bench.sample(arm_ticket, 0))) else panic("no target")
+  expect target == Vector { x: 10, y: -20, z: 30 }
 }
 
 test "a duplicate, an overtaken sample and an old one get no reply, and don't move the arm" {
@@ -183,7 +183,7 @@ test "one device's ticket doesn't work for the other" {
   expect bench.send(:arm(bench.sample(handle_ticket, 0))) == :unseated(handle_ticket)
 }
 
-test "a step that would take the target out of range leaves it where it is" {
+test "a step that would take the goal out of range leaves it where it is" {
   var bench = Bench()
   bench.move_through([-1, i32.max_value()])
   expect bench.target() == 0
@@ -440,7 +440,7 @@ test "a grip is cut out exactly when its debt has ever grown by more than the li
   spells: List<(Mishap, List<Stroke>)>,
 ) {
   var bench = Bench(Settings { ..plain, allowance: 2, debt_limit: u64(limit) })
-  var hand: i32 = 0, arm: i32 = 0, target: i32 = 0, grip: Grip = 1, has_arm = true
+  var hand: i32 = 0, arm: i32 = 0, goal: i32 = 0, grip: Grip = 1, has_arm = true
   var booked = List<(Grip, Energy)>(), strokes_with_arm = 0
   for (mishap, strokes) in spells {
     match mishap {
@@ -463,7 +463,7 @@ test "a grip is cut out exactly when its debt has ever grown by more than the li
       }
       :arm_returns => {
         bench.dial(:arm)
-        (target, has_arm) = (bench.target(arm), true)
+        (goal, has_arm) = (bench.target(arm), true)
       }
     }
 
@@ -479,10 +479,10 @@ test "a grip is cut out exactly when its debt has ever grown by more than the li
       if is_cut_out {
         expect sent == 0
       } else if latest_debts(booked).size > 1 and strokes_with_arm > 1 {
-        target += i32(stroke.hand_step)
+        goal += i32(stroke.hand_step)
       }
 
-      if has_arm { expect bench.target(arm) == target }
+      if has_arm { expect bench.target(arm) == goal }
     }
   }
 }
@@ -632,7 +632,7 @@ test "a sample of the arm that gets no target makes up no motion" {
   var bench = Bench(Settings { ..paced, force_percent: 200 })
   bench.move_through([0, 350])
   (overtaken, latest) = (bench.sample(arm_ticket, 0), bench.sample(arm_ticket, 0))
-  expect bench.send(:arm(latest)) is some(:target(_, goal)) and goal.x == 100
+  expect bench.send(:arm(latest)) is some(:target(_, target)) and target.x == 100
 
   too_strong = bench.sample(arm_ticket, 0, i32.max_value())
   stale = Sample { ..bench.sample(arm_ticket, 0), echo: 1 }
@@ -652,7 +652,7 @@ test "whether a step is out of range goes by the whole motion, and not by what w
   bench.move_through([-1, i32.max_value() - 1])
   expect bench.target() == 100
 
-  // The first of these is dropped, so the second takes the target back to 149.
+  // The first of these is dropped, so the second takes the goal back to 149.
   bench.move_through([i32.max_value(), 149])
   expect bench.targets(2) == [149, 149]
 }
@@ -716,7 +716,7 @@ test "an arm that dials in during a cut-out has nothing to make up afterward" {
 type SmallStep = Int where 1 <= it <= 30
 type Event = move([Small; 3]) | ask | lose_arm_sample | grip_again | let_go | overdraw | arm_redials
 
-// The model keeps the motion that's still to be sent, where the link keeps the whole target.
+// The model keeps the motion that's still to be sent, where the link keeps the goal.
 test "whatever the hand and the arm do, targets agree with a plain tally of what's held back" (
   limit: SmallStep,
   events: List<Event>,
@@ -747,9 +747,9 @@ test "whatever the hand and the arm do, targets agree with a plain tally of what
         }
 
         held_back = unsent.map(part => part.abs()).max() else 0
-        some(:target(_, goal)) =
+        some(:target(_, target)) =
           bench.send(:arm(bench.sample(arm_ticket, 0))) else panic("no target")
-        expect [Int(goal.x), Int(goal.y), Int(goal.z)] == told
+        expect [Int(target.x), Int(target.y), Int(target.z)] == told
       }
       :lose_arm_sample => _ = bench.sample(arm_ticket, 0)
       :grip_again => (grip, grips, is_stopped) = (grips + 1, grips + 1, false)

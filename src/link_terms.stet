@@ -93,19 +93,19 @@ spec fn is_other_grip_answered(request: Request, grip: Grip, answer: Answer?) ->
   request is :handle(_, other, _) and other != grip and answer?.reply is some(:force(_, _, _, _))
 }
 
-// Whether the hand is sent no force, and the arm's target is just what it was last told.
+// Whether the hand is sent no force, and the goal is just the last target.
 spec fn is_inert(before: Link, after: Link, answer: Answer?) -> Bool {
   if answer?.reply is some(:force(_, sent, _, _)) and sent != vector.zero { return false }
   arm = before.arm else return true
-  after.arm is none or after.arm?.target == Target.at(arm.order.position)
+  after.arm is none or after.arm?.goal == Goal.at(arm.order.target)
 }
 
-// Where a step of the handle takes the target, if it's one that the arm should follow.
-spec fn followed_target(link: Link, sample: Sample, grip: Grip, now: Micros) -> Target? {
+// Where a step of the handle takes the goal, if it's one that the arm should follow.
+spec fn followed_goal(link: Link, sample: Sample, grip: Grip, now: Micros) -> Goal? {
   last = continued_grip(link, grip) else return none
   arm = present_arm(link, now) else return none
   if not arm.has_met_hand { return none }
-  arm.target.moved(last.position, sample.position, link.settings.motion_percent)
+  arm.goal.moved(last.position, sample.position, link.settings.motion_percent)
 }
 
 spec fn stamp_for(sample: Sample, now: Micros) -> Stamp {
@@ -285,15 +285,15 @@ spec fn largest_gap(a: Vector, b: Vector) -> Int {
   max(gap(a.x, b.x), max(gap(a.y, b.y), gap(a.z, b.z)))
 }
 
-spec fn is_between(from: Vector, sent: Vector, goal: Vector) -> Bool {
-  min(from.x, goal.x) <= sent.x <= max(from.x, goal.x)
-    and min(from.y, goal.y) <= sent.y <= max(from.y, goal.y)
-    and min(from.z, goal.z) <= sent.z <= max(from.z, goal.z)
+spec fn is_between(from: Vector, target: Vector, goal: Vector) -> Bool {
+  min(from.x, goal.x) <= target.x <= max(from.x, goal.x)
+    and min(from.y, goal.y) <= target.y <= max(from.y, goal.y)
+    and min(from.z, goal.z) <= target.z <= max(from.z, goal.z)
 }
 
 // Whether each axis moves by the limit, or by what's left on that axis if that's less.
-spec fn is_full_step(from: Vector, sent: Vector, goal: Vector, limit: Int) -> Bool {
-  gap(from.x, sent.x) == min(gap(from.x, goal.x), limit)
-    and gap(from.y, sent.y) == min(gap(from.y, goal.y), limit)
-    and gap(from.z, sent.z) == min(gap(from.z, goal.z), limit)
+spec fn is_full_step(from: Vector, target: Vector, goal: Vector, limit: Int) -> Bool {
+  gap(from.x, target.x) == min(gap(from.x, goal.x), limit)
+    and gap(from.y, target.y) == min(gap(from.y, goal.y), limit)
+    and gap(from.z, target.z) == min(gap(from.z, goal.z), limit)
 }

@@ -147,8 +147,8 @@ fn Rig.wall_force(self) -> F64 { -wall_stiffness * max(@arm.position - wall, 0.0
 
 fn Rig.move_bodies(edit self) {
   @seconds += substep_seconds
-  goal = reach * min(2.0 * @seconds, 1.0)
-  muscle = hand_stiffness * (goal - @hand.position) - hand_damping * @hand.velocity
+  aim = reach * min(2.0 * @seconds, 1.0)
+  muscle = hand_stiffness * (aim - @hand.position) - hand_damping * @hand.velocity
   @hand.accelerate((muscle + @motor_force) / hand_mass)
 
   servo = servo_stiffness * (@target - @arm.position) - servo_damping * @arm.velocity

@@ -1,22 +1,23 @@
-// Where the hand has asked for the arm to be.
+// The goal is where the hand has asked for the arm to be. What a reply tells the arm is its target,
+// which pacing.stet works out from this.
 import ./vector { Percent, Vector, is_rounded }
 
 // In hundredths of a micrometer, so that scaled steps add up with no rounding. It has the range of
 // a position.
 type Coordinate = Int where -214_748_364_800 <= it <= 214_748_364_700
 
-pub data Target { x: Coordinate, y: Coordinate, z: Coordinate }
+pub data Goal { x: Coordinate, y: Coordinate, z: Coordinate }
 
-pub fn Target.at(position: Vector) -> Target {
+pub fn Goal.at(position: Vector) -> Goal {
   claim result.position() == position
   claim result.x == 100 * position.x
     and result.y == 100 * position.y
     and result.z == 100 * position.z
 
-  Target { x: 100 * Int(position.x), y: 100 * Int(position.y), z: 100 * Int(position.z) }
+  Goal { x: 100 * Int(position.x), y: 100 * Int(position.y), z: 100 * Int(position.z) }
 }
 
-pub fn Target.position(self) -> Vector {
+pub fn Goal.position(self) -> Vector {
   claim is_rounded(result.x, @x, 100)
     and is_rounded(result.y, @y, 100)
     and is_rounded(result.z, @z, 100)
@@ -25,7 +26,7 @@ pub fn Target.position(self) -> Vector {
 }
 
 // Follows one step of the handle. Returns none if no position could express the result.
-pub fn Target.moved(self, from: Vector, to: Vector, scale: Percent) -> Target? {
+pub fn Goal.moved(self, from: Vector, to: Vector, scale: Percent) -> Goal? {
   // Each axis follows the same axis of the handle, and all at the same scale.
   claim if result is some(after) {
     after.x - @x == scale * (to.x - from.x)
@@ -38,7 +39,7 @@ pub fn Target.moved(self, from: Vector, to: Vector, scale: Percent) -> Target? {
       and is_position(@y + scale * (to.y - from.y))
       and is_position(@z + scale * (to.z - from.z)))
 
-  Target {
+  Goal {
     x: try Coordinate.of(@x + scale * (Int(to.x) - from.x)),
     y: try Coordinate.of(@y + scale * (Int(to.y) - from.y)),
     z: try Coordinate.of(@z + scale * (Int(to.z) - from.z)),
