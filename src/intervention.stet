@@ -1,11 +1,18 @@
 // A force that was softened or cut out, and how much feel that cost.
-import ./vector { Energy, Vector }
+import ./vector { Energy, Motion, Vector, work }
 
 pub data Intervention {
   sequence: u64,  // Of the handle's sample that it answered, or that reported it.
   asked: Vector,  // The arm's force, at the handle's scale.
   sent: Vector,
   withheld: Energy,  // How much less work the force does over the handle's step, or 0 if free.
+}
+
+// Returns none if the force was sent whole. `step` is the handle's, which the force is priced over.
+pub fn Intervention.of(sequence: u64, asked: Vector, sent: Vector, step: Motion) -> Intervention? {
+  if sent == asked { return none }
+  withheld = max(work(asked, step.from, step.to) - work(sent, step.from, step.to), 0)
+  Intervention { sequence, asked, sent, withheld }
 }
 
 // The force that the hand didn't feel, in millinewtons.

@@ -13,7 +13,7 @@ import ./protocol {
 import ./seat { Seat }
 import ./tally { Tally }
 import ./goal { Goal }
-import ./vector { Energy, Percent, Vector, work }
+import ./vector { Energy, Motion, Percent, Vector, work }
 
 pub data Settings {
   motion_percent: Percent,
@@ -396,20 +396,6 @@ pub fn Link.receive(
 
 fn unseated(sample: Sample) -> Answer { Answer { reply: :unseated(sample.ticket) } }
 
-fn Link.force_answer(self, stamp: Stamp, force: Vector, feel: Feel) -> Answer {
-  Answer { reply: :force(stamp, force, feel, @budget?.ceiling()) }
-}
-
-fn Link.no_force(self, stamp: Stamp, why: Feel) -> Answer { @force_answer(stamp, vector.zero, why) }
-
-// A grip that's cut out gets none of the arm's force, even if it's free.
-fn Link.withhold(self, stamp: Stamp, asked: Vector, cost: Energy) -> Answer {
-  if asked == vector.zero { return @no_force(stamp, :cut_out) }
-
-  intervention = Intervention { sequence: stamp.sequence, asked, sent: vector.zero, withheld: cost }
-  Answer { ..@no_force(stamp, :cut_out), by_relay: intervention }
-}
-
 // The seat, if a device holds it now.
 pub fn Link.seat(self, role: Role, now: Micros) -> Seat? {
   claim result == held_seat(self, role, now)
@@ -474,7 +460,7 @@ fn Link.accept(edit self, role: Role, sample: Sample, now: Micros) -> Stamp? {
   Stamp { ticket: sample.ticket, sequence: sample.sequence, time: now }
 }
 
-// `steps` is how many samples the handle has made since the last one that was accepted.
+// Handles a sample that has been accepted. `steps` is how many the handle has made since the last.
 fn Link.follow_handle(
   edit self,
   sample: Sample,
@@ -485,105 +471,110 @@ fn Link.follow_handle(
 ) -> Answer {
   proved require @is_sound(sample, report)
 
-  (from, to) = (@handle?.position else sample.position, sample.position)
-
-  // A force lasts until the next sample, however many were lost before this one.
-  start = vector.start_of_last_step(from, to, steps)
+  // A force lasts until the next sample, however many were lost before this one. So it's priced
+  // over one step, while the accounts and the goal go by the whole motion.
+  motion = Motion { from: @handle?.position else sample.position, to: sample.position }
+  step = motion.last_step(steps)
 
   // Forces reach the handle late, so only its own report says what it really took or gave.
   var by_handle: Intervention? = none
   match report {
-    some(made) => by_handle = @book_report(sample, made, start)
-    none => @accounts.book(:handle, work(sample.force, from, to))
+    some(made) => {
+      @book_report(sample, made)
+      by_handle = Intervention.of(sample.sequence, made.asked, sample.force, step)
+    }
+    none => @accounts.book(:handle, work(sample.force, motion.from, motion.to))
   }
 
-  answer = @answer_step(from, start, to, grip, stamp)
-  if edit @arm is some(arm) { arm.has_met_hand = true }
-  Answer { ..answer, by_handle }
+  // These compare the sample with the last one, so it's remembered only after them.
+  @update_cut_out(grip)
+  @move_goal(motion, grip, stamp.time)
+  @remember_hand(sample.position, grip)
+
+  Answer { ..@send_force(step, grip, stamp), by_handle }
 }
 
-// Books a budgeting handle's totals, and returns its intervention in the step from `start`, if any.
-fn Link.book_report(edit self, sample: Sample, report: Report, start: Vector) -> Intervention? {
+// Books what a budgeting handle's totals have grown by.
+fn Link.book_report(edit self, sample: Sample, report: Report) {
   proved require @is_sound(sample, report)
 
-  (asked, sent, to) = (report.asked, sample.force, sample.position)
   var booked = @budget else Budget(report.totals)
   softened = i128(report.totals.softened) - booked.totals.softened
-  @unreported += if sent == asked { softened } else { max(softened - 1, 0) }
+  @unreported += if sample.force == report.asked { softened } else { max(softened - 1, 0) }
   booked.book(report.totals, edit @accounts)
   @budget = booked
-
-  if sent == asked { return none }
-  withheld = max(work(asked, start, to) - work(sent, start, to), 0)
-  Intervention { sequence: sample.sequence, asked, sent, withheld }
 }
 
-// Answers a motion that has been booked. Its last step began at `start`.
-fn Link.answer_step(
-  edit self,
-  from: Vector,
-  start: Vector,
-  to: Vector,
-  grip: Grip,
-  stamp: Stamp,
-) -> Answer {
-  is_same_grip = @handle?.grip == grip
-  is_cut_out = @track_grip(to, grip)
-  if grip == disengaged { return @no_force(stamp, :disengaged) }
-
-  without_arm = @no_force(stamp, if is_cut_out { :cut_out } else { :no_arm })
-  if @seat(:arm, stamp.time) is none { return without_arm }
-  edit arm = @arm else return without_arm
-
-  asked = arm.scaled_force
-  if is_cut_out {
-    return @withhold(stamp, asked, max(work(asked, start, to), 0))
-  }
-
-  if is_same_grip
-      and arm.has_met_hand
-      and arm.goal.moved(from, to, @settings.motion_percent) is some(moved) {
-    arm.goal = moved
-  }
-
-  if edit @budget is some(held) {
-    held.top_up(@settings.reserve, edit @accounts)
-    return @force_answer(stamp, asked, :unchanged)
-  }
-
-  sent = @accounts.pay_for(asked, start, to)
-  if sent == asked { return @force_answer(stamp, sent, :unchanged) }
-
-  withheld = work(asked, start, to) - work(sent, start, to)
-  Answer {
-    ..@force_answer(stamp, sent, :softened),
-    by_relay: Intervention { sequence: stamp.sequence, asked, sent, withheld },
-  }
+// The grip's mark, if the hand was already in that grip at its last sample under this ticket.
+fn Link.mark_of(self, grip: Grip) -> Energy? {
+  last = try @handle
+  if grip != disengaged and last.grip == grip { last.mark } else { none }
 }
 
-// Takes note of a sample that has been booked, and returns whether its grip is cut out.
-fn Link.track_grip(edit self, position: Vector, grip: Grip) -> Bool {
-  debt = @accounts.owed_for_handle
-  mark = if grip != disengaged and @handle is some(last) and last.grip == grip {
-    last.mark
-  } else {
-    debt
-  }
-
-  @handle = Handle { position, grip, mark }
-  if @cut_out_grip == grip { return true }
-
-  if debt - mark <= @settings.debt_limit {
-    @cut_out_grip = none
-    return false
-  }
+// Another grip number ends a cut-out, and a debt that has grown past the limit begins one.
+fn Link.update_cut_out(edit self, grip: Grip) {
+  if @cut_out_grip == grip { return }
+  @cut_out_grip = none
+  mark = @mark_of(grip) else return
+  if @accounts.owed_for_handle - mark <= @settings.debt_limit { return }
 
   @cut_out_grip = grip
   @cut_outs += 1
 
   // Whatever the arm hasn't been sent is part of the runaway.
   if edit @arm is some(arm) { arm.goal = Goal.at(arm.order.target) }
-  true
+}
+
+// The goal follows a motion that lies within one grip, if the arm was there at both of its ends.
+fn Link.move_goal(edit self, motion: Motion, grip: Grip, now: Micros) {
+  is_same_grip = @mark_of(grip) is not none
+  if not is_same_grip or @cut_out_grip is not none or @seat(:arm, now) is none { return }
+  edit arm = @arm else return
+  if arm.has_met_hand
+      and arm.goal.moved(motion.from, motion.to, @settings.motion_percent) is some(moved) {
+    arm.goal = moved
+  }
+}
+
+// The next motion begins here, so an arm that has joined by now may follow it.
+fn Link.remember_hand(edit self, position: Vector, grip: Grip) {
+  proved require (@cut_out_grip else grip) == grip
+
+  @handle = Handle { position, grip, mark: @mark_of(grip) else @accounts.owed_for_handle }
+  if edit @arm is some(arm) { arm.has_met_hand = true }
+}
+
+// Answers with as much of the arm's force as the hand may have, and says why.
+fn Link.send_force(edit self, step: Motion, grip: Grip, stamp: Stamp) -> Answer {
+  if grip == disengaged { return @no_force(stamp, :disengaged) }
+  is_cut_out = @cut_out_grip is not none
+  asked =
+    @arm_force(stamp.time) else return @no_force(stamp, if is_cut_out { :cut_out } else { :no_arm })
+
+  // A grip that's cut out gets none of the force, even if it's free.
+  sent = if is_cut_out { vector.zero } else { @pay_for(asked, step) }
+  feel: Feel = if is_cut_out { :cut_out } else if sent == asked { :unchanged } else { :softened }
+  Answer {
+    reply: :force(stamp, sent, feel, @budget?.ceiling()),
+    by_relay: Intervention.of(stamp.sequence, asked, sent, step),
+  }
+}
+
+fn Link.no_force(self, stamp: Stamp, why: Feel) -> Answer {
+  Answer { reply: :force(stamp, vector.zero, why, @budget?.ceiling()) }
+}
+
+// Returns none if there's no arm.
+fn Link.arm_force(self, now: Micros) -> Vector? {
+  if @seat(:arm, now) is none { none } else { @arm?.scaled_force }
+}
+
+// Returns the force to send. A plain handle gets what the balance covers. A budgeting one gets it
+// all, and what's paid for is a top-up of its budget.
+fn Link.pay_for(edit self, force: Vector, step: Motion) -> Vector {
+  edit held = @budget else return @accounts.pay_for(force, step.from, step.to)
+  held.top_up(@settings.reserve, edit @accounts)
+  force
 }
 
 fn Link.follow_arm(edit self, position: Vector, scaled_force: Vector, stamp: Stamp) -> Reply {

@@ -36,6 +36,15 @@ pub fn work(force: Vector, from: Vector, to: Vector) -> Energy {
     + i128(force.z) * (i128(to.z) - from.z)
 }
 
+pub data Motion { from: Vector, to: Vector }
+
+// One sample's share of a motion that took that many.
+pub fn Motion.last_step(self, steps: u64) -> Motion {
+  require steps >= 1
+
+  Motion { from: start_of_last_step(@from, @to, steps), to: @to }
+}
+
 // Where the last step began, if a motion was made in that many equal steps. A step is rounded up,
 // so that no motion is taken for rest.
 pub fn start_of_last_step(from: Vector, to: Vector, steps: u64) -> Vector {
