@@ -102,16 +102,20 @@ pub fn Run.receive(
   answer.reply
 }
 
-// Each force counts once, when it's known how much of it is felt. For one that's sent to a
-// budgeting handle, that's when the handle reports it.
+// Each force counts once, when it's known how much of it is felt.
 fn Run.count_feel(edit self, request: Request, answer: Answer) {
-  :force(_, sent, _, _) = answer.reply else return
-  if request is :handle(sample, _, some(report)) {
-    @count_force(report.asked, sample.force)
-    if answer.by_relay is none { return }
+  match (request, answer.reply) {
+    // A budgeting handle may yet soften a force that it's sent whole, so its report is what counts.
+    (:handle(sample, _, some(report)), :force(_, _, _, _)) =>
+      @count_force(report.asked, sample.force)
+
+    // A plain handle feels such a force as it is.
+    (:handle(_, _, none), :force(_, sent, :unchanged, _)) => @count_force(sent, sent)
+    else => {}
   }
 
-  @count_force(answer.by_relay?.asked else sent, sent)
+  // A force that the relay softens or withholds counts at once, for either kind of handle.
+  if answer.by_relay is some(made) { @count_force(made.asked, made.sent) }
 }
 
 fn Run.count_force(edit self, asked: Vector, felt: Vector) {
