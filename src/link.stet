@@ -117,7 +117,7 @@ pub fn Link.receive(
     }
   }
 
-  // **No sharing.** While a seat is held, nobody elsewhere is welcomed to it.
+  // While a seat is held, nobody elsewhere is welcomed to it.
   claim if result?.reply is some(:welcome(_, _, _)) {
     request is :hello(kind, _)
       and (held_seat(old self, kind.role, now)?.dialed_from else sender) == sender
@@ -139,18 +139,17 @@ pub fn Link.receive(
     :arm(sample) => is_fresh(old self, :arm, sample, now) or is_ignored(old self, self, result)
   }
 
-  // Once a handle's sample has been accepted, neither it nor an earlier one is fresh again under
-  // that ticket. A seat's number never goes back, and only a hello brings a new ticket.
-  claim if request is :handle(sample, grip, report) and is_accepted(old self, sample, report, now) {
-    @handle_seat is some(held)
-      and held.sequence == sample.sequence
-      and @handle is some(known)
-      and known.position == sample.position
-      and known.grip == grip
-      and known.mark == grip_mark(old self, sample, report, grip)
-      and (@cut_out_grip is not none) == is_grip_cut_out(old self, sample, report, grip)
+  // Once a sample has been accepted, neither it nor an earlier one is fresh again under that
+  // ticket.
+  claim if request is :handle(sample, _, report) and is_accepted(old self, sample, report, now) {
+    @handle_seat?.sequence == sample.sequence
   }
 
+  claim if request is :arm(sample) and result?.reply is some(:target(_, _)) {
+    @arm_seat?.sequence == sample.sequence
+  }
+
+  // A seat's number never goes back, and only a hello brings a new ticket.
   claim if old @handle_seat is some(before) {
     @handle_seat is some(after)
       and ((after.ticket == before.ticket and after.sequence >= before.sequence)
@@ -159,19 +158,53 @@ pub fn Link.receive(
           and @handle is none))
   }
 
-  // The same goes for the arm's samples.
-  claim if request is :arm(sample) and result?.reply is some(:target(_, _)) {
-    @arm_seat?.sequence == sample.sequence
-  }
-
   claim if old @arm_seat is some(before) {
     @arm_seat is some(after)
       and ((after.ticket == before.ticket and after.sequence >= before.sequence)
         or (request is :hello(:arm, _) and after.ticket == new_ticket and @arm is none))
   }
 
-  // **Repositioning.** The goal moves only for a handle that's still in the grip of its last
-  // sample. It follows that step, or at a cut-out goes back to the last target.
+  // **Samples.** Each fresh sample of the arm is answered, unless its force is too large to scale.
+  claim if request is :arm(sample) and is_fresh(old self, :arm, sample, now) {
+    if sample.force.fits_at(@settings.force_percent) {
+      result?.reply is some(:target(stamp, _)) and stamp == stamp_for(sample, now)
+    } else {
+      result is none and self == old self
+    }
+  }
+
+  // What's known of a device is what its latest accepted sample said.
+  claim if request is :arm(sample) and result?.reply is some(:target(_, _)) {
+    @arm?.scaled_force == sample.force.scaled(@settings.force_percent)
+      and @arm?.position == sample.position
+  }
+
+  claim if request is :handle(sample, grip, report) and is_accepted(old self, sample, report, now) {
+    @handle?.position == sample.position and @handle?.grip == grip
+  }
+
+  // It changes only by that device's own packets, apart from the arm's goal.
+  claim request is :handle(_, _, _) | :hello(:handle | :budgeting_handle, _)
+    or (@handle == old @handle and @handle_seat == old @handle_seat and @budget == old @budget)
+  claim request is :arm(_) | :hello(:arm, _) or @arm_seat == old @arm_seat
+  claim request is :arm(_) | :hello(:arm, _)
+    or (@arm?.scaled_force == old @arm?.scaled_force and @arm?.position == old @arm?.position)
+
+  // **The goal.** It starts where the arm is, which is the first target too.
+  claim if result?.reply is some(:target(_, target)) and old @arm is none {
+    request is :arm(sample) and target == sample.position and @arm?.goal == Goal.at(target)
+  }
+
+  // It then moves for every step of a grip that the arm is there for, unless the grip is cut out or
+  // that would take it out of range.
+  claim if request is :handle(sample, grip, report)
+      and is_accepted(old self, sample, report, now)
+      and not is_grip_cut_out(old self, sample, report, grip) {
+    @arm?.goal == (followed_goal(old self, sample, grip, now) else old @arm?.goal)
+  }
+
+  // It moves only for a handle that's still in the grip of its last sample. It follows that step,
+  // or at a cut-out goes back to the last target.
   claim if old @arm is some(before) and @arm is some(after) and after.goal != before.goal {
     request is :handle(sample, grip, _)
       and grip != disengaged
@@ -184,8 +217,8 @@ pub fn Link.receive(
       }
   }
 
-  // **Joining.** An arm meets the hand at the first sample that's accepted after its own first, and
-  // no motion up to then moves its goal.
+  // An arm meets the hand at the first sample that's accepted after its own first, and no motion up
+  // to then moves its goal.
   claim if @arm is some(after) {
     after.has_met_hand
       == (old @arm is some(before)
@@ -196,41 +229,12 @@ pub fn Link.receive(
     after.goal == before.goal
   }
 
-  // **Following.** From then on it does move for every step of a grip that the arm is there for,
-  // unless the grip is cut out or that would take it out of range.
-  claim if request is :handle(sample, grip, report)
-      and is_accepted(old self, sample, report, now)
-      and not is_grip_cut_out(old self, sample, report, grip) {
-    @arm?.goal == (followed_goal(old self, sample, grip, now) else old @arm?.goal)
-  }
-
-  // What's known of a device changes only by its own packets, apart from that goal.
-  claim request is :handle(_, _, _) | :hello(:handle | :budgeting_handle, _)
-    or (@handle == old @handle and @handle_seat == old @handle_seat and @budget == old @budget)
-  claim request is :arm(_) | :hello(:arm, _) or @arm_seat == old @arm_seat
-  claim request is :arm(_) | :hello(:arm, _)
-    or (@arm?.scaled_force == old @arm?.scaled_force and @arm?.position == old @arm?.position)
-  claim if request is :arm(sample) and result?.reply is some(:target(_, _)) {
-    @arm?.scaled_force == sample.force.scaled(@settings.force_percent)
-      and @arm?.position == sample.position
-  }
-
-  // Each fresh sample of the arm is answered, unless its force is too large to scale.
-  claim if request is :arm(sample) and is_fresh(old self, :arm, sample, now) {
-    if sample.force.fits_at(@settings.force_percent) {
-      result?.reply is some(:target(stamp, _)) and stamp == stamp_for(sample, now)
-    } else {
-      result is none and self == old self
-    }
-  }
-
-  // The goal starts where the arm is, and with no limit it's the target.
+  // **Targets.** Only the arm is sent one, and with no limit it's the goal.
   claim if result?.reply is some(:target(_, target)) {
-    request is :arm(sample)
+    request is :arm(_)
       and @arm is some(after)
       and target == after.order.target
       and (@settings.max_step < pacing.no_limit or target == after.goal.position())
-      and (old @arm is not none or (target == sample.position and after.goal == Goal.at(target)))
   }
 
   // What the arm was last told changes only by a reply to it, and is forgotten only with its
@@ -239,14 +243,13 @@ pub fn Link.receive(
     or @arm?.order == old @arm?.order
     or (request is :hello(:arm, _) and held_seat(old self, :arm, now) is none and @arm is none)
 
-  // **No leaps.** No axis is told to go further than the limit at once, or past the goal, or away
-  // from it.
+  // No axis is told to go further than the limit at once, or past the goal, or away from it.
   claim if result?.reply is some(:target(_, target)) and old @arm is some(before) {
     largest_gap(before.order.target, target) <= @settings.max_step
       and is_between(before.order.target, target, before.goal.position())
   }
 
-  // **Making up.** Each reply goes as far as the limit allows, and notes what it left.
+  // Each reply goes as far as the limit allows, and notes what it left.
   claim if result?.reply is some(:target(_, target)) and @arm is some(after) {
     after.order.held_back == largest_gap(target, after.goal.position())
       and if old @arm is some(before) {
@@ -281,12 +284,20 @@ pub fn Link.receive(
       }
   }
 
+  // Only a handle is sent a force, and the relay intervenes only in one that it softens or cuts
+  // out.
   claim if result?.reply is some(:force(_, _, _, _)) { request is :handle(_, _, _) }
   claim result?.reply is some(:force(_, _, :cut_out, _))
     or (result?.by_relay is not none) == (result?.reply is some(:force(_, _, :softened, _)))
 
-  // **No runaway.** A hand whose debt is past the limit is cut out, and gets no force and moves no
-  // arm.
+  // **Cut-outs.** A grip's mark is the debt once its first sample is booked, and it's cut out once
+  // a later one leaves the debt too far above that.
+  claim if request is :handle(sample, grip, report) and is_accepted(old self, sample, report, now) {
+    @handle?.mark == grip_mark(old self, sample, report, grip)
+      and (@cut_out_grip is not none) == is_grip_cut_out(old self, sample, report, grip)
+  }
+
+  // A hand whose debt is past the limit is cut out, and gets no force and moves no arm.
   claim if old @handle is some(before)
       and @handle is some(after)
       and after.grip == before.grip
@@ -337,22 +348,22 @@ pub fn Link.receive(
     }
   }
 
-  // **Nothing is offered twice.** Whatever an offer adds to the last under its ticket, and to what
-  // the hand has taken, is delivered then and there, and not on credit.
+  // Nothing is offered twice. Whatever an offer adds to the last under its ticket, and to what the
+  // hand has taken, is delivered then and there, and not on credit.
   claim if request is :handle(_, _, some(report))
       and result?.reply is some(:force(_, _, _, some(offered))) {
     is_newly_paid(old self, self, offered - max(last_offer(old self), report.totals.taken))
   }
 
-  // **Exact reports.** The accounts grow by just what the totals have, since the last sample that
-  // was accepted.
+  // **A budgeting handle's reports.** The accounts grow by just what the totals have, since the
+  // last sample that was accepted.
   claim if request is :handle(sample, _, some(report))
       and is_accepted(old self, sample, report, now) {
     is_growth_booked(old self, self, report)
   }
 
-  // **A handle's softening.** An accepted sample whose force isn't what was asked is an
-  // intervention, whatever its reply. The rest of the growth in `softened` is unreported.
+  // An accepted sample whose force isn't what was asked is an intervention, whatever its reply. The
+  // rest of the growth in `softened` is unreported.
   claim if request is :handle(sample, _, some(report))
       and is_accepted(old self, sample, report, now) {
     is_softening_reported(old self, sample, report, result?.by_handle)
@@ -360,9 +371,6 @@ pub fn Link.receive(
   } else {
     result?.by_handle is none and @unreported == old @unreported
   }
-
-  // Nothing refills the allowance, or changes a scale.
-  claim @accounts.allowance == old @accounts.allowance and @settings == old @settings
 
   // **Energy.** The accounts hold the work in each accepted sample, the cost of each force that's
   // sent to a plain handle and each top-up of a budget, and nothing else.
@@ -376,6 +384,9 @@ pub fn Link.receive(
     (:arm(sample), some(:target(_, _))) => @accounts.tally() == with_arm_report(old self, sample)
     else => @accounts == old @accounts
   }
+
+  // Nothing refills the allowance, or changes a scale.
+  claim @accounts.allowance == old @accounts.allowance and @settings == old @settings
 
   match request {
     :hello(kind, nonce) => Answer { reply: @greet(kind, nonce, sender, now, new_ticket) }

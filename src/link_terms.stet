@@ -1,30 +1,14 @@
-// The terms that the link's claims are written in. None of this is built, and it calls none of the
-// link's own helpers, so that one slip can't change both a rule and its claim.
+// The terms that the link's claims are written in, under the headings of those on `Link.receive`.
+// None of this is built, and it calls none of the link's own helpers, so that one slip can't change
+// both a rule and its claim.
 part of link
+
+// ## Seats
 
 // A seat is held until its device has been silent for longer than the limit.
 spec fn held_seat(link: Link, role: Role, now: Micros) -> Seat? {
   held = (if role is :handle { link.handle_seat } else { link.arm_seat }) else return none
   if now - link.settings.stale_after <= held.heard_at <= now { held } else { none }
-}
-
-spec fn is_fresh(link: Link, role: Role, sample: Sample, now: Micros) -> Bool {
-  held = held_seat(link, role, now) else return false
-  held.ticket == sample.ticket
-    and sample.sequence > held.sequence
-    and now - link.settings.stale_after <= sample.echo <= now
-}
-
-// A handle's sample has to be sound as well as fresh.
-spec fn is_accepted(link: Link, sample: Sample, report: Report?, now: Micros) -> Bool {
-  if not is_fresh(link, :handle, sample, now) { return false }
-  made = report else return link.handle_seat?.kind == Kind.handle
-  before = last_totals(link, made)
-  link.handle_seat?.kind == Kind.budgeting_handle
-    and sample.force.is_within(made.asked)
-    and before.given <= made.totals.given
-    and before.taken <= made.totals.taken
-    and before.softened <= made.totals.softened
 }
 
 // An arm is there from its first sample until its seat lapses.
@@ -72,33 +56,48 @@ spec fn is_seat_checked(
     and held.dialed_from == held_seat(before, role, now)?.dialed_from
 }
 
+// ## Duplicates
+
+spec fn is_fresh(link: Link, role: Role, sample: Sample, now: Micros) -> Bool {
+  held = held_seat(link, role, now) else return false
+  held.ticket == sample.ticket
+    and sample.sequence > held.sequence
+    and now - link.settings.stale_after <= sample.echo <= now
+}
+
+// A handle's sample has to be sound as well as fresh.
+spec fn is_accepted(link: Link, sample: Sample, report: Report?, now: Micros) -> Bool {
+  if not is_fresh(link, :handle, sample, now) { return false }
+  made = report else return link.handle_seat?.kind == Kind.handle
+  before = last_totals(link, made)
+  link.handle_seat?.kind == Kind.budgeting_handle
+    and sample.force.is_within(made.asked)
+    and before.given <= made.totals.given
+    and before.taken <= made.totals.taken
+    and before.softened <= made.totals.softened
+}
+
+spec fn is_ignored(before: Link, after: Link, answer: Answer?) -> Bool {
+  after == before and (answer is none or answer?.reply is some(:unseated(_)))
+}
+
+// ## Samples
+
+spec fn stamp_for(sample: Sample, now: Micros) -> Stamp {
+  Stamp { ticket: sample.ticket, sequence: sample.sequence, time: now }
+}
+
+// Where the handle was at its last accepted sample. Its first has no motion.
+spec fn last_position(link: Link, sample: Sample) -> Vector {
+  link.handle?.position else sample.position
+}
+
 // What's known of the handle, if a sample carries on its grip and doesn't begin or end one.
 spec fn continued_grip(link: Link, grip: Grip) -> Handle? {
   if grip != disengaged and link.handle?.grip == grip { link.handle } else { none }
 }
 
-// The handle's debt once the grip's first sample was booked.
-spec fn grip_mark(link: Link, sample: Sample, report: Report?, grip: Grip) -> Int {
-  last = continued_grip(link, grip) else return with_handle_report(link, sample, report).handle_debt
-  last.mark
-}
-
-spec fn is_grip_cut_out(link: Link, sample: Sample, report: Report?, grip: Grip) -> Bool {
-  if link.cut_out_grip == grip { return true }
-  last = continued_grip(link, grip) else return false
-  with_handle_report(link, sample, report).handle_debt > last.mark + link.settings.debt_limit
-}
-
-spec fn is_other_grip_answered(request: Request, grip: Grip, answer: Answer?) -> Bool {
-  request is :handle(_, other, _) and other != grip and answer?.reply is some(:force(_, _, _, _))
-}
-
-// Whether the hand is sent no force, and the goal is just the last target.
-spec fn is_inert(before: Link, after: Link, answer: Answer?) -> Bool {
-  if answer?.reply is some(:force(_, sent, _, _)) and sent != vector.zero { return false }
-  arm = before.arm else return true
-  after.arm is none or after.arm?.goal == Goal.at(arm.order.target)
-}
+// ## The goal
 
 // Where a step of the handle takes the goal, if it's one that the arm should follow.
 spec fn followed_goal(link: Link, sample: Sample, grip: Grip, now: Micros) -> Goal? {
@@ -108,34 +107,30 @@ spec fn followed_goal(link: Link, sample: Sample, grip: Grip, now: Micros) -> Go
   arm.goal.moved(last.position, sample.position, link.settings.motion_percent)
 }
 
-spec fn stamp_for(sample: Sample, now: Micros) -> Stamp {
-  Stamp { ticket: sample.ticket, sequence: sample.sequence, time: now }
+// ## Targets
+
+spec fn gap(a: Int, b: Int) -> Int { max(a - b, b - a) }
+
+spec fn largest_gap(a: Vector, b: Vector) -> Int {
+  max(gap(a.x, b.x), max(gap(a.y, b.y), gap(a.z, b.z)))
 }
 
-spec fn is_ignored(before: Link, after: Link, answer: Answer?) -> Bool {
-  after == before and (answer is none or answer?.reply is some(:unseated(_)))
+spec fn is_between(from: Vector, target: Vector, goal: Vector) -> Bool {
+  min(from.x, goal.x) <= target.x <= max(from.x, goal.x)
+    and min(from.y, goal.y) <= target.y <= max(from.y, goal.y)
+    and min(from.z, goal.z) <= target.z <= max(from.z, goal.z)
 }
 
-// Where the handle was at its last accepted sample. Its first has no motion.
-spec fn last_position(link: Link, sample: Sample) -> Vector {
-  link.handle?.position else sample.position
+// Whether each axis moves by the limit, or by what's left on that axis if that's less.
+spec fn is_full_step(from: Vector, target: Vector, goal: Vector, limit: Int) -> Bool {
+  gap(from.x, target.x) == min(gap(from.x, goal.x), limit)
+    and gap(from.y, target.y) == min(gap(from.y, goal.y), limit)
+    and gap(from.z, target.z) == min(gap(from.z, goal.z), limit)
 }
 
-// A plain handle's report covers all the motion since then, and a budgeting one's all the growth.
-spec fn with_handle_report(link: Link, sample: Sample, report: Report?) -> Tally {
-  if report is some(made) {
-    before = last_totals(link, made)
-    overdraft = max(made.totals.taken - before.taken - unspent_in(link), 0)
-    return link.accounts.tally()
-      .with_charge(overdraft)
-      .with_report(:handle, before.given - made.totals.given)
-  }
+// ## Forces
 
-  taken = work(sample.force, last_position(link, sample), sample.position)
-  link.accounts.tally().with_report(:handle, taken)
-}
-
-// A force is priced over one sample's share of that motion.
+// A force is priced over one sample's share of the motion since the last.
 spec fn step_start(link: Link, sample: Sample) -> Vector {
   steps = max(sample.sequence - (link.handle_seat?.sequence else 0), 1)
   vector.start_of_last_step(last_position(link, sample), sample.position, u64(steps))
@@ -143,15 +138,6 @@ spec fn step_start(link: Link, sample: Sample) -> Vector {
 
 spec fn work_over_step(link: Link, sample: Sample, force: Vector) -> Int {
   work(force, step_start(link, sample), sample.position)
-}
-
-// The arm's force and its step are both put at the handle's scale.
-spec fn with_arm_report(link: Link, sample: Sample) -> Tally {
-  last = link.arm else return link.accounts.tally()
-  force = sample.force.scaled(link.settings.force_percent) else return link.accounts.tally()
-  given =
-    (100 * work(force, last.position, sample.position)).floor_div(link.settings.motion_percent)
-  link.accounts.tally().with_report(:arm, -given)
 }
 
 spec fn is_paid_for(
@@ -210,12 +196,32 @@ spec fn is_withholding_reported(
     and made.withheld == max(work_over_step(link, sample, asked), 0)
 }
 
-// ## Budgets
+// ## Cut-outs
 
-// A ticket's first accepted sample has no growth.
-spec fn last_totals(link: Link, report: Report) -> protocol.Totals {
-  link.budget?.totals else report.totals
+// The handle's debt once the grip's first sample was booked.
+spec fn grip_mark(link: Link, sample: Sample, report: Report?, grip: Grip) -> Int {
+  last = continued_grip(link, grip) else return with_handle_report(link, sample, report).handle_debt
+  last.mark
 }
+
+spec fn is_grip_cut_out(link: Link, sample: Sample, report: Report?, grip: Grip) -> Bool {
+  if link.cut_out_grip == grip { return true }
+  last = continued_grip(link, grip) else return false
+  with_handle_report(link, sample, report).handle_debt > last.mark + link.settings.debt_limit
+}
+
+spec fn is_other_grip_answered(request: Request, grip: Grip, answer: Answer?) -> Bool {
+  request is :handle(_, other, _) and other != grip and answer?.reply is some(:force(_, _, _, _))
+}
+
+// Whether the hand is sent no force, and the goal is just the last target.
+spec fn is_inert(before: Link, after: Link, answer: Answer?) -> Bool {
+  if answer?.reply is some(:force(_, sent, _, _)) and sent != vector.zero { return false }
+  arm = before.arm else return true
+  after.arm is none or after.arm?.goal == Goal.at(arm.order.target)
+}
+
+// ## Budgets
 
 spec fn unspent_in(link: Link) -> Int { link.budget?.unspent else 0 }
 
@@ -236,6 +242,13 @@ spec fn is_newly_paid(before: Link, after: Link, added: Int) -> Bool {
   added == 0
     or (0 < added <= after.accounts.to_handle - before.accounts.to_handle
       and after.accounts.owed() == 0)
+}
+
+// ## A budgeting handle's reports
+
+// A ticket's first accepted sample has no growth.
+spec fn last_totals(link: Link, report: Report) -> protocol.Totals {
+  link.budget?.totals else report.totals
 }
 
 // What the handle has been charged, whether that's paid or owed, apart from its unspent budget.
@@ -277,23 +290,28 @@ spec fn is_softening_counted(
   recorded + after.unreported - before.unreported == max(growth, recorded)
 }
 
-// ## Limiting the arm's step
+// ## Energy
 
-spec fn gap(a: Int, b: Int) -> Int { max(a - b, b - a) }
+// A plain handle's report covers all the motion since its last accepted sample, and a budgeting
+// one's all the growth.
+spec fn with_handle_report(link: Link, sample: Sample, report: Report?) -> Tally {
+  if report is some(made) {
+    before = last_totals(link, made)
+    overdraft = max(made.totals.taken - before.taken - unspent_in(link), 0)
+    return link.accounts.tally()
+      .with_charge(overdraft)
+      .with_report(:handle, before.given - made.totals.given)
+  }
 
-spec fn largest_gap(a: Vector, b: Vector) -> Int {
-  max(gap(a.x, b.x), max(gap(a.y, b.y), gap(a.z, b.z)))
+  taken = work(sample.force, last_position(link, sample), sample.position)
+  link.accounts.tally().with_report(:handle, taken)
 }
 
-spec fn is_between(from: Vector, target: Vector, goal: Vector) -> Bool {
-  min(from.x, goal.x) <= target.x <= max(from.x, goal.x)
-    and min(from.y, goal.y) <= target.y <= max(from.y, goal.y)
-    and min(from.z, goal.z) <= target.z <= max(from.z, goal.z)
-}
-
-// Whether each axis moves by the limit, or by what's left on that axis if that's less.
-spec fn is_full_step(from: Vector, target: Vector, goal: Vector, limit: Int) -> Bool {
-  gap(from.x, target.x) == min(gap(from.x, goal.x), limit)
-    and gap(from.y, target.y) == min(gap(from.y, goal.y), limit)
-    and gap(from.z, target.z) == min(gap(from.z, goal.z), limit)
+// The arm's force and its step are both put at the handle's scale.
+spec fn with_arm_report(link: Link, sample: Sample) -> Tally {
+  last = link.arm else return link.accounts.tally()
+  force = sample.force.scaled(link.settings.force_percent) else return link.accounts.tally()
+  given =
+    (100 * work(force, last.position, sample.position)).floor_div(link.settings.motion_percent)
+  link.accounts.tally().with_report(:arm, -given)
 }
