@@ -195,26 +195,16 @@ pub fn Link.receive(
     request is :arm(sample) and target == sample.position and @arm?.goal == Goal.at(target)
   }
 
-  // It then moves for every step of a grip that the arm is there for, unless the grip is cut out or
-  // that would take it out of range.
-  claim if request is :handle(sample, grip, report)
-      and is_accepted(old self, sample, report, now)
-      and not is_grip_cut_out(old self, sample, report, grip) {
-    @arm?.goal == (followed_goal(old self, sample, grip, now) else old @arm?.goal)
+  // It then follows every step of a grip that the arm is there for, unless that would take it out
+  // of range. A cut-out takes it back to the last target instead.
+  claim if request is :handle(sample, grip, report) and is_accepted(old self, sample, report, now) {
+    @arm?.goal == due_goal(old self, sample, report, grip, now)
   }
 
-  // It moves only for a handle that's still in the grip of its last sample. It follows that step,
-  // or at a cut-out goes back to the last target.
+  // It moves only for a handle that's still in the grip of its last sample, so never for
+  // repositioning.
   claim if old @arm is some(before) and @arm is some(after) and after.goal != before.goal {
-    request is :handle(sample, grip, _)
-      and grip != disengaged
-      and old @handle is some(last)
-      and last.grip == grip
-      and if result?.reply is some(:force(_, _, :cut_out, _)) {
-        after.goal == Goal.at(before.order.target)
-      } else {
-        after.goal == before.goal.moved(last.position, sample.position, @settings.motion_percent)
-      }
+    request is :handle(_, grip, _) and continued_grip(old self, grip) is not none
   }
 
   // An arm meets the hand at the first sample that's accepted after its own first, and no motion up
@@ -297,30 +287,24 @@ pub fn Link.receive(
       and (@cut_out_grip is not none) == is_grip_cut_out(old self, sample, report, grip)
   }
 
-  // A hand whose debt is past the limit is cut out, and gets no force and moves no arm.
-  claim if old @handle is some(before)
-      and @handle is some(after)
-      and after.grip == before.grip
-      and after.grip != disengaged {
-    after.mark == before.mark
-      and if old @cut_out_grip is not none
-          or (result?.reply is some(:force(_, _, _, _))
-            and @accounts.owed_for_handle > before.mark + @settings.debt_limit) {
-              @cut_out_grip == after.grip and is_inert(old self, self, result)
-            } else {
-              @cut_out_grip is none
-            }
+  // So no hand runs away with the debt that's really in the accounts, and no other is stopped.
+  claim if request is :handle(_, grip, _)
+      and result?.reply is some(:force(_, _, _, _))
+      and continued_grip(old self, grip) is some(last) {
+    (@cut_out_grip == grip)
+      == (old @cut_out_grip == grip or @accounts.owed_for_handle > last.mark + @settings.debt_limit)
   }
 
-  // That lasts until a sample with another grip number is answered, whoever dials in meanwhile. And
-  // nothing but an answer that says so begins one.
+  // A cut-out lasts until a sample with another grip number is answered, whoever dials in
+  // meanwhile. And nothing but an answer that says so begins one.
   claim if old @cut_out_grip is some(grip) and not is_other_grip_answered(request, grip, result) {
-    @cut_out_grip == grip and is_inert(old self, self, result)
+    @cut_out_grip == grip
   } else {
     (@cut_out_grip is not none) == (result?.reply is some(:force(_, _, :cut_out, _)))
   }
 
-  // Meanwhile the arm is told just what it was told last, and nothing is held back.
+  // While it lasts, the hand gets no force, and the arm is told just what it was told last.
+  claim if @cut_out_grip is not none { is_inert(old self, self, result) }
   claim if old @cut_out_grip is not none and result?.reply is some(:target(_, target)) {
     target == (old @arm?.order.target else target) and @arm?.order.held_back == 0
   }

@@ -99,12 +99,13 @@ spec fn continued_grip(link: Link, grip: Grip) -> Handle? {
 
 // ## The goal
 
-// Where a step of the handle takes the goal, if it's one that the arm should follow.
-spec fn followed_goal(link: Link, sample: Sample, grip: Grip, now: Micros) -> Goal? {
-  last = continued_grip(link, grip) else return none
-  arm = present_arm(link, now) else return none
-  if not arm.has_met_hand { return none }
-  arm.goal.moved(last.position, sample.position, link.settings.motion_percent)
+// The goal once a handle's sample has been accepted, or none if there's no arm to have one.
+spec fn due_goal(link: Link, sample: Sample, report: Report?, grip: Grip, now: Micros) -> Goal? {
+  arm = link.arm else return none
+  if is_grip_cut_out(link, sample, report, grip) { return Goal.at(arm.order.target) }
+  last = continued_grip(link, grip) else return arm.goal
+  if present_arm(link, now) is none or not arm.has_met_hand { return arm.goal }
+  arm.goal.moved(last.position, sample.position, link.settings.motion_percent) else arm.goal
 }
 
 // ## Targets
