@@ -104,17 +104,7 @@ pub fn Link.receive(
 ) -> Answer? {
   // **Seats.** A hello takes a seat that's free, and changes nothing if it isn't.
   claim if request is :hello(kind, nonce) {
-    match held_seat(old self, kind.role, now) {
-      some(held) => self == old self
-        and result?.reply
-          == if held.kind == kind and held.nonce == nonce and held.dialed_from == sender {
-            Reply.welcome(nonce, held.ticket, now)
-          } else {
-            Reply.busy(nonce)
-          }
-      none => is_newly_seated(self, kind, nonce, sender, new_ticket, now)
-        and result?.reply == Reply.welcome(nonce, new_ticket, now)
-    }
+    is_hello_answered(old self, self, kind, nonce, sender, new_ticket, now, result)
   }
 
   // While a seat is held, nobody elsewhere is welcomed to it.
@@ -150,19 +140,8 @@ pub fn Link.receive(
   }
 
   // A seat's number never goes back, and only a hello brings a new ticket.
-  claim if old @handle_seat is some(before) {
-    @handle_seat is some(after)
-      and ((after.ticket == before.ticket and after.sequence >= before.sequence)
-        or (request is :hello(:handle | :budgeting_handle, _)
-          and after.ticket == new_ticket
-          and @handle is none))
-  }
-
-  claim if old @arm_seat is some(before) {
-    @arm_seat is some(after)
-      and ((after.ticket == before.ticket and after.sequence >= before.sequence)
-        or (request is :hello(:arm, _) and after.ticket == new_ticket and @arm is none))
-  }
+  claim is_never_rewound(old self, self, :handle, request, new_ticket)
+  claim is_never_rewound(old self, self, :arm, request, new_ticket)
 
   // **Samples.** Each fresh sample of the arm is answered, unless its force is too large to scale.
   claim if request is :arm(sample) and is_fresh(old self, :arm, sample, now) {
@@ -211,8 +190,7 @@ pub fn Link.receive(
   // to then moves its goal.
   claim if @arm is some(after) {
     after.has_met_hand
-      == (old @arm is some(before)
-        and (before.has_met_hand or result?.reply is some(:force(_, _, _, _))))
+      == (old @arm is some(before) and (before.has_met_hand or feel_in(result) is not none))
   }
 
   claim if old @arm is some(before) and not before.has_met_hand and @arm is some(after) {
@@ -233,52 +211,30 @@ pub fn Link.receive(
     or @arm?.order == old @arm?.order
     or (request is :hello(:arm, _) and held_seat(old self, :arm, now) is none and @arm is none)
 
-  // No axis is told to go further than the limit at once, or past the goal, or away from it.
+  // No axis is told to go further than the limit at once, or past the goal, or away from it. Each
+  // goes as far as that allows, and the reply notes what it left.
   claim if result?.reply is some(:target(_, target)) and old @arm is some(before) {
     largest_gap(before.order.target, target) <= @settings.max_step
       and is_between(before.order.target, target, before.goal.position())
+      and is_full_step(before.order.target, target, before.goal.position(), @settings.max_step)
   }
 
-  // Each reply goes as far as the limit allows, and notes what it left.
   claim if result?.reply is some(:target(_, target)) and @arm is some(after) {
     after.order.held_back == largest_gap(target, after.goal.position())
-      and if old @arm is some(before) {
-        is_full_step(before.order.target, target, before.goal.position(), @settings.max_step)
-      } else {
-        true
-      }
   }
 
   // **Forces.** While both devices are there, an engaged handle gets the arm's force, unless the
   // grip is cut out or the accounts can't pay for it, and then there's an intervention that says
   // so. A budgeting handle gets it whole, whatever the accounts hold.
   claim if request is :handle(sample, grip, report) and is_accepted(old self, sample, report, now) {
-    result is some(answer)
-      and answer.reply is :force(stamp, sent, feel, _)
-      and stamp == stamp_for(sample, now)
-      and if is_grip_cut_out(old self, sample, report, grip) {
-        sent == vector.zero
-          and feel == :cut_out
-          and is_withholding_reported(old self, sample, now, answer.by_relay)
-      } else if grip != disengaged and present_arm(old self, now) is some(arm) {
-        (report is none or sent == arm.scaled_force)
-          and (report is not none
-            or (is_paid_for(old self, self, sample, arm.scaled_force, sent)
-              and is_all_that_can_be_paid(old self, sample, arm.scaled_force, sent)))
-          and is_reported(old self, sample, arm.scaled_force, sent, answer.by_relay)
-          and feel == if sent == arm.scaled_force { :unchanged } else { :softened }
-      } else {
-        sent == vector.zero
-          and answer.by_relay is none
-          and feel == if grip == disengaged { :disengaged } else { :no_arm }
-      }
+    result is some(answer) and is_due_force(old self, self, sample, report, grip, now, answer)
   }
 
   // Only a handle is sent a force, and the relay intervenes only in one that it softens or cuts
   // out.
-  claim if result?.reply is some(:force(_, _, _, _)) { request is :handle(_, _, _) }
-  claim result?.reply is some(:force(_, _, :cut_out, _))
-    or (result?.by_relay is not none) == (result?.reply is some(:force(_, _, :softened, _)))
+  claim if feel_in(result) is not none { request is :handle(_, _, _) }
+  claim feel_in(result) == :cut_out
+    or (result?.by_relay is not none) == (feel_in(result) == :softened)
 
   // **Cut-outs.** A grip's mark is the debt once its first sample is booked, and it's cut out once
   // a later one leaves the debt too far above that.
@@ -289,7 +245,7 @@ pub fn Link.receive(
 
   // So no hand runs away with the debt that's really in the accounts, and no other is stopped.
   claim if request is :handle(_, grip, _)
-      and result?.reply is some(:force(_, _, _, _))
+      and feel_in(result) is not none
       and continued_grip(old self, grip) is some(last) {
     (@cut_out_grip == grip)
       == (old @cut_out_grip == grip or @accounts.owed_for_handle > last.mark + @settings.debt_limit)
@@ -300,7 +256,7 @@ pub fn Link.receive(
   claim if old @cut_out_grip is some(grip) and not is_other_grip_answered(request, grip, result) {
     @cut_out_grip == grip
   } else {
-    (@cut_out_grip is not none) == (result?.reply is some(:force(_, _, :cut_out, _)))
+    (@cut_out_grip is not none) == (feel_in(result) == :cut_out)
   }
 
   // While it lasts, the hand gets no force, and the arm is told just what it was told last.
@@ -311,25 +267,13 @@ pub fn Link.receive(
 
   // Each grip that's cut out is counted once, at its first reply that says so.
   claim @cut_outs
-    == old @cut_outs
-      + if result?.reply is some(:force(_, _, :cut_out, _)) and old @cut_out_grip is none {
-        1
-      } else {
-        0
-      }
+    == old @cut_outs + if feel_in(result) == :cut_out and old @cut_out_grip is none { 1 } else { 0 }
 
   // **Budgets.** Just a budgeting handle is told its budget, which is what it has taken, what was
   // left unspent and any top-up.
   claim if request is :handle(sample, _, report)
       and result?.reply is some(:force(_, _, feel, offer)) {
-    match report {
-      some(made) => @budget is some(kept)
-        and kept.totals == made.totals
-        and kept.unspent == left_unspent(old self, made) + due_top_up(old self, sample, made, feel)
-        and offer is some(offered)
-        and offered == made.totals.taken + kept.unspent
-      none => offer is none
-    }
+    is_due_offer(old self, self, sample, report, feel, offer)
   }
 
   // Nothing is offered twice. Whatever an offer adds to the last under its ticket, and to what the

@@ -5,15 +5,38 @@ part of link
 
 // ## Seats
 
+spec fn seat_of(link: Link, role: Role) -> Seat? {
+  if role is :handle { link.handle_seat } else { link.arm_seat }
+}
+
 // A seat is held until its device has been silent for longer than the limit.
 spec fn held_seat(link: Link, role: Role, now: Micros) -> Seat? {
-  held = (if role is :handle { link.handle_seat } else { link.arm_seat }) else return none
+  held = seat_of(link, role) else return none
   if now - link.settings.stale_after <= held.heard_at <= now { held } else { none }
 }
 
 // An arm is there from its first sample until its seat lapses.
 spec fn present_arm(link: Link, now: Micros) -> Arm? {
   if held_seat(link, :arm, now) is none { none } else { link.arm }
+}
+
+spec fn is_hello_answered(
+  before: Link,
+  after: Link,
+  kind: Kind,
+  nonce: u64,
+  sender: Peer,
+  new_ticket: u64,
+  now: Micros,
+  answer: Answer?,
+) -> Bool {
+  match held_seat(before, kind.role, now) {
+    some(held) if held.kind == kind and held.nonce == nonce and held.dialed_from == sender =>
+      after == before and answer?.reply == Reply.welcome(nonce, held.ticket, now)
+    some(_) => after == before and answer?.reply == Reply.busy(nonce)
+    none => is_newly_seated(after, kind, nonce, sender, new_ticket, now)
+      and answer?.reply == Reply.welcome(nonce, new_ticket, now)
+  }
 }
 
 // Nothing is remembered of the device that had the seat before.
@@ -81,6 +104,22 @@ spec fn is_ignored(before: Link, after: Link, answer: Answer?) -> Bool {
   after == before and (answer is none or answer?.reply is some(:unseated(_)))
 }
 
+spec fn is_never_rewound(
+  before: Link,
+  after: Link,
+  role: Role,
+  request: Request,
+  new_ticket: u64,
+) -> Bool {
+  was = seat_of(before, role) else return true
+  held = seat_of(after, role) else return false
+  if held.ticket == was.ticket and held.sequence >= was.sequence { return true }
+  request is :hello(kind, _)
+    and kind.role == role
+    and held.ticket == new_ticket
+    and if role is :arm { after.arm is none } else { after.handle is none }
+}
+
 // ## Samples
 
 spec fn stamp_for(sample: Sample, now: Micros) -> Stamp {
@@ -130,6 +169,42 @@ spec fn is_full_step(from: Vector, target: Vector, goal: Vector, limit: Int) -> 
 }
 
 // ## Forces
+
+spec fn is_due_force(
+  before: Link,
+  after: Link,
+  sample: Sample,
+  report: Report?,
+  grip: Grip,
+  now: Micros,
+  answer: Answer,
+) -> Bool {
+  :force(stamp, sent, feel, _) = answer.reply else return false
+  if stamp != stamp_for(sample, now) { return false }
+
+  if is_grip_cut_out(before, sample, report, grip) {
+    sent == vector.zero
+      and feel == :cut_out
+      and is_withholding_reported(before, sample, now, answer.by_relay)
+  } else if grip != disengaged and present_arm(before, now) is some(arm) {
+    asked = arm.scaled_force
+    (report is none or sent == asked)
+      and (report is not none
+        or (is_paid_for(before, after, sample, asked, sent)
+          and is_all_that_can_be_paid(before, sample, asked, sent)))
+      and is_reported(before, sample, asked, sent, answer.by_relay)
+      and feel == if sent == asked { :unchanged } else { :softened }
+  } else {
+    sent == vector.zero
+      and answer.by_relay is none
+      and feel == if grip == disengaged { :disengaged } else { :no_arm }
+  }
+}
+
+// The feel in an answer, if it has a force.
+spec fn feel_in(answer: Answer?) -> Feel? {
+  if answer?.reply is some(:force(_, _, feel, _)) { feel } else { none }
+}
 
 // A force is priced over one sample's share of the motion since the last.
 spec fn step_start(link: Link, sample: Sample) -> Vector {
@@ -212,7 +287,7 @@ spec fn is_grip_cut_out(link: Link, sample: Sample, report: Report?, grip: Grip)
 }
 
 spec fn is_other_grip_answered(request: Request, grip: Grip, answer: Answer?) -> Bool {
-  request is :handle(_, other, _) and other != grip and answer?.reply is some(:force(_, _, _, _))
+  request is :handle(_, other, _) and other != grip and feel_in(answer) is not none
 }
 
 // Whether the hand is sent no force, and the goal is just the last target.
@@ -223,6 +298,22 @@ spec fn is_inert(before: Link, after: Link, answer: Answer?) -> Bool {
 }
 
 // ## Budgets
+
+spec fn is_due_offer(
+  before: Link,
+  after: Link,
+  sample: Sample,
+  report: Report?,
+  feel: Feel,
+  offer: u64?,
+) -> Bool {
+  made = report else return offer is none
+  after.budget is some(kept)
+    and kept.totals == made.totals
+    and kept.unspent == left_unspent(before, made) + due_top_up(before, sample, made, feel)
+    and offer is some(offered)
+    and offered == made.totals.taken + kept.unspent
+}
 
 spec fn unspent_in(link: Link) -> Int { link.budget?.unspent else 0 }
 
