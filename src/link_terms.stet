@@ -1,4 +1,4 @@
-// The terms that the link's claims are written in, under the headings of those on `Link.receive`.
+// The terms that the link's claims are written in, under the headings in link_claims.stet.
 // None of this is built, and it calls none of the link's own helpers, so that one slip can't change
 // both a rule and its claim.
 part of link
