@@ -66,20 +66,10 @@ pub spec fn Accounts.tally(self) -> Tally {
   }
 }
 
-// What the balance would be if only the devices' own reports were counted.
-pub spec fn reported_balance(accounts: Accounts) -> Int {
-  accounts.allowance
-    + accounts.from_handle
-    + accounts.from_arm
-    + accounts.prepaid
-    - (accounts.to_handle + accounts.to_arm + accounts.owed_for_handle + accounts.owed_for_arm)
-}
-
 // Enters the energy that a device reports having taken from the link, which is negative if it gave.
 pub fn Accounts.book(edit self, role: Role, taken: Energy) {
   // Every report counts in full, and nothing else is ever received.
   claim @tally() == (old self).tally().with_report(role, taken)
-  claim reported_balance(self) == reported_balance(old self) - taken
   claim @from_handle == old @from_handle + if role is :handle { max(-taken, 0) } else { 0 }
   claim @from_arm == old @from_arm + if role is :arm { max(-taken, 0) } else { 0 }
   claim @to_handle >= old @to_handle and @to_arm >= old @to_arm and @allowance == old @allowance
@@ -130,10 +120,9 @@ pub fn Accounts.pay_for(edit self, force: Vector, from: Vector, to: Vector) -> V
   claim @tally() == (old self).tally().with_force(work(result, from, to))
   claim @to_handle == old @to_handle + max(work(result, from, to), 0)
   claim @received() == old @received() and @to_arm == old @to_arm and @allowance == old @allowance
-  claim reported_balance(self) == reported_balance(old self)
 
   // No force gives the hand energy that the devices' own reports say the link doesn't have.
-  claim work(result, from, to) <= max(reported_balance(old self), 0)
+  claim work(result, from, to) <= max((old self).tally().reported_funds(), 0)
 
   sent = force.dimmed(affordable_gain(force, from, to, @balance()))
   cost = max(work(sent, from, to), 0)

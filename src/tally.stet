@@ -24,6 +24,11 @@ pub spec fn Tally.funds(self) -> Int {
 
 pub spec fn Tally.spendable(self) -> Int { max(@funds(), 0) }
 
+// What the funds would be if only the devices' own reports were counted.
+pub spec fn Tally.reported_funds(self) -> Int {
+  @allowance + @from_handle + @from_arm - @taken_by_handle - @taken_by_arm
+}
+
 // `taken` is negative if the device gave energy.
 pub spec fn Tally.with_report(self, role: Role, taken: Int) -> Tally {
   repaid = Tally { ..self, handle_debt: max(@handle_debt + taken, 0) }
