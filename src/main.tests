@@ -4,7 +4,7 @@ import time
 import server/scenarios {
   checkpoint, power_loss, send_sigterm, set_disk_fault, start, udp_connect_to, wait, write_bytes,
 }
-import ./protocol { Feel, Grip, Kind, Reply, Report, Request, Role, Sample, Totals }
+import ./protocol { Feel, Grip, Kind, Micros, Reply, Report, Request, Role, Sample, Totals }
 import ./vector { Vector, zero }
 
 with scenarios
@@ -100,37 +100,76 @@ test "a shutdown is prompt" {
 }
 
 // A client that has dialed in.
-type Device { role: Role, ticket: u64, time: Micros, sequence: u64 = 0, grip: Grip = 1 }
+type Device {
+  kind: Kind,
+  ticket: u64,
+  time: Micros,
+  sequence: u64 = 0,
+  grip: Grip = 1,
+  totals: Totals = Totals {},  // What a budgeting handle reports.
+
+  // From a handle's latest reply.
+  last_feel: Feel? = none,
+  budget: u64? = none,
+}
 
 fn Device.new(kind: Kind) -> Device {
   some(:welcome(_, ticket, time)) = send(kind.role.name, :hello(kind, 1)) else panic("no welcome")
-  Device { role: kind.role, ticket, time }
+  Device { kind, ticket, time }
 }
 
-fn Device.request(edit self, x: i32, force: i32 = 0) -> Request {
-  @request_at(Vector { x }, Vector { x: force })
-}
-
-fn Device.request_at(edit self, position: Vector, force: Vector) -> Request {
+// Makes the next sample, without sending it. Only a budgeting handle says what was `asked`, which
+// is the force itself unless it was softened.
+fn Device.request_at(
+  edit self,
+  position: Vector,
+  force: Vector = zero,
+  asked: Vector? = none,
+) -> Request {
   @sequence += 1
   sample = Sample { ticket: @ticket, sequence: @sequence, echo: @time, position, force }
-  if @role is :handle { :handle(sample, @grip, none) } else { :arm(sample) }
-}
-
-fn Device.report(edit self, x: i32, force: i32 = 0) -> i32 {
-  @report_at(Vector { x }, Vector { x: force }).x
-}
-
-// Returns the force or the target that comes back.
-fn Device.report_at(edit self, position: Vector, force: Vector = zero) -> Vector {
-  match send(@role.name, @request_at(position, force)) {
-    some(:force(stamp, value, _, none)) | some(:target(stamp, value)) => {
-      expect stamp.sequence == @sequence
-      @time = stamp.time
-      value
-    }
-    else => panic("the sample wasn't accepted")
+  match @kind {
+    :handle => :handle(sample, @grip, none)
+    :budgeting_handle => :handle(sample, @grip, Report { asked: asked else force, totals: @totals })
+    :arm => :arm(sample)
   }
+}
+
+// Sends the next sample, checks that the reply is to it and of this device's kind, and returns the
+// force or the target.
+fn Device.report_at(
+  edit self,
+  position: Vector,
+  force: Vector = zero,
+  asked: Vector? = none,
+) -> Vector {
+  reply = send(@kind.role.name, @request_at(position, force, asked))
+  some(:force(stamp, value, _, _)) | some(:target(stamp, value)) =
+    reply else panic("the sample wasn't accepted")
+  expect stamp.ticket == @ticket and stamp.sequence == @sequence
+  @time = stamp.time
+
+  if reply is some(:force(_, _, feel, budget)) { (@last_feel, @budget) = (feel, budget) }
+  expect (reply is some(:target(_, _))) == (@kind is :arm)
+  expect (@budget is not none) == (@kind is :budgeting_handle)
+  value
+}
+
+// Most tests keep to the x axis.
+fn along_x(x: i32) -> Vector { Vector { x } }
+
+fn Device.request(edit self, x: i32, force: i32 = 0, asked: i32? = none) -> Request {
+  @request_at(along_x(x), along_x(force), asked.map(along_x))
+}
+
+fn Device.report(edit self, x: i32, force: i32 = 0, asked: i32? = none) -> i32 {
+  @report_at(along_x(x), along_x(force), asked.map(along_x)).x
+}
+
+// Like `report`, for a handle, and also returns why it gets that force.
+fn Device.feel(edit self, x: i32, force: i32 = 0, asked: i32? = none) -> (i32, Feel?) {
+  sent = @report(x, force, asked)
+  (sent, @last_feel)
 }
 
 // Returns a handle at 0 that the arm is pushing with 400 mN, so each step forward is softened.
@@ -444,13 +483,6 @@ fn with_small_debt_limit(scenario: fn(edit Device, edit Device)) {
   })
 }
 
-// Like `report`, for a handle, and also returns why it gets that force.
-fn Device.feel(edit self, x: i32, force: i32 = 0) -> (i32, Feel) {
-  some(:force(stamp, sent, feel, none)) = send("handle", @request(x, force)) else panic("no force")
-  @time = stamp.time
-  (sent.x, feel)
-}
-
 fn expect_status(expected: [Str]) {
   status = ask("status")
   for line in expected { expect status.has(line) }
@@ -529,47 +561,18 @@ fn with_budget(scenario: fn(edit Device, edit Device)) {
   with_options("--stale-after 10s --allowance 1000 --reserve 600 --debt-limit 1000", () => {
     var arm = Device(:arm), handle = Device(:budgeting_handle)
     _ = arm.report(0, -500)
-    expect handle.spend(0, 0, (0, 0, 0)) == (-500, :unchanged, 600)
+    expect handle.feel(0) == (-500, :unchanged) and handle.budget == 600
     scenario(edit handle, edit arm)
   })
 }
 
-// The totals are given, taken and softened.
-fn Device.budgeting_request(
-  edit self,
-  x: i32,
-  force: i32,
-  totals: (u64, u64, u64),
-  asked: i32? = none,
-) -> Request {
-  :handle(sample, grip, _) = @request(x, force) else panic("that isn't a handle")
-  (given, taken, softened) = totals
-  :handle(sample, grip, Report {
-    asked: Vector { x: asked else force },
-    totals: Totals { given, taken, softened },
-  })
-}
-
-// Like `feel`, for a budgeting handle, and also returns its budget.
-fn Device.spend(
-  edit self,
-  x: i32,
-  force: i32,
-  totals: (u64, u64, u64),
-  asked: i32? = none,
-) -> (i32, Feel, u64) {
-  some(:force(stamp, sent, feel, some(budget))) =
-    send("handle", @budgeting_request(x, force, totals, asked)) else panic("no budget")
-  expect stamp.sequence == @sequence
-  @time = stamp.time
-  (sent.x, feel, budget)
-}
-
 // Takes the whole allowance. Three samples are lost, and the last is softened.
 fn Device.spend_everything(edit self) {
-  expect @spend(-1, -500, (0, 500, 0)) == (-500, :unchanged, 1000)
+  @totals = Totals { taken: 500 }
+  expect @feel(-1, -500) == (-500, :unchanged) and @budget == 1000
   @sequence += 3
-  expect @spend(-5, -100, (0, 1000, 3), asked: -500) == (-500, :unchanged, 1000)
+  @totals = Totals { taken: 1000, softened: 3 }
+  expect @feel(-5, -100, asked: -500) == (-500, :unchanged) and @budget == 1000
 }
 
 test "a budget is paid for as it's granted, and topped up as far as the balance goes" {
@@ -577,7 +580,8 @@ test "a budget is paid for as it's granted, and topped up as far as the balance 
     expect_status(["to_handle_nj 600", "balance_nj 400", "unspent_nj 600"])
     expect send("handle", :hello(:handle, 1)) == :busy(1)
 
-    expect handle.spend(-1, -500, (0, 500, 0)) == (-500, :unchanged, 1000)
+    handle.totals = Totals { taken: 500 }
+    expect handle.feel(-1, -500) == (-500, :unchanged) and handle.budget == 1000
     expect arm.report(0, -500) == -1
     expect_status(["balance_nj 0", "unspent_nj 500"])
   })
@@ -596,7 +600,8 @@ test "a handle that overspends is cut out, and the relay's row follows the handl
   with_budget((handle, arm) => {
     handle.spend_everything()
     expect arm.report(0, -500) == -5
-    expect handle.spend(-9, -300, (0, 2200, 4), asked: -500) == (0, :cut_out, 2200)
+    handle.totals = Totals { taken: 2200, softened: 4 }
+    expect handle.feel(-9, -300, asked: -500) == (0, :cut_out) and handle.budget == 2200
     expect arm.report(0, -500) == -5
     expect_status(["owed_for_handle_nj 1200", "unreported 2"])
     expect saved_rows()[1..]
@@ -607,9 +612,11 @@ test "a handle that overspends is cut out, and the relay's row follows the handl
 test "a handle's softening is recorded whatever the reply, and never withholds less than nothing" {
   with_relay(() => {
     var handle = Device(:budgeting_handle)
-    expect handle.spend(7, 30, (0, 0, 5), asked: 40) == (0, :no_arm, 0)
+    handle.totals = Totals { softened: 5 }
+    expect handle.feel(7, 30, asked: 40) == (0, :no_arm) and handle.budget == 0
     handle.grip = protocol.disengaged
-    expect handle.spend(6, 20, (20, 0, 5), asked: 40) == (0, :disengaged, 0)
+    handle.totals = Totals { given: 20, softened: 5 }
+    expect handle.feel(6, 20, asked: 40) == (0, :disengaged) and handle.budget == 0
     expect saved_rows()
       == ["1,40,0,0,30,0,0,10.0,25.00,0,handle", "2,40,0,0,20,0,0,20.0,50.00,0,handle"]
     expect_status(["unreported 0"])
@@ -621,19 +628,19 @@ test "an unsound sample is ignored, and doesn't use up its number" {
     handle.spend_everything()
     wait(200ms)  // Its intervention is saved, which changes the status too.
     before = ask("status")
-    for attempt in 0..3 {
-      request = match attempt {
-        0 => handle.budgeting_request(-3, -500, (0, 999, 3))
-        1 => handle.budgeting_request(-3, -501, (0, 1000, 3), asked: -500)
-        else => handle.request(-3, -500)
-      }
-
+    var forgetful = Device { ..handle, totals: Totals { ..handle.totals, taken: 999 } }
+    var too_strong = copy handle, plain = Device { ..handle, kind: :handle }
+    for request in [
+      forgetful.request(-3, -500),
+      too_strong.request(-3, -501, asked: -500),
+      plain.request(-3, -500),
+    ] {
       expect send("handle", request) is none
-      handle.sequence = 6
     }
 
     expect ask("status").filter(line => not before.has(line)) == ["ignored_samples 3"]
-    expect handle.spend(-3, -500, (1000, 1000, 3)) == (-500, :unchanged, 1600)
+    handle.totals = Totals { given: 1000, taken: 1000, softened: 3 }
+    expect handle.feel(-3, -500) == (-500, :unchanged) and handle.budget == 1600
     expect_status(["balance_nj 400"])
   })
 }
@@ -642,7 +649,8 @@ test "what's taken and given back in lost samples cuts nothing out" {
   with_budget((handle, _) => {
     handle.spend_everything()
     handle.sequence = 11
-    expect handle.spend(-5, 0, (1300, 2200, 3)) == (-500, :unchanged, 2300)
+    handle.totals = Totals { given: 1300, taken: 2200, softened: 3 }
+    expect handle.feel(-5) == (-500, :unchanged) and handle.budget == 2300
     expect_status(["owed_nj 0", "cut_outs 0"])
   })
 }
@@ -650,7 +658,8 @@ test "what's taken and given back in lost samples cuts nothing out" {
 test "a budget outlasts a grip, and lapses with its ticket" {
   with_budget((handle, arm) => {
     handle.grip = protocol.disengaged
-    expect handle.spend(-1, -500, (0, 500, 0)) == (0, :disengaged, 600)
+    handle.totals = Totals { taken: 500 }
+    expect handle.feel(-1, -500) == (0, :disengaged) and handle.budget == 600
     expect_status(["balance_nj 400", "unspent_nj 100"])
 
     for _ in 0..3 {
@@ -660,14 +669,16 @@ test "a budget outlasts a grip, and lapses with its ticket" {
 
     expect_status(["handle absent", "balance_nj 400", "unspent_nj 0"])
     handle = Device(:budgeting_handle)
-    expect handle.spend(0, 0, (7000, 5000, 9)) == (-500, :unchanged, 5400)
+    handle.totals = Totals { given: 7000, taken: 5000, softened: 9 }
+    expect handle.feel(0) == (-500, :unchanged) and handle.budget == 5400
     expect_status(["from_handle_nj 0", "to_handle_nj 1000", "unreported 0"])
   })
 }
 
 test "copies of a report that arrive at once, as the arm talks, are booked once" {
   with_budget((handle, arm) => {
-    requests = [handle.budgeting_request(-1, -300, (0, 300, 2), asked: -500), arm.request(0, -500)]
+    handle.totals = Totals { taken: 300, softened: 2 }
+    requests = [handle.request(-1, -300, asked: -500), arm.request(0, -500)]
     replies = simulate(only: [], () => {
       tasks.map(
         [("handle", 0), ("stranger", 0), ("arm", 1)],
@@ -683,9 +694,9 @@ test "copies of a report that arrive at once, as the arm talks, are booked once"
 test "with no options, the reserve is 50 mJ" {
   with_options("--stale-after 10s --allowance 60000000", () => {
     var arm = Device(:arm), handle = Device(:budgeting_handle)
-    expect handle.spend(0, 0, (0, 0, 0)) == (0, :no_arm, 0)
+    expect handle.feel(0) == (0, :no_arm) and handle.budget == 0
     _ = arm.report(0)
-    expect handle.spend(0, 0, (0, 0, 0)) == (0, :unchanged, 50_000_000)
+    expect handle.feel(0) == (0, :unchanged) and handle.budget == 50_000_000
   })
 }
 
@@ -699,16 +710,9 @@ fn with_pair(options: Str, kind: Kind = :handle, scenario: fn(edit Device, edit 
   with_options("--stale-after 10s {options}", () => {
     var arm = Device(:arm), handle = Device(kind)
     arm.expect_target(arm_start, held_back: 0)
-    handle.move_to(zero, 1, kind)
+    expect handle.feel(0) == (0, :unchanged)
     scenario(edit handle, edit arm)
   })
-}
-
-fn Device.move_to(edit self, position: Vector, sequence: u64, kind: Kind = :handle) {
-  @sequence = sequence - 1
-  :handle(sample, grip, _) = @request_at(position, zero) else panic("that isn't a handle")
-  report = if kind is :handle { none } else { Report { asked: zero, totals: Totals {} } }
-  expect send("handle", :handle(sample, grip, report)) is some(:force(_, _, :unchanged, _))
 }
 
 fn expect_held_back(expected: Int) { expect ask("status").last() == "held_back_um {expected}" }
@@ -721,7 +725,8 @@ fn Device.expect_target(edit self, target: Vector, held_back: Int) {
 // The handle's samples 2 to 49 are lost, and the arm gets its first reply after that.
 fn with_leap(kind: Kind = :handle, scenario: fn(edit Device, edit Device)) {
   with_pair("--max-step 100", kind, (handle, arm) => {
-    handle.move_to(leap, 50, kind)
+    handle.sequence = 49
+    expect handle.report_at(leap) == zero and handle.last_feel == :unchanged
     expect_held_back(0)
     arm.expect_target(Vector { x: 1100, y: -100, z: 30 }, held_back: 150)
     scenario(edit handle, edit arm)
@@ -730,7 +735,7 @@ fn with_leap(kind: Kind = :handle, scenario: fn(edit Device, edit Device)) {
 
 test "a step of just the limit on two axes is sent whole" {
   with_pair("--max-step 100", (handle, arm) => {
-    handle.move_to(Vector { x: 100, y: -100 }, 2)
+    expect handle.report_at(Vector { x: 100, y: -100 }) == zero and handle.last_feel == :unchanged
     arm.expect_target(Vector { x: 1100, y: -100 }, held_back: 0)
   })
 }
@@ -748,7 +753,7 @@ test "a leap by either kind of handle arrives late but whole, and isn't an inter
 
 test "moving back cancels what's held back" {
   with_leap((handle, arm) => {
-    handle.move_to(Vector { ..leap, x: 60 }, 51)
+    expect handle.report_at(Vector { ..leap, x: 60 }) == zero and handle.last_feel == :unchanged
     expect_held_back(150)
     for _ in 0..2 {
       arm.expect_target(Vector { x: 1060, y: -120, z: 30 }, held_back: 0)
@@ -766,7 +771,7 @@ test "the limit is for each reply, however many of the arm's samples were lost" 
 test "what's held back lapses with the arm's seat" {
   with_leap((handle, arm) => {
     wait(6s)
-    handle.move_to(leap, 51)
+    expect handle.report_at(leap) == zero and handle.last_feel == :unchanged
     wait(6s)
     expect_status(["handle present", "arm absent", "held_back_um 0"])
 
@@ -780,19 +785,20 @@ test "what's held back lapses with the arm's seat" {
 
 test "the limit is in the arm's micrometers, and holding back loses no fraction of one" {
   with_pair("--max-step 100 --motion-percent 250", (handle, arm) => {
-    handle.move_to(Vector { x: 101 }, 2)
+    expect handle.feel(101) == (0, :unchanged)
     arm.expect_target(Vector { x: 1100 }, held_back: 152)
     arm.expect_target(Vector { x: 1200 }, held_back: 52)
     arm.expect_target(Vector { x: 1252 }, held_back: 0)
 
-    handle.move_to(Vector { x: 102 }, 3)
+    expect handle.feel(102) == (0, :unchanged)
     arm.expect_target(Vector { x: 1255 }, held_back: 0)
   })
 }
 
 test "with no limit or the largest, a leap is sent whole" {
   with_pair(each("", "--max-step 4294967295"), (handle, arm) => {
-    handle.move_to(leap, 50)
+    handle.sequence = 49
+    expect handle.report_at(leap) == zero and handle.last_feel == :unchanged
     arm.expect_target(Vector { x: 1250, y: -120, z: 30 }, held_back: 0)
   })
 }
@@ -807,7 +813,7 @@ test "a limit that's out of range is a bad option" {
 
 test "copies of the arm's sample that arrive at once, as the handle talks, make up one step" {
   with_leap((handle, arm) => {
-    requests = [arm.request(1000), handle.request_at(leap, zero)]
+    requests = [arm.request(1000), handle.request_at(leap)]
     replies = simulate(only: [], () => {
       tasks.map(
         [("arm", 0), ("stranger", 0), ("handle", 1)],
@@ -822,25 +828,18 @@ test "copies of the arm's sample that arrive at once, as the handle talks, make 
 
 test "status shows nothing held back once a cut-out has dropped it" {
   with_pair("--max-step 100 --allowance 0 --debt-limit 0", (handle, arm) => {
-    handle.move_to(Vector { x: 250 }, 2)
+    expect handle.feel(250) == (0, :unchanged)
     arm.expect_target(Vector { x: 1100 }, held_back: 150)
     expect handle.feel(251, 1) == (0, :cut_out)
     arm.expect_target(Vector { x: 1100 }, held_back: 0)
 
     handle.grip = 2
-    handle.move_to(zero, 4)
+    expect handle.feel(0) == (0, :unchanged)
     arm.expect_target(Vector { x: 1100 }, held_back: 0)
   })
 }
 
 // ## An arm that joins
-
-// Like `feel`, for a sample with no force from either kind of handle.
-fn Device.feel_as(edit self, kind: Kind, x: i32) -> (i32, Feel) {
-  if kind is :handle { return @feel(x) }
-  (sent, feel, _) = @spend(x, 0, (0, 0, 0))
-  (sent, feel)
-}
 
 // For 600 ms, which lapses a seat by default, only this device is heard.
 fn Device.talk_alone(edit self, x: i32, force: i32 = 0) {
@@ -855,13 +854,13 @@ test "an arm that has just joined isn't sent motion from before it came" {
   lost_samples = each(u64(99), 0)
   with_options(options, () => {
     var handle = Device(kind)
-    expect handle.feel_as(kind, 0) == (0, :no_arm)
+    expect handle.feel(0) == (0, :no_arm)
     var arm = Device(:arm)
     expect arm.report(1000) == 1000
 
     handle.sequence += lost_samples
-    expect handle.feel_as(kind, 38_000) == (0, :unchanged) and arm.report(1000) == 1000
-    expect handle.feel_as(kind, 38_010) == (0, :unchanged) and arm.report(1000) == 1010
+    expect handle.feel(38_000) == (0, :unchanged) and arm.report(1000) == 1000
+    expect handle.feel(38_010) == (0, :unchanged) and arm.report(1000) == 1010
   })
 }
 
@@ -901,13 +900,13 @@ test "a cut-out lasts through an outage, whichever kind of handle dials in again
   with_runaway((handle, arm) => {
     arm.talk_alone(1000, -500)
     handle = Device(kind)
-    for x in [i32(38_010), 38_030] { expect handle.feel_as(kind, x) == (0, :cut_out) }
+    for x in [i32(38_010), 38_030] { expect handle.feel(x) == (0, :cut_out) }
 
     expect arm.report(1000, -500) == 1100
     expect_status(["cut_outs 1", "interventions 3"])
 
     handle.grip = 2
-    expect handle.feel_as(kind, 38_030) == (-500, :unchanged)
+    expect handle.feel(38_030) == (-500, :unchanged)
   })
 }
 
@@ -950,9 +949,10 @@ test "motion from before a cut-out never reaches the arm afterward" {
 fn with_lost_force(first: i32, second: i32, scenario: fn(edit Device, edit Device)) {
   with_options("--allowance 0", () => {
     var arm = Device(:arm), handle = Device(:budgeting_handle)
-    _ = (arm.report(1000), handle.spend(0, 0, (0, 0, 0)), arm.report(1000, first))
-    expect handle.spend(10, 0, (0, 0, 0)) == (first, :unchanged, 0)
-    _ = (arm.report(1000, second), handle.spend(20, 0, (0, 0, 1), asked: first))
+    _ = (arm.report(1000), handle.report(0), arm.report(1000, first))
+    expect handle.feel(10) == (first, :unchanged) and handle.budget == 0
+    handle.totals.softened = 1
+    _ = (arm.report(1000, second), handle.report(20, asked: first))
     scenario(edit handle, edit arm)
   })
 }
@@ -965,11 +965,12 @@ test "a force that's sent whole and then wholly softened is wholly lost" {
 
 test "a force that's felt counts whatever came before it, and lost samples count for nothing" {
   with_lost_force(10, -5000, (handle, arm) => {
-    _ = (arm.report(1000), handle.spend(30, -5000, (50_000, 0, 1)))
+    handle.totals.given = 50_000
+    _ = (arm.report(1000), handle.report(30, -5000))
     expect_status(["feel_lost_percent 0.20"])
 
-    handle.sequence = 9
-    _ = handle.spend(90, 0, (50_000, 0, 5), asked: 990)
+    (handle.sequence, handle.totals.softened) = (9, 5)
+    _ = handle.report(90, asked: 990)
     expect_status(["feel_lost_percent 16.67", "unreported 3"])
   })
 }
@@ -1036,8 +1037,9 @@ test "a grip that isn't cut out gets a new mark when its handle dials in again" 
 test "a sample that's softened and cut out loses the feel of both forces" {
   with_options("--allowance 0 --debt-limit 10", () => {
     var arm = Device(:arm), handle = Device(:budgeting_handle)
-    _ = (arm.report(1000, -500), handle.spend(0, 0, (0, 0, 0)))
-    expect handle.spend(10, 100, (0, 1000, 1), asked: 400) == (0, :cut_out, 1000)
+    _ = (arm.report(1000, -500), handle.report(0))
+    handle.totals = Totals { taken: 1000, softened: 1 }
+    expect handle.feel(10, 100, asked: 400) == (0, :cut_out) and handle.budget == 1000
     expect_status(["feel_lost_percent 88.89"])
     expect saved_rows()
       == ["2,400,0,0,100,0,0,300.0,75.00,3000,handle", "2,-500,0,0,0,0,0,500.0,100.00,0,relay"]
