@@ -13,7 +13,9 @@ const relay_port: net.Port = 9000
 const addresses = "--listen 127.0.0.1:9000 --console 127.0.0.1:8090"
 
 // An unanswered packet takes a scene 100 ms, so packets are given longer than usual to go stale.
-fn with_relay(scenario: fn()) { with_options("--stale-after 10s --allowance 1000", scenario) }
+const usual_options = "--stale-after 10s --allowance 1000"
+
+fn with_relay(scenario: fn()) { with_options(usual_options, scenario) }
 
 fn with_options(options: Str, program: concurrent fn() -> u8 = main, scenario: fn()) {
   line = "{addresses} {options}"
@@ -22,6 +24,13 @@ fn with_options(options: Str, program: concurrent fn() -> u8 = main, scenario: f
 
     scenario()
   })
+}
+
+// Starts the relay as a command, for a scene that sends it signals or runs several.
+fn start_relay(options: Str = "") -> scenarios.HostProcess {
+  process = scenarios.start_command("{addresses} {options}")
+  scenarios.wait_for(10s, () => process.stdout().starts_with("relaying on "))
+  process
 }
 
 fn send(client: Str, request: Request) -> Reply? {
@@ -172,13 +181,30 @@ fn Device.feel(edit self, x: i32, force: i32 = 0, asked: i32? = none) -> (i32, F
   (sent, @last_feel)
 }
 
-// Returns a handle at 0 that the arm is pushing with 400 mN, so each step forward is softened.
-fn pushed_handle() -> Device {
-  var arm = Device(:arm), handle = Device(:handle)
-  _ = arm.report(0, 400)
-  expect handle.report(0) == 400
-  handle
+// The relay's options, the kind of handle, and what the arm reports first.
+data Setup { options: Text = "", kind: Kind = :handle, arm_x: i32 = 1000, arm_force: i32 = 0 }
+
+fn Setup.plus(self, more: Str) -> Setup { Setup { ..self, options: "{@options} {more}" } }
+
+// Returns a handle and an arm that have each sent their first sample, the handle's at 0.
+fn dial_pair(setup: Setup) -> (Device, Device) {
+  var arm = Device(:arm), handle = Device(setup.kind)
+  expect arm.report_at(along_x(setup.arm_x), along_x(setup.arm_force)) == along_x(setup.arm_x)
+  expect_held_back(0)
+  expect handle.feel(0) == (setup.arm_force, :unchanged)
+  (handle, arm)
 }
+
+// Starts the relay, and gives the scenario such a pair.
+fn with_pair(setup: Setup, scenario: fn(edit Device, edit Device)) {
+  with_options(setup.options, () => {
+    var (handle, arm) = dial_pair(setup)
+    scenario(edit handle, edit arm)
+  })
+}
+
+// Returns a handle that the arm is pushing with 400 mN, so each step forward is softened.
+fn pushed_handle() -> Device { dial_pair(Setup { arm_x: 0, arm_force: 400 }).0 }
 
 test "each scale reaches the link from its own option" {
   (options, motion, force) = each(
@@ -210,9 +236,7 @@ test "with no options, the allowance is 2 mJ and a sample is stale after half a 
 }
 
 test "both devices can talk at once, and two copies of a sample move the arm once" {
-  with_relay(() => {
-    var arm = Device(:arm), handle = Device(:handle)
-    _ = (arm.report(50), handle.report(0))
+  with_pair(Setup { options: usual_options, arm_x: 50 }, (handle, arm) => {
     requests = [handle.request(7), arm.request(50)]
     replies = simulate(only: [], () => {
       tasks.map(
@@ -235,8 +259,7 @@ test "packets from before a restart don't move the arm" {
     start([])
 
     // The same nonce dials in again, and sequence numbers and the relay's clock both start afresh.
-    var arm = Device(:arm), handle = Device(:handle)
-    _ = (arm.report(50), handle.report(0))
+    var (_, arm) = dial_pair(Setup { arm_x: 50 })
     for request in replayed { expect send("handle", request) == :unseated(earlier.ticket) }
 
     expect arm.report(50) == 50
@@ -320,8 +343,7 @@ test "a shutdown that can't save the backlog says so" {
 test "the relay carries on after a hangup, and loses no record" {
   options = "--stale-after 10s --allowance 0"
   scenarios.run(main, autostart: false, () => {
-    process = scenarios.start_command("{addresses} {options}")
-    scenarios.wait_for(10s, () => process.stdout().starts_with("relaying on "))
+    process = start_relay(options)
     for role in Role.all { udp_connect_to(role.name, relay_port) }
 
     var arm = Device(:arm), handle = Device(:handle)
@@ -333,8 +355,7 @@ test "the relay carries on after a hangup, and loses no record" {
     process.signal(:term)
     expect process.wait_for_exit(10s) == 0
 
-    restarted = scenarios.start_command(addresses)
-    scenarios.wait_for(10s, () => restarted.stdout().starts_with("relaying on "))
+    _restarted = start_relay()
     expect recorded("records 1").size == 51
   })
 }
@@ -368,7 +389,7 @@ fn main_with_fragile_socket() -> u8 {
 }
 
 test "a socket that fails doesn't take the backlog with it" {
-  with_options("--stale-after 10s --allowance 1000", program: main_with_fragile_socket, () => {
+  with_options(usual_options, program: main_with_fragile_socket, () => {
     var handle = pushed_handle()
     since = checkpoint()
     expect handle.report(10) == 100
@@ -405,9 +426,7 @@ test "the console shows the accounts, and what each intervention cost" {
 }
 
 test "the console tells every total and every axis apart" {
-  with_relay(() => {
-    var arm = Device(:arm), handle = Device(:handle)
-    _ = (arm.report(0), handle.report(0))
+  with_pair(Setup { options: usual_options, arm_x: 0 }, (handle, arm) => {
     _ = (handle.report(-1, 200), arm.report(5, 100), arm.report(8, -100))
 
     // That leaves 1,400 to spend, and the whole force would cost 5,600.
@@ -474,13 +493,10 @@ test "whatever fails, the record has nothing twice, and keeps what it has shown"
 
 // ## Cut-outs
 
-// Gives the scenario a handle and an arm, both at 0, with the arm pushing back by 500 mN.
-fn with_small_debt_limit(scenario: fn(edit Device, edit Device)) {
-  with_options("--stale-after 10s --allowance 0 --debt-limit 1000", () => {
-    var arm = Device(:arm), handle = Device(:handle)
-    _ = (arm.report(0, -500), handle.report(0))
-    scenario(edit handle, edit arm)
-  })
+const small_debt_limit = Setup {
+  options: "--stale-after 10s --allowance 0 --debt-limit 1000",
+  arm_x: 0,
+  arm_force: -500,
 }
 
 fn expect_status(expected: [Str]) {
@@ -495,7 +511,7 @@ fn saved_rows() -> List<Text> {
 }
 
 test "a grip is cut out just past the limit, and paying the debt doesn't end that" {
-  with_small_debt_limit((handle, arm) => {
+  with_pair(small_debt_limit, (handle, arm) => {
     expect handle.feel(10, 100) == (-500, :unchanged) and arm.report(0, -500) == 10
     expect_status(["owed_for_handle_nj 1000", "cut_outs 0"])
 
@@ -510,7 +526,7 @@ test "a grip is cut out just past the limit, and paying the debt doesn't end tha
 }
 
 test "a new grip starts from the debt and the target that a cut-out left" {
-  with_small_debt_limit((handle, arm) => {
+  with_pair(small_debt_limit, (handle, arm) => {
     _ = (handle.feel(10, 100), arm.report(0, -500), handle.feel(11, 1))
     handle.grip = 2
     expect handle.feel(50) == (-500, :unchanged) and arm.report(0, -500) == 10
@@ -525,7 +541,7 @@ test "a new grip starts from the debt and the target that a cut-out left" {
 }
 
 test "the arm's debt cuts nothing out" {
-  with_small_debt_limit((handle, arm) => {
+  with_pair(small_debt_limit, (handle, arm) => {
     _ = arm.report(100, -500)
     expect handle.feel(10) == (-500, :unchanged) and arm.report(100, -500) == 10
     expect_status(["owed_nj 50000", "owed_for_handle_nj 0"])
@@ -533,7 +549,7 @@ test "the arm's debt cuts nothing out" {
 }
 
 test "a zero force in a cut-out isn't counted, and nor is letting go" {
-  with_small_debt_limit((handle, arm) => {
+  with_pair(small_debt_limit, (handle, arm) => {
     _ = arm.report(0)
     expect handle.feel(1, 1001) == (0, :cut_out)
     handle.grip = protocol.disengaged
@@ -555,15 +571,11 @@ test "with no options, a grip's debt may grow by a quarter of a joule" {
 
 // ## Budgets
 
-// Gives the scenario a budgeting handle that has sent its first sample, and an arm. Both are at 0,
-// with the arm pushing back by 500 mN.
-fn with_budget(scenario: fn(edit Device, edit Device)) {
-  with_options("--stale-after 10s --allowance 1000 --reserve 600 --debt-limit 1000", () => {
-    var arm = Device(:arm), handle = Device(:budgeting_handle)
-    _ = arm.report(0, -500)
-    expect handle.feel(0) == (-500, :unchanged) and handle.budget == 600
-    scenario(edit handle, edit arm)
-  })
+const small_budget = Setup {
+  options: "--stale-after 10s --allowance 1000 --reserve 600 --debt-limit 1000",
+  kind: :budgeting_handle,
+  arm_x: 0,
+  arm_force: -500,
 }
 
 // Takes the whole allowance. Three samples are lost, and the last is softened.
@@ -576,7 +588,8 @@ fn Device.spend_everything(edit self) {
 }
 
 test "a budget is paid for as it's granted, and topped up as far as the balance goes" {
-  with_budget((handle, arm) => {
+  with_pair(small_budget, (handle, arm) => {
+    expect handle.budget == 600
     expect_status(["to_handle_nj 600", "balance_nj 400", "unspent_nj 600"])
     expect send("handle", :hello(:handle, 1)) == :busy(1)
 
@@ -588,7 +601,7 @@ test "a budget is paid for as it's granted, and topped up as far as the balance 
 }
 
 test "a step that the handle softened is recorded, and those in lost samples are counted" {
-  with_budget((handle, arm) => {
+  with_pair(small_budget, (handle, arm) => {
     handle.spend_everything()
     expect arm.report(0, -500) == -5
     expect_status(["owed_nj 0", "unreported 2", "unchanged_forces 2", "feel_lost_percent 40.00"])
@@ -597,7 +610,7 @@ test "a step that the handle softened is recorded, and those in lost samples are
 }
 
 test "a handle that overspends is cut out, and the relay's row follows the handle's" {
-  with_budget((handle, arm) => {
+  with_pair(small_budget, (handle, arm) => {
     handle.spend_everything()
     expect arm.report(0, -500) == -5
     handle.totals = Totals { taken: 2200, softened: 4 }
@@ -624,7 +637,7 @@ test "a handle's softening is recorded whatever the reply, and never withholds l
 }
 
 test "an unsound sample is ignored, and doesn't use up its number" {
-  with_budget((handle, _) => {
+  with_pair(small_budget, (handle, _) => {
     handle.spend_everything()
     wait(200ms)  // Its intervention is saved, which changes the status too.
     before = ask("status")
@@ -646,7 +659,7 @@ test "an unsound sample is ignored, and doesn't use up its number" {
 }
 
 test "what's taken and given back in lost samples cuts nothing out" {
-  with_budget((handle, _) => {
+  with_pair(small_budget, (handle, _) => {
     handle.spend_everything()
     handle.sequence = 11
     handle.totals = Totals { given: 1300, taken: 2200, softened: 3 }
@@ -656,7 +669,7 @@ test "what's taken and given back in lost samples cuts nothing out" {
 }
 
 test "a budget outlasts a grip, and lapses with its ticket" {
-  with_budget((handle, arm) => {
+  with_pair(small_budget, (handle, arm) => {
     handle.grip = protocol.disengaged
     handle.totals = Totals { taken: 500 }
     expect handle.feel(-1, -500) == (0, :disengaged) and handle.budget == 600
@@ -676,7 +689,7 @@ test "a budget outlasts a grip, and lapses with its ticket" {
 }
 
 test "copies of a report that arrive at once, as the arm talks, are booked once" {
-  with_budget((handle, arm) => {
+  with_pair(small_budget, (handle, arm) => {
     handle.totals = Totals { taken: 300, softened: 2 }
     requests = [handle.request(-1, -300, asked: -500), arm.request(0, -500)]
     replies = simulate(only: [], () => {
@@ -702,46 +715,34 @@ test "with no options, the reserve is 50 mJ" {
 
 // ## Limiting the arm's step
 
-const arm_start = Vector { x: 1000 }
+const paced = Setup { options: "--stale-after 10s --max-step 100" }
 const leap = Vector { x: 250, y: -120, z: 30 }
-
-// Gives the scenario a handle that has sent its first sample, at 0, and an arm at `arm_start`.
-fn with_pair(options: Str, kind: Kind = :handle, scenario: fn(edit Device, edit Device)) {
-  with_options("--stale-after 10s {options}", () => {
-    var arm = Device(:arm), handle = Device(kind)
-    arm.expect_target(arm_start, held_back: 0)
-    expect handle.feel(0) == (0, :unchanged)
-    scenario(edit handle, edit arm)
-  })
-}
 
 fn expect_held_back(expected: Int) { expect ask("status").last() == "held_back_um {expected}" }
 
 fn Device.expect_target(edit self, target: Vector, held_back: Int) {
-  expect @report_at(arm_start) == target
+  expect @report_at(along_x(1000)) == target
   expect_held_back(held_back)
 }
 
 // The handle's samples 2 to 49 are lost, and the arm gets its first reply after that.
-fn with_leap(kind: Kind = :handle, scenario: fn(edit Device, edit Device)) {
-  with_pair("--max-step 100", kind, (handle, arm) => {
-    handle.sequence = 49
-    expect handle.report_at(leap) == zero and handle.last_feel == :unchanged
-    expect_held_back(0)
-    arm.expect_target(Vector { x: 1100, y: -100, z: 30 }, held_back: 150)
-    scenario(edit handle, edit arm)
-  })
+fn make_leap(edit handle: Device, edit arm: Device) {
+  handle.sequence = 49
+  expect handle.report_at(leap) == zero and handle.last_feel == :unchanged
+  expect_held_back(0)
+  arm.expect_target(Vector { x: 1100, y: -100, z: 30 }, held_back: 150)
 }
 
 test "a step of just the limit on two axes is sent whole" {
-  with_pair("--max-step 100", (handle, arm) => {
+  with_pair(paced, (handle, arm) => {
     expect handle.report_at(Vector { x: 100, y: -100 }) == zero and handle.last_feel == :unchanged
     arm.expect_target(Vector { x: 1100, y: -100 }, held_back: 0)
   })
 }
 
 test "a leap by either kind of handle arrives late but whole, and isn't an intervention" {
-  with_leap(each(Kind.handle, Kind.budgeting_handle), (_, arm) => {
+  with_pair(Setup { ..paced, kind: each(Kind.handle, Kind.budgeting_handle) }, (handle, arm) => {
+    make_leap(edit handle, edit arm)
     arm.expect_target(Vector { x: 1200, y: -120, z: 30 }, held_back: 50)
     for _ in 0..2 {
       arm.expect_target(Vector { x: 1250, y: -120, z: 30 }, held_back: 0)
@@ -752,7 +753,8 @@ test "a leap by either kind of handle arrives late but whole, and isn't an inter
 }
 
 test "moving back cancels what's held back" {
-  with_leap((handle, arm) => {
+  with_pair(paced, (handle, arm) => {
+    make_leap(edit handle, edit arm)
     expect handle.report_at(Vector { ..leap, x: 60 }) == zero and handle.last_feel == :unchanged
     expect_held_back(150)
     for _ in 0..2 {
@@ -762,14 +764,16 @@ test "moving back cancels what's held back" {
 }
 
 test "the limit is for each reply, however many of the arm's samples were lost" {
-  with_leap((_, arm) => {
+  with_pair(paced, (handle, arm) => {
+    make_leap(edit handle, edit arm)
     arm.sequence += 9
     arm.expect_target(Vector { x: 1200, y: -120, z: 30 }, held_back: 50)
   })
 }
 
 test "what's held back lapses with the arm's seat" {
-  with_leap((handle, arm) => {
+  with_pair(paced, (handle, arm) => {
+    make_leap(edit handle, edit arm)
     wait(6s)
     expect handle.report_at(leap) == zero and handle.last_feel == :unchanged
     wait(6s)
@@ -784,7 +788,7 @@ test "what's held back lapses with the arm's seat" {
 }
 
 test "the limit is in the arm's micrometers, and holding back loses no fraction of one" {
-  with_pair("--max-step 100 --motion-percent 250", (handle, arm) => {
+  with_pair(paced.plus("--motion-percent 250"), (handle, arm) => {
     expect handle.feel(101) == (0, :unchanged)
     arm.expect_target(Vector { x: 1100 }, held_back: 152)
     arm.expect_target(Vector { x: 1200 }, held_back: 52)
@@ -796,23 +800,28 @@ test "the limit is in the arm's micrometers, and holding back loses no fraction 
 }
 
 test "with no limit or the largest, a leap is sent whole" {
-  with_pair(each("", "--max-step 4294967295"), (handle, arm) => {
+  limit = each("", "--max-step 4294967295")
+  with_pair(Setup { options: "--stale-after 10s {limit}" }, (handle, arm) => {
     handle.sequence = 49
     expect handle.report_at(leap) == zero and handle.last_feel == :unchanged
     arm.expect_target(Vector { x: 1250, y: -120, z: 30 }, held_back: 0)
   })
 }
 
-test "a limit that's out of range is a bad option" {
-  value = each("0", "4294967296", "-1", "1.5", "none")
+fn expect_bad_option(option: Str, value: Str) {
   scenarios.run(main, autostart: false, () => {
-    process = scenarios.start_command("{addresses} --max-step {value}")
-    expect process.wait_for_exit(10s) == 2 and process.stderr().contains("--max-step")
+    process = scenarios.start_command("{addresses} {option} {value}")
+    expect process.wait_for_exit(10s) == 2 and process.stderr().contains(option)
   })
 }
 
+test "a limit that's out of range is a bad option" {
+  expect_bad_option("--max-step", each("0", "4294967296", "-1", "1.5", "none"))
+}
+
 test "copies of the arm's sample that arrive at once, as the handle talks, make up one step" {
-  with_leap((handle, arm) => {
+  with_pair(paced, (handle, arm) => {
+    make_leap(edit handle, edit arm)
     requests = [arm.request(1000), handle.request_at(leap)]
     replies = simulate(only: [], () => {
       tasks.map(
@@ -827,7 +836,7 @@ test "copies of the arm's sample that arrive at once, as the handle talks, make 
 }
 
 test "status shows nothing held back once a cut-out has dropped it" {
-  with_pair("--max-step 100 --allowance 0 --debt-limit 0", (handle, arm) => {
+  with_pair(paced.plus("--allowance 0 --debt-limit 0"), (handle, arm) => {
     expect handle.feel(250) == (0, :unchanged)
     arm.expect_target(Vector { x: 1100 }, held_back: 150)
     expect handle.feel(251, 1) == (0, :cut_out)
@@ -865,9 +874,7 @@ test "an arm that has just joined isn't sent motion from before it came" {
 }
 
 test "an arm follows lost samples while it's there, but not those from before it came back" {
-  with_options("", () => {
-    var arm = Device(:arm), handle = Device(:handle)
-    _ = (arm.report(1000), handle.report(0))
+  with_pair(Setup {}, (handle, arm) => {
     handle.sequence = 100
     _ = handle.report(38_000)
     expect arm.report(1000) == 39_000
@@ -882,22 +889,22 @@ test "an arm follows lost samples while it's there, but not those from before it
 
 // ## After a cut-out
 
+// Seats lapse after the usual half second here.
+const tiny_debt_limit = Setup { options: "--allowance 0 --debt-limit 10", arm_force: -500 }
+const paced_tiny_debt_limit = tiny_debt_limit.plus("--max-step 100")
+
 // The hand leaps 38 mm, and is cut out by its next sample. With a limit of 100, the arm is sent the
 // start of that leap. With none, it doesn't report in time.
-fn with_runaway(is_limited: Bool = true, scenario: fn(edit Device, edit Device)) {
-  limit = if is_limited { "--max-step 100" } else { "" }
-  with_options("--allowance 0 --debt-limit 10 {limit}", () => {
-    var arm = Device(:arm), handle = Device(:handle)
-    _ = (arm.report(1000, -500), handle.report(0), handle.report(38_000))
-    if is_limited { expect arm.report(1000, -500) == 1100 }
-    expect handle.feel(38_010, 5000) == (0, :cut_out)
-    scenario(edit handle, edit arm)
-  })
+fn run_away(edit handle: Device, edit arm: Device, is_paced: Bool = true) {
+  _ = handle.report(38_000)
+  if is_paced { expect arm.report(1000, -500) == 1100 }
+  expect handle.feel(38_010, 5000) == (0, :cut_out)
 }
 
 test "a cut-out lasts through an outage, whichever kind of handle dials in again" {
   kind = each(Kind.handle, Kind.budgeting_handle)
-  with_runaway((handle, arm) => {
+  with_pair(paced_tiny_debt_limit, (handle, arm) => {
+    run_away(edit handle, edit arm)
     arm.talk_alone(1000, -500)
     handle = Device(kind)
     for x in [i32(38_010), 38_030] { expect handle.feel(x) == (0, :cut_out) }
@@ -912,7 +919,8 @@ test "a cut-out lasts through an outage, whichever kind of handle dials in again
 
 test "a new ticket whose first sample has another grip number, or none, ends a cut-out" {
   has_let_go = each(false, true)
-  with_runaway((handle, arm) => {
+  with_pair(paced_tiny_debt_limit, (handle, arm) => {
+    run_away(edit handle, edit arm)
     arm.talk_alone(1000, -500)
     handle = Device(:handle)
     if has_let_go {
@@ -926,9 +934,10 @@ test "a new ticket whose first sample has another grip number, or none, ends a c
 }
 
 test "motion from before a cut-out never reaches the arm afterward" {
-  (is_limited, last_sent) = each((true, i32(1100)), (false, i32(1000)))
-  with_runaway(is_limited, (handle, arm) => {
-    if is_limited { expect_held_back(37_900) }
+  (is_paced, last_sent) = each((true, i32(1100)), (false, i32(1000)))
+  with_pair(if is_paced { paced_tiny_debt_limit } else { tiny_debt_limit }, (handle, arm) => {
+    run_away(edit handle, edit arm, is_paced)
+    if is_paced { expect_held_back(37_900) }
     for _ in 0..2 {
       expect arm.report(1000, -500) == last_sent
       expect_held_back(0)
@@ -944,27 +953,27 @@ test "motion from before a cut-out never reaches the arm afterward" {
 
 // ## The feel that a budgeting handle lost
 
+const no_budget = Setup { options: "--allowance 0", kind: :budgeting_handle }
+
 // The handle's second sample gets `first` with no budget. Its third says that it lost all of that,
 // and gets `second`.
-fn with_lost_force(first: i32, second: i32, scenario: fn(edit Device, edit Device)) {
-  with_options("--allowance 0", () => {
-    var arm = Device(:arm), handle = Device(:budgeting_handle)
-    _ = (arm.report(1000), handle.report(0), arm.report(1000, first))
-    expect handle.feel(10) == (first, :unchanged) and handle.budget == 0
-    handle.totals.softened = 1
-    _ = (arm.report(1000, second), handle.report(20, asked: first))
-    scenario(edit handle, edit arm)
-  })
+fn lose_force(edit handle: Device, edit arm: Device, first: i32, second: i32) {
+  _ = arm.report(1000, first)
+  expect handle.feel(10) == (first, :unchanged) and handle.budget == 0
+  handle.totals.softened = 1
+  _ = (arm.report(1000, second), handle.report(20, asked: first))
 }
 
 test "a force that's sent whole and then wholly softened is wholly lost" {
-  with_lost_force(1000, 0, (_, _) => {
+  with_pair(no_budget, (handle, arm) => {
+    lose_force(edit handle, edit arm, 1000, 0)
     expect_status(["feel_lost_percent 100.00", "unchanged_forces 2"])
   })
 }
 
 test "a force that's felt counts whatever came before it, and lost samples count for nothing" {
-  with_lost_force(10, -5000, (handle, arm) => {
+  with_pair(no_budget, (handle, arm) => {
+    lose_force(edit handle, edit arm, 10, -5000)
     handle.totals.given = 50_000
     _ = (arm.report(1000), handle.report(30, -5000))
     expect_status(["feel_lost_percent 0.20"])
@@ -989,9 +998,7 @@ test "a repeated hello doesn't keep a seat alive" {
 }
 
 test "a restart ends a cut-out and forgives its debt, and keeps its record" {
-  with_options("--allowance 0 --debt-limit 10", () => {
-    var arm = Device(:arm), handle = Device(:handle)
-    _ = (arm.report(1000, -500), handle.report(0))
+  with_pair(tiny_debt_limit, (handle, arm) => {
     expect handle.feel(10, 5000) == (0, :cut_out)
     send_sigterm()
     start([])
@@ -1006,9 +1013,8 @@ test "a restart ends a cut-out and forgives its debt, and keeps its record" {
 }
 
 test "a move arrives whole after the handle has fallen silent" {
-  with_options("--max-step 100", () => {
-    var arm = Device(:arm), handle = Device(:handle)
-    _ = (arm.report(1000), handle.report(0), handle.report(350))
+  with_pair(Setup { options: "--max-step 100" }, (handle, arm) => {
+    _ = handle.report(350)
     expect arm.report(1000) == 1100
     wait(300ms)
     expect arm.report(1000) == 1200
@@ -1020,9 +1026,7 @@ test "a move arrives whole after the handle has fallen silent" {
 }
 
 test "a grip that isn't cut out gets a new mark when its handle dials in again" {
-  with_options("--allowance 0 --debt-limit 10", () => {
-    var arm = Device(:arm), handle = Device(:handle)
-    _ = (arm.report(1000, -500), handle.report(0))
+  with_pair(tiny_debt_limit, (handle, arm) => {
     expect handle.feel(10, 1) == (-500, :unchanged)
 
     arm.talk_alone(1000, -500)
@@ -1035,9 +1039,7 @@ test "a grip that isn't cut out gets a new mark when its handle dials in again" 
 }
 
 test "a sample that's softened and cut out loses the feel of both forces" {
-  with_options("--allowance 0 --debt-limit 10", () => {
-    var arm = Device(:arm), handle = Device(:budgeting_handle)
-    _ = (arm.report(1000, -500), handle.report(0))
+  with_pair(Setup { ..tiny_debt_limit, kind: :budgeting_handle }, (handle, _) => {
     handle.totals = Totals { taken: 1000, softened: 1 }
     expect handle.feel(10, 100, asked: 400) == (0, :cut_out) and handle.budget == 1000
     expect_status(["feel_lost_percent 88.89"])
@@ -1048,8 +1050,7 @@ test "a sample that's softened and cut out loses the feel of both forces" {
 
 test "a relay that can't have the data takes no run's number, but one that can't listen does" {
   scenarios.run(main, autostart: false, () => {
-    first = scenarios.start_command(addresses)
-    scenarios.wait_for(10s, () => first.stdout().starts_with("relaying on "))
+    first = start_relay()
     second = scenarios.start_command("--listen 127.0.0.1:9002 --console 127.0.0.1:8092")
     expect second.wait_for_exit(30s) == 3
     first.signal(:term)
@@ -1059,8 +1060,7 @@ test "a relay that can't have the data takes no run's number, but one that can't
     third = scenarios.start_command("--listen 127.0.0.1:9002 --console 127.0.0.1:8092")
     expect third.wait_for_exit(10s) == 1
 
-    fourth = scenarios.start_command(addresses)
-    scenarios.wait_for(10s, () => fourth.stdout().starts_with("relaying on "))
+    _fourth = start_relay()
     expect_status(["run 3"])
   })
 }
@@ -1072,8 +1072,5 @@ test "a scale or a timeout that's out of range is a bad option" {
     ("--stale-after", "0ms"),
     ("--stale-after", "2h"),
   )
-  scenarios.run(main, autostart: false, () => {
-    process = scenarios.start_command("{addresses} {option} {value}")
-    expect process.wait_for_exit(10s) == 2 and process.stderr().contains(option)
-  })
+  expect_bad_option(option, value)
 }
