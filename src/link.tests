@@ -16,9 +16,34 @@ const plain = Settings {
 
 fn along_x(x: i32) -> Vector { Vector { x } }
 
-// A link with both devices dialed in, and the arm at 0.
-type Bench { link: Link, now: Micros = 0, sequences: Map<u64, Int> = Map() }
+// ## The rig
 
+// What can be seen of the link from outside. An arm has joined at its first reply.
+type Seen =
+  | handle_dialed
+  | hand(x: i32, grip: Grip, force: i32, feel: Feel, debt: Energy)
+  | overdrawing  // In the handle's next sample.
+  | arm_joined(x: i32, target: Vector)
+  | arm_told(target: Vector)
+
+// A link, and the two devices that talk to it.
+type Bench {
+  link: Link,
+  now: Micros = 0,
+  sequences: Map<u64, Int> = Map(),
+  seen: List<Seen> = [],
+
+  kind: Kind = :handle,
+  hand: Vector = vector.zero,
+  grip: Grip = 1,
+  totals: Totals = Totals {},
+
+  arm: i32 = 0,
+  has_arm: Bool = false,
+  has_arm_joined: Bool = false,
+}
+
+// Both devices have dialed in, and the arm has joined at 0.
 fn Bench.new(settings: Settings = plain, handle: Kind = :handle) -> Bench {
   var bench = Bench { link: Link(settings) }
   bench.dial(handle)
@@ -31,11 +56,32 @@ fn Bench.send(edit self, request: Request) -> Reply? {
   @link.receive(request, home, @now, 99)?.reply
 }
 
+fn Bench.expect_ignored(edit self, request: Request) {
+  before = @link
+  expect @send(request) is none and @link == before
+}
+
+// Takes a seat that's free.
 fn Bench.dial(edit self, kind: Kind) {
   ticket = if kind is :arm { arm_ticket } else { handle_ticket }
   expect @link.receive(:hello(kind, 1), home, @now, ticket)?.reply == :welcome(1, ticket, @now)
+  if kind is :arm {
+    (@has_arm, @has_arm_joined) = (true, false)
+  } else {
+    @kind = kind
+    @seen.push(:handle_dialed)
+  }
 }
 
+// Lets one device's seat lapse, while `keep_talking` holds the other's.
+fn Bench.outwait(edit self, keep_talking: fn(edit Bench)) {
+  for _ in 0..2 {
+    @now += @link.settings.stale_after
+    keep_talking(edit self)
+  }
+}
+
+// Makes a ticket's next sample, without sending it.
 fn Bench.sample(edit self, ticket: u64, x: i32, force: i32 = 0) -> Sample {
   @sequences.increment(ticket)
   sequence = u64(@sequences.get(ticket) else 0)
@@ -46,24 +92,104 @@ fn Bench.motion(edit self, x: i32, grip: Grip = 1) -> Request {
   :handle(@sample(handle_ticket, x), grip, none)
 }
 
-fn Bench.move_through(edit self, xs: [i32], grip: Grip = 1) {
-  for x in xs {
-    expect @send(@motion(x, grip)) is some(:force(_, _, _, none))
-  }
+// Reports where the hand is, and returns the force along x that the handle is told to apply.
+fn Bench.report_hand(edit self, felt: i32 = 0) -> (i32, Feel) {
+  sample = Sample { ..@sample(handle_ticket, 0, felt), position: @hand }
+  report = if @kind is :handle { none } else { Report { asked: sample.force, totals: @totals } }
+  some(:force(_, sent, feel, budget)) = @send(:handle(sample, @grip, report)) else panic("no force")
+  expect (budget is none) == (report is none)
+  @seen.push(:hand(@hand.x, @grip, sent.x, feel, @link.accounts.owed_for_handle))
+  (sent.x, feel)
 }
 
-// Reports the arm's position, and returns where it's told to go.
+// Puts the hand at x, and reports that.
+fn Bench.force(edit self, x: i32, felt: i32 = 0, grip: Grip = 1) -> (i32, Feel) {
+  (@hand, @grip) = (along_x(x), grip)
+  @report_hand(felt)
+}
+
+fn Bench.move_through(edit self, xs: [i32], grip: Grip = 1) {
+  for x in xs { _ = @force(x, grip: grip) }
+}
+
+// Puts the arm at x, reports that, and returns where along x it's told to go.
 fn Bench.target(edit self, x: i32 = 0, force: i32 = 0) -> i32 {
+  @arm = x
   some(:target(_, target)) = @send(:arm(@sample(arm_ticket, x, force))) else panic("no target")
+  @seen.push(if @has_arm_joined { :arm_told(target) } else { :arm_joined(x, target) })
+  @has_arm_joined = true
   target.x
 }
 
-// Reports the handle's position, and returns the force that it's told to apply.
-fn Bench.force(edit self, x: i32, felt: i32 = 0, grip: Grip = 1) -> (i32, Feel) {
-  some(:force(_, sent, feel, none)) =
-    @send(:handle(@sample(handle_ticket, x, felt), grip, none)) else panic("no force")
-  (sent.x, feel)
+// ## What may happen to it, for the tests that draw events
+
+type Small = Int where -40 <= it <= 40
+type FewGrips = Grip where it <= 2
+
+type Event =
+  | hand_moves([Small; 3])
+  | loses_hand_sample([Small; 3])
+  | grips(FewGrips)
+  | overdraws
+  | handle_redials(is_budgeting: Bool)
+  | arm_reports
+  | loses_arm_sample
+  | arm_repeats_hello
+  | arm_leaves
+  | arm_redials
+
+// The arm stands still and pushes back, and each ticket finds it somewhere new.
+fn Bench.play(edit self, event: Event) {
+  match event {
+    :hand_moves(step) => {
+      @hand = stepped(@hand, step)
+      _ = @report_hand()
+    }
+    :loses_hand_sample(step) => {
+      @hand = stepped(@hand, step)
+      _ = @sample(handle_ticket, 0)
+    }
+    :grips(grip) => @grip = grip
+    :overdraws => {
+      // Either kind of handle takes one nanojoule, in a step of its own.
+      _ = @report_hand()
+      @seen.push(:overdrawing)
+      @push_hand(1, felt: 1)
+    }
+    :handle_redials(is_budgeting) => {
+      @outwait(waiting => waiting.play(:arm_reports))
+      @dial(if is_budgeting { :budgeting_handle } else { :handle })
+    }
+    :arm_reports => if @has_arm { _ = @target(@arm, force: -5) }
+    :loses_arm_sample => _ = @sample(arm_ticket, 0)
+    :arm_repeats_hello => if @has_arm {
+      expect @send(:hello(:arm, 1)) == :welcome(1, arm_ticket, @now)
+    }
+    :arm_leaves => {
+      @outwait(waiting => { _ = waiting.report_hand() })
+      @has_arm = false
+    }
+    :arm_redials => {
+      @play(:arm_leaves)
+      @arm += 1000
+      @dial(:arm)
+    }
+  }
 }
+
+// The hand makes a step along x with that force on it, and reports that.
+fn Bench.push_hand(edit self, step: i32, felt: i32) {
+  @hand.x += step
+  @totals.taken += u64(max(felt * step, 0))
+  @totals.given += u64(max(-felt * step, 0))
+  _ = @report_hand(felt)
+}
+
+fn stepped(from: Vector, step: [Small; 3]) -> Vector {
+  Vector { x: from.x + i32(step[0]), y: from.y + i32(step[1]), z: from.z + i32(step[2]) }
+}
+
+// ## Seats, motion and forces
 
 test "the arm follows the handle's motion at its scale, and small steps aren't rounded away" {
   var bench = Bench(Settings { ..plain, motion_percent: 25 })
@@ -308,7 +434,6 @@ test "the largest limit is passed by the largest report" {
 
 // ## Against plain models
 
-type Small = Int where -40 <= it <= 40
 data Gesture { step: Small, is_engaged: Bool }
 
 // `arrivals` picks from the handle's samples, so they're lost, repeated and reordered. The model
@@ -372,10 +497,6 @@ test "forces and balances agree with a plain tally" (ticks: List<Tick>) {
 
 data Beat { is_engaged: Bool, is_lost: Bool }
 
-fn small_vector(parts: [Small; 3]) -> Vector {
-  Vector { x: i32(parts[0]), y: i32(parts[1]), z: i32(parts[2]) }
-}
-
 // The hand moves steadily, and the handle holds the last force that it was sent. The allowance is
 // just enough for a force at every beat, and the model counts what the hand really took.
 test "whichever samples are lost, a hand is charged what it took and one sample ahead" (
@@ -383,7 +504,7 @@ test "whichever samples are lost, a hand is charged what it took and one sample 
   push: [Small; 3],
   beats: List<Beat>,
 ) {
-  (step, pushed) = (small_vector(speed), small_vector(push))
+  pushed = stepped(vector.zero, push)
   cost = max(speed[0] * push[0] + speed[1] * push[1] + speed[2] * push[2], 0)
   var bench = Bench(Settings { ..plain, allowance: u64(cost * (beats.size + 1)) })
   _ = bench.send(:arm(Sample { ..bench.sample(arm_ticket, 0), force: pushed }))
@@ -391,7 +512,7 @@ test "whichever samples are lost, a hand is charged what it took and one sample 
 
   var position = vector.zero, held = vector.zero, grip: Grip = 1, taken = 0
   for beat in beats {
-    position = Vector { x: position.x + step.x, y: position.y + step.y, z: position.z + step.z }
+    position = stepped(position, speed)
     if held == pushed { taken += cost }
     if not beat.is_engaged { grip += 1 }
     sample = Sample { ..bench.sample(handle_ticket, 0), position, force: held }
@@ -408,16 +529,7 @@ test "whichever samples are lost, a hand is charged what it took and one sample 
 
 type Tiny = Int where -3 <= it <= 3
 type TinyLimit = Int where 0 <= it <= 6
-type Mishap = nothing | regrip | release | lost_sample | handle_redials | arm_leaves | arm_returns
 data Stroke { hand_step: Tiny, felt: Tiny, arm_step: Tiny, arm_force: Tiny }
-
-// Lets one device's seat lapse, while `keep_talking` holds the other's.
-fn Bench.outwait(edit self, keep_talking: fn(edit Bench)) {
-  for _ in 0..2 {
-    @now += @link.settings.stale_after
-    keep_talking(edit self)
-  }
-}
 
 // The debts of the last grip in the list, or none of them if the hand has let go.
 fn latest_debts(booked: [(Grip, Energy)]) -> List<Energy> {
@@ -437,52 +549,44 @@ fn ends_in_cut_out(booked: [(Grip, Energy)], limit: Int) -> Bool {
 // often lands just on the limit.
 test "a grip is cut out exactly when its debt has ever grown by more than the limit" (
   limit: TinyLimit,
-  spells: List<(Mishap, List<Stroke>)>,
+  spells: List<(Event, List<Stroke>)>,
 ) {
   var bench = Bench(Settings { ..plain, allowance: 2, debt_limit: u64(limit) })
-  var hand: i32 = 0, arm: i32 = 0, goal: i32 = 0, grip: Grip = 1, has_arm = true
-  var booked = List<(Grip, Energy)>(), strokes_with_arm = 0
-  for (mishap, strokes) in spells {
-    match mishap {
-      :nothing => {}
-      :regrip => grip += 1
-      :release => grip = disengaged
-      :lost_sample => _ = bench.motion(hand, grip)
-      :handle_redials => {
-        bench.outwait(waiting => {
-          if has_arm { _ = waiting.target(arm) }
-        })
-
-        bench.dial(:handle)
-        if not ends_in_cut_out(booked, limit) { booked.clear() }
-      }
-      :arm_leaves => {
-        bench.outwait(waiting => waiting.move_through([hand], grip))
-        booked.push((grip, bench.link.accounts.owed_for_handle))
-        (has_arm, strokes_with_arm) = (false, 0)
-      }
-      :arm_returns => {
-        bench.dial(:arm)
-        (goal, has_arm) = (bench.target(arm), true)
-      }
-    }
-
+  for (event, strokes) in spells {
+    bench.play(event)
     for stroke in strokes {
-      (hand, arm) = (hand + i32(stroke.hand_step), arm + i32(stroke.arm_step))
-      if has_arm { _ = bench.target(arm, i32(stroke.arm_force)) }
-      (sent, feel) = bench.force(hand, i32(stroke.felt), grip)
-      booked.push((grip, bench.link.accounts.owed_for_handle))
-      if has_arm { strokes_with_arm += 1 }
-
-      is_cut_out = ends_in_cut_out(booked, limit)
-      expect (feel is :cut_out) == is_cut_out
-      if is_cut_out {
-        expect sent == 0
-      } else if latest_debts(booked).size > 1 and strokes_with_arm > 1 {
-        goal += i32(stroke.hand_step)
+      if bench.has_arm {
+        _ = bench.target(bench.arm + i32(stroke.arm_step), i32(stroke.arm_force))
       }
 
-      if has_arm { expect bench.target(arm) == goal }
+      bench.push_hand(i32(stroke.hand_step), i32(stroke.felt))
+      bench.play(:arm_reports)
+    }
+  }
+
+  var booked = List<(Grip, Energy)>(), last_x: i32? = none, goal: i32 = 0, told: i32 = 0
+  for seen in bench.seen {
+    match seen {
+      :handle_dialed => if not ends_in_cut_out(booked, limit) { booked.clear() }
+      :hand(x, grip, force, feel, debt) => {
+        booked.push((grip, debt))
+        is_cut_out = ends_in_cut_out(booked, limit)
+        expect (feel is :cut_out) == is_cut_out
+        if is_cut_out {
+          expect force == 0
+          goal = told
+        } else if latest_debts(booked).size > 1 and last_x is some(from) {
+          goal += x - from
+        }
+
+        last_x = x
+      }
+      :arm_joined(x, _) => (goal, told, last_x) = (x, x, none)
+      :arm_told(target) => {
+        expect target.x == goal
+        told = goal
+      }
+      :overdrawing => {}
     }
   }
 }
@@ -492,11 +596,6 @@ test "a grip is cut out exactly when its debt has ever grown by more than the li
 // A step with no motion and no force.
 fn Bench.report(edit self, totals: Totals) -> Request {
   :handle(@sample(handle_ticket, 0), 1, Report { asked: vector.zero, totals })
-}
-
-fn Bench.expect_ignored(edit self, request: Request) {
-  before = @link
-  expect @send(request) is none and @link == before
 }
 
 test "a budgeting sample from a plain handle changes nothing" {
@@ -714,32 +813,25 @@ test "an arm that dials in during a cut-out has nothing to make up afterward" {
 }
 
 type SmallStep = Int where 1 <= it <= 30
-type Event = move([Small; 3]) | ask | lose_arm_sample | grip_again | let_go | overdraw | arm_redials
 
-// The model keeps the motion that's still to be sent, where the link keeps the goal.
+// The model keeps the motion that's still to be sent, where the link keeps the goal. It needs both
+// devices to be there after each event, so other outages are left to the tests below.
 test "whatever the hand and the arm do, targets agree with a plain tally of what's held back" (
   limit: SmallStep,
   events: List<Event>,
 ) {
   var bench = Bench(Settings { ..paced, motion_percent: 200, max_step: limit })
-  var hand = vector.zero, grip: Grip = 1, grips: Grip = 1, is_stopped = false
-  var told = [0, 0, 0], unsent = [0, 0, 0], held_back = 0
+  var grip: Grip = 1, is_stopped = false, told = [0, 0, 0], unsent = [0, 0, 0], held_back = 0
   bench.move_through([0])
-  for event in events {
-    var felt = vector.zero
+  for event in events.filter(drawn => drawn is not :handle_redials(_) | :arm_leaves) {
+    bench.play(event)
     match event {
-      :move(step) => {
-        hand = Vector {
-          x: hand.x + i32(step[0]),
-          y: hand.y + i32(step[1]),
-          z: hand.z + i32(step[2]),
-        }
-
-        if grip != disengaged and not is_stopped {
-          for axis in 0..3 { unsent[axis] += 2 * step[axis] }
-        }
+      :hand_moves(step) | :loses_hand_sample(step) => if grip != disengaged and not is_stopped {
+        for axis in 0..3 { unsent[axis] += 2 * step[axis] }
       }
-      :ask => {
+      :grips(number) => if number != grip { (grip, is_stopped) = (number, false) }
+      :overdraws => if grip != disengaged { (is_stopped, unsent) = (true, [0, 0, 0]) }
+      :arm_reports => {
         for axis in 0..3 {
           part = unsent[axis].sign() * min(unsent[axis].abs(), limit)
           told[axis] += part
@@ -747,152 +839,44 @@ test "whatever the hand and the arm do, targets agree with a plain tally of what
         }
 
         held_back = unsent.map(part => part.abs()).max() else 0
-        some(:target(_, target)) =
-          bench.send(:arm(bench.sample(arm_ticket, 0))) else panic("no target")
-        expect [Int(target.x), Int(target.y), Int(target.z)] == told
-      }
-      :lose_arm_sample => _ = bench.sample(arm_ticket, 0)
-      :grip_again => (grip, grips, is_stopped) = (grips + 1, grips + 1, false)
-      :let_go => grip = disengaged
-      :overdraw => {
-        (hand.x, felt.x) = (hand.x + 1, 1)
-        if grip != disengaged { (is_stopped, unsent) = (true, [0, 0, 0]) }
+        expect bench.seen.last() is some(:arm_told(target))
+          and [Int(target.x), Int(target.y), Int(target.z)] == told
       }
       :arm_redials => {
-        bench.outwait(waiting => waiting.report_hand(hand, grip))
-        bench.dial(:arm)
-        expect bench.target() == 0
-        (told, unsent, held_back) = ([0, 0, 0], [0, 0, 0], 0)
+        expect bench.target(bench.arm) == bench.arm
+        (told, unsent, held_back) = ([Int(bench.arm), 0, 0], [0, 0, 0], 0)
       }
+      :loses_arm_sample | :arm_repeats_hello | :handle_redials(_) | :arm_leaves => {}
     }
 
-    // An `ask` may follow another with nothing from the handle in between.
-    if event is not :ask { bench.report_hand(hand, grip, felt) }
+    // The arm may report twice with nothing from the handle in between.
+    if event is not :arm_reports { _ = bench.report_hand() }
     expect bench.link.held_back(bench.now) == held_back
   }
 }
 
-fn Bench.report_hand(edit self, position: Vector, grip: Grip, force: Vector = vector.zero) {
-  sample = Sample { ..@sample(handle_ticket, 0), position, force }
-  expect @send(:handle(sample, grip, none)) is some(:force(_, _, _, none))
-}
+// ## Outages
 
-// ## Sessions with outages
+fn Bench.after(settings: Settings, events: [Event]) -> Bench {
+  var bench = Bench(settings)
+  for event in events { bench.play(event) }
 
-type FewGrips = Grip where it <= 2
-
-type Happening =
-  | hand_moves(Small)
-  | loses_sample(Small)
-  | grips(FewGrips)
-  | overdraws
-  | handle_redials(is_budgeting: Bool)
-  | arm_reports
-  | arm_leaves
-  | arm_redials
-
-// All that the devices themselves know of a session. An arm has joined at its first reply.
-type Seen =
-  | handle_dialed
-  | hand(x: i32, grip: Grip, force: i32, feel: Feel)
-  | overdrawing  // In the handle's next sample.
-  | arm_joined(x: i32, target: i32)
-  | arm_told(target: i32)
-
-// The arm stands still and pushes back, and each ticket finds it somewhere new.
-type Session {
-  bench: Bench,
-  kind: Kind = :handle,
-  hand: i32 = 0,
-  grip: Grip = 1,
-  totals: Totals = Totals {},
-  arm: i32 = 0,
-  has_arm: Bool = true,
-  has_arm_joined: Bool = true,
-  seen: List<Seen> = [:arm_joined(0, 0)],
-}
-
-fn Session.new(settings: Settings, happenings: [Happening]) -> Session {
-  var session = Session { bench: Bench(settings) }
-  for happening in happenings { session.play(happening) }
-
-  session.report_arm()
-  session
-}
-
-fn Session.play(edit self, happening: Happening) {
-  match happening {
-    :hand_moves(step) => {
-      @hand += i32(step)
-      @report_hand()
-    }
-    :loses_sample(step) => {
-      @hand += i32(step)
-      _ = @bench.sample(handle_ticket, @hand)
-    }
-    :grips(grip) => @grip = grip
-    :overdraws => {
-      // Either kind of handle takes one nanojoule, in a step of its own.
-      @report_hand()
-      @seen.push(:overdrawing)
-      @hand += 1
-      @totals.taken += 1
-      @report_hand(felt: 1)
-    }
-    :handle_redials(is_budgeting) => {
-      @outwait(waiting => waiting.report_arm())
-      @kind = if is_budgeting { :budgeting_handle } else { :handle }
-      @bench.dial(@kind)
-      @seen.push(:handle_dialed)
-    }
-    :arm_reports => @report_arm()
-    :arm_leaves => {
-      @outwait(waiting => waiting.report_hand())
-      @has_arm = false
-    }
-    :arm_redials => {
-      @play(:arm_leaves)
-      @bench.dial(:arm)
-      (@arm, @has_arm, @has_arm_joined) = (@arm + 1000, true, false)
-    }
-  }
-}
-
-// Like `Bench.outwait`.
-fn Session.outwait(edit self, keep_talking: fn(edit Session)) {
-  for _ in 0..2 {
-    @bench.now += @bench.link.settings.stale_after
-    keep_talking(edit self)
-  }
-}
-
-fn Session.report_hand(edit self, felt: i32 = 0) {
-  sample = @bench.sample(handle_ticket, @hand, felt)
-  report = if @kind is :handle { none } else { Report { asked: sample.force, totals: @totals } }
-  some(:force(_, sent, feel, _)) =
-    @bench.send(:handle(sample, @grip, report)) else panic("no force")
-  @seen.push(:hand(@hand, @grip, sent.x, feel))
-}
-
-fn Session.report_arm(edit self) {
-  if not @has_arm { return }
-  target = @bench.target(@arm, force: -5)
-  @seen.push(if @has_arm_joined { :arm_told(target) } else { :arm_joined(@arm, target) })
-  @has_arm_joined = true
+  bench.play(:arm_reports)
+  bench
 }
 
 // An arm knows nothing of the hand from before it joined, so the model forgets that too. Its goal
 // is in half micrometers, since a cut-out has to drop those as well.
 test "whoever comes and goes, an arm gets just the motion since it joined that no cut-out dropped" (
   limit: SmallStep?,
-  happenings: List<Happening>,
+  events: List<Event>,
 ) {
   max_step: MaxStep = limit else pacing.no_limit
   var last_hand: (i32, Grip)? = none, goal = 0, told = 0
-  for seen in Session(Settings { ..paced, motion_percent: 150, max_step }, happenings).seen {
+  for seen in Bench.after(Settings { ..paced, motion_percent: 150, max_step }, events).seen {
     match seen {
       :handle_dialed => last_hand = none
-      :hand(x, grip, _, feel) => {
+      :hand(x, grip, _, feel, _) => {
         if feel is :cut_out {
           goal = 2 * told
         } else if last_hand is some((from, last_grip))
@@ -904,13 +888,13 @@ test "whoever comes and goes, an arm gets just the motion since it joined that n
         last_hand = (x, grip)
       }
       :arm_joined(x, target) => {
-        expect target == x
+        expect target == along_x(x)
         (last_hand, goal, told) = (none, 2 * Int(x), Int(x))
       }
       :arm_told(target) => {
         unsent = goal / 2 - told
         told += unsent.sign() * min(unsent.abs(), max_step)
-        expect target == told
+        expect target.x == told
       }
       :overdrawing => {}
     }
@@ -919,13 +903,13 @@ test "whoever comes and goes, an arm gets just the motion since it joined that n
 
 // The hand knows nothing of tickets, so nor does the model.
 test "whoever comes and goes, a cut-out lasts just as long as its grip number, and counts once" (
-  happenings: List<Happening>,
+  events: List<Event>,
 ) {
-  session = Session(paced, happenings)
+  bench = Bench.after(paced, events)
   var last_grip = disengaged, has_overdrawn = false, cut_outs = 0, was_cut_out = false
-  for seen in session.seen {
+  for seen in bench.seen {
     if seen is :overdrawing { has_overdrawn = true }
-    :hand(_, grip, force, feel) = seen else continue
+    :hand(_, grip, force, feel, _) = seen else continue
     if grip != last_grip { (has_overdrawn, was_cut_out) = (false, false) }
     is_cut_out = has_overdrawn and grip != disengaged
     expect (feel is :cut_out) == is_cut_out
@@ -935,5 +919,5 @@ test "whoever comes and goes, a cut-out lasts just as long as its grip number, a
     (last_grip, was_cut_out) = (grip, is_cut_out)
   }
 
-  expect session.bench.link.cut_outs == cut_outs
+  expect bench.link.cut_outs == cut_outs
 }
