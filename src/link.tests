@@ -27,7 +27,7 @@ type Seen =
   | arm_told(target: Vector)
 
 // A link, and the two devices that talk to it.
-type Bench {
+type Session {
   link: Link,
   now: Micros = 0,
   sequences: Map<u64, Int> = Map(),
@@ -44,25 +44,25 @@ type Bench {
 }
 
 // Both devices have dialed in, and the arm has joined at 0.
-fn Bench.new(settings: Settings = plain, handle: Kind = :handle) -> Bench {
-  var bench = Bench { link: Link(settings) }
-  bench.dial(handle)
-  bench.dial(:arm)
-  _ = bench.target()
-  bench
+fn Session.new(settings: Settings = plain, handle: Kind = :handle) -> Session {
+  var session = Session { link: Link(settings) }
+  session.dial(handle)
+  session.dial(:arm)
+  _ = session.target()
+  session
 }
 
-fn Bench.send(edit self, request: Request) -> Reply? {
+fn Session.send(edit self, request: Request) -> Reply? {
   @link.receive(request, home, @now, 99)?.reply
 }
 
-fn Bench.expect_ignored(edit self, request: Request) {
+fn Session.expect_ignored(edit self, request: Request) {
   before = @link
   expect @send(request) is none and @link == before
 }
 
 // Takes a seat that's free.
-fn Bench.dial(edit self, kind: Kind) {
+fn Session.dial(edit self, kind: Kind) {
   ticket = if kind is :arm { arm_ticket } else { handle_ticket }
   expect @link.receive(:hello(kind, 1), home, @now, ticket)?.reply == :welcome(1, ticket, @now)
   if kind is :arm {
@@ -74,7 +74,7 @@ fn Bench.dial(edit self, kind: Kind) {
 }
 
 // Lets one device's seat lapse, while `keep_talking` holds the other's.
-fn Bench.outwait(edit self, keep_talking: fn(edit Bench)) {
+fn Session.outwait(edit self, keep_talking: fn(edit Session)) {
   for _ in 0..2 {
     @now += @link.settings.stale_after
     keep_talking(edit self)
@@ -82,18 +82,18 @@ fn Bench.outwait(edit self, keep_talking: fn(edit Bench)) {
 }
 
 // Makes a ticket's next sample, without sending it.
-fn Bench.sample(edit self, ticket: u64, x: i32, force: i32 = 0) -> Sample {
+fn Session.sample(edit self, ticket: u64, x: i32, force: i32 = 0) -> Sample {
   @sequences.increment(ticket)
   sequence = u64(@sequences.get(ticket) else 0)
   Sample { ticket, sequence, echo: @now, position: along_x(x), force: along_x(force) }
 }
 
-fn Bench.motion(edit self, x: i32, grip: Grip = 1) -> Request {
+fn Session.motion(edit self, x: i32, grip: Grip = 1) -> Request {
   :handle(@sample(handle_ticket, x), grip, none)
 }
 
 // Reports where the hand is, and returns the force along x that the handle is told to apply.
-fn Bench.report_hand(edit self, felt: i32 = 0) -> (i32, Feel) {
+fn Session.report_hand(edit self, felt: i32 = 0) -> (i32, Feel) {
   sample = Sample { ..@sample(handle_ticket, 0, felt), position: @hand }
   report = if @kind is :handle { none } else { Report { asked: sample.force, totals: @totals } }
   some(:force(_, sent, feel, budget)) = @send(:handle(sample, @grip, report)) else panic("no force")
@@ -103,17 +103,17 @@ fn Bench.report_hand(edit self, felt: i32 = 0) -> (i32, Feel) {
 }
 
 // Puts the hand at x, and reports that.
-fn Bench.force(edit self, x: i32, felt: i32 = 0, grip: Grip = 1) -> (i32, Feel) {
+fn Session.force(edit self, x: i32, felt: i32 = 0, grip: Grip = 1) -> (i32, Feel) {
   (@hand, @grip) = (along_x(x), grip)
   @report_hand(felt)
 }
 
-fn Bench.move_through(edit self, xs: [i32], grip: Grip = 1) {
+fn Session.move_through(edit self, xs: [i32], grip: Grip = 1) {
   for x in xs { _ = @force(x, grip: grip) }
 }
 
 // Puts the arm at x, reports that, and returns where along x it's told to go.
-fn Bench.target(edit self, x: i32 = 0, force: i32 = 0) -> i32 {
+fn Session.target(edit self, x: i32 = 0, force: i32 = 0) -> i32 {
   @arm = x
   some(:target(_, target)) = @send(:arm(@sample(arm_ticket, x, force))) else panic("no target")
   @seen.push(if @has_arm_joined { :arm_told(target) } else { :arm_joined(x, target) })
@@ -139,7 +139,7 @@ type Event =
   | arm_redials
 
 // The arm stands still and pushes back, and each ticket finds it somewhere new.
-fn Bench.play(edit self, event: Event) {
+fn Session.play(edit self, event: Event) {
   match event {
     :hand_moves(step) => {
       @hand = stepped(@hand, step)
@@ -178,7 +178,7 @@ fn Bench.play(edit self, event: Event) {
 }
 
 // The hand makes a step along x with that force on it, and reports that.
-fn Bench.push_hand(edit self, step: i32, felt: i32) {
+fn Session.push_hand(edit self, step: i32, felt: i32) {
   @hand.x += step
   @totals.taken += u64(max(felt * step, 0))
   @totals.given += u64(max(-felt * step, 0))
@@ -192,242 +192,244 @@ fn stepped(from: Vector, step: [Small; 3]) -> Vector {
 // ## Seats, motion and forces
 
 test "the arm follows the handle's motion at its scale, and small steps aren't rounded away" {
-  var bench = Bench(Settings { ..plain, motion_percent: 25 })
-  bench.move_through([5000, 5400])
-  expect bench.target() == 100
+  var session = Session(Settings { ..plain, motion_percent: 25 })
+  session.move_through([5000, 5400])
+  expect session.target() == 100
 
-  bench.move_through([5401, 5402, 5403, 5404])
-  expect bench.target() == 101
+  session.move_through([5401, 5402, 5403, 5404])
+  expect session.target() == 101
 }
 
 test "motion and force each have their own scale, on all three axes" {
-  var bench = Bench(Settings { ..plain, motion_percent: 50, force_percent: 300 })
-  bench.move_through([0])
-  pushed = Sample { ..bench.sample(arm_ticket, 0), force: Vector { x: -1, y: 2, z: -3 } }
-  _ = bench.send(:arm(pushed))
+  var session = Session(Settings { ..plain, motion_percent: 50, force_percent: 300 })
+  session.move_through([0])
+  pushed = Sample { ..session.sample(arm_ticket, 0), force: Vector { x: -1, y: 2, z: -3 } }
+  _ = session.send(:arm(pushed))
 
-  moved = Sample { ..bench.sample(handle_ticket, 0), position: Vector { x: 20, y: -40, z: 60 } }
-  some(:force(_, sent, _, none)) = bench.send(:handle(moved, 1, none)) else panic("no force")
+  moved = Sample { ..session.sample(handle_ticket, 0), position: Vector { x: 20, y: -40, z: 60 } }
+  some(:force(_, sent, _, none)) = session.send(:handle(moved, 1, none)) else panic("no force")
   expect sent == Vector { x: -3, y: 6, z: -9 }
 
-  some(:target(_, target)) = bench.send(:arm(bench.sample(arm_ticket, 0))) else panic("no target")
+  some(:target(_, target)) =
+    session.send(:arm(session.sample(arm_ticket, 0))) else panic("no target")
   expect target == Vector { x: 10, y: -20, z: 30 }
 }
 
 test "a duplicate, an overtaken sample and an old one get no reply, and don't move the arm" {
-  var bench = Bench()
-  (first, overtaken, latest) = (bench.motion(0), bench.motion(10), bench.motion(30))
-  for request in [first, latest] { expect bench.send(request) is not none }
-  for request in [latest, overtaken, first] { expect bench.send(request) is none }
+  var session = Session()
+  (first, overtaken, latest) = (session.motion(0), session.motion(10), session.motion(30))
+  for request in [first, latest] { expect session.send(request) is not none }
+  for request in [latest, overtaken, first] { expect session.send(request) is none }
 
   // Its seat is still held when this one arrives, and its number is the highest so far.
-  delayed = bench.sample(handle_ticket, 500)
-  bench.now = 1000
-  bench.move_through([30])
-  expect bench.target() == 30
-  bench.now = 1001
-  expect bench.send(:handle(Sample { ..delayed, sequence: 100 }, 1, none)) is none
-  expect bench.send(:handle(Sample { ..delayed, sequence: 100, echo: 1002 }, 1, none)) is none
-  expect bench.target() == 30
+  delayed = session.sample(handle_ticket, 500)
+  session.now = 1000
+  session.move_through([30])
+  expect session.target() == 30
+  session.now = 1001
+  expect session.send(:handle(Sample { ..delayed, sequence: 100 }, 1, none)) is none
+  expect session.send(:handle(Sample { ..delayed, sequence: 100, echo: 1002 }, 1, none)) is none
+  expect session.target() == 30
 }
 
 test "an overtaken sample from the arm doesn't bring back its force" {
-  var bench = Bench()
-  overtaken = bench.sample(arm_ticket, 5, 900)
-  _ = bench.target(force: 40)
-  expect bench.send(:arm(overtaken)) is none
-  expect bench.force(0) == (40, :unchanged)
+  var session = Session()
+  overtaken = session.sample(arm_ticket, 5, 900)
+  _ = session.target(force: 40)
+  expect session.send(:arm(overtaken)) is none
+  expect session.force(0) == (40, :unchanged)
 }
 
 test "repositioning doesn't move the arm, even if every disengaged sample is lost" {
-  var bench = Bench()
-  bench.move_through([0, 100])
-  if each(true, false) { bench.move_through([50, -700], disengaged) }
-  bench.move_through([-900], 2)
-  expect bench.target() == 100
+  var session = Session()
+  session.move_through([0, 100])
+  if each(true, false) { session.move_through([50, -700], disengaged) }
+  session.move_through([-900], 2)
+  expect session.target() == 100
 
-  bench.move_through([-895], 2)
-  expect bench.target() == 105
+  session.move_through([-895], 2)
+  expect session.target() == 105
 }
 
 test "a handle that dials in again starts from where it is, and its old packets are void" {
-  var bench = Bench()
-  bench.move_through([0, 100])
-  bench.now = 1000
-  _ = bench.target()
-  bench.now = 1001
-  expect bench.send(bench.motion(200)) == :unseated(handle_ticket)
+  var session = Session()
+  session.move_through([0, 100])
+  session.now = 1000
+  _ = session.target()
+  session.now = 1001
+  expect session.send(session.motion(200)) == :unseated(handle_ticket)
 
-  expect bench.send(:hello(:handle, 1)) == :welcome(1, 99, 1001)
-  expect bench.send(bench.motion(300)) == :unseated(handle_ticket)
-  for x in [i32(9000), 9001] { _ = bench.send(:handle(bench.sample(99, x), 1, none)) }
-  expect bench.target() == 101
+  expect session.send(:hello(:handle, 1)) == :welcome(1, 99, 1001)
+  expect session.send(session.motion(300)) == :unseated(handle_ticket)
+  for x in [i32(9000), 9001] { _ = session.send(:handle(session.sample(99, x), 1, none)) }
+  expect session.target() == 101
 }
 
 test "an arm that dials in again stays where it is, whatever the handle did meanwhile" {
-  var bench = Bench()
-  bench.now = 1000
-  bench.move_through([0, 100])
-  bench.now = 1001
-  expect bench.send(bench.motion(5000)) is some(:force(_, _, :no_arm, none))
+  var session = Session()
+  session.now = 1000
+  session.move_through([0, 100])
+  session.now = 1001
+  expect session.send(session.motion(5000)) is some(:force(_, _, :no_arm, none))
 
-  bench.dial(:arm)
-  expect bench.target(77) == 77
-  bench.move_through([5001])
-  expect bench.target() == 77
-  bench.move_through([5002])
-  expect bench.target() == 78
+  session.dial(:arm)
+  expect session.target(77) == 77
+  session.move_through([5001])
+  expect session.target() == 77
+  session.move_through([5002])
+  expect session.target() == 78
 }
 
 test "a sample from elsewhere is accepted, but doesn't make a hello from there a repeat" {
   elsewhere = each(net.fake_sender([127, 0, 0, 2], 1), net.fake_sender([127, 0, 0, 1], 2))
-  var bench = Bench()
-  expect bench.link.receive(bench.motion(0), elsewhere, 0, 99)?.reply is some(:force(_, _, _, none))
-  expect bench.link.receive(:hello(:handle, 1), elsewhere, 0, 99)?.reply == :busy(1)
-  expect bench.send(:hello(:handle, 2)) == :busy(2)
-  expect bench.send(:hello(:handle, 1)) == :welcome(1, handle_ticket, 0)
+  var session = Session()
+  expect session.link.receive(session.motion(0), elsewhere, 0, 99)?.reply
+    is some(:force(_, _, _, none))
+  expect session.link.receive(:hello(:handle, 1), elsewhere, 0, 99)?.reply == :busy(1)
+  expect session.send(:hello(:handle, 2)) == :busy(2)
+  expect session.send(:hello(:handle, 1)) == :welcome(1, handle_ticket, 0)
 }
 
 test "both kinds of handle want the same seat, and a hello of the other kind isn't a repeat" {
   (holder, other) = each((Kind.handle, Kind.budgeting_handle), (Kind.budgeting_handle, Kind.handle))
-  var bench = Bench(plain, holder)
-  expect bench.send(:hello(other, 1)) == :busy(1)
-  expect bench.send(:hello(holder, 1)) == :welcome(1, handle_ticket, 0)
+  var session = Session(plain, holder)
+  expect session.send(:hello(other, 1)) == :busy(1)
+  expect session.send(:hello(holder, 1)) == :welcome(1, handle_ticket, 0)
 
-  bench.now = 1001
-  expect bench.send(:hello(other, 1)) == :welcome(1, 99, 1001)
+  session.now = 1001
+  expect session.send(:hello(other, 1)) == :welcome(1, 99, 1001)
 }
 
 test "a plain sample from a budgeting handle changes nothing" {
-  var bench = Bench(plain, :budgeting_handle)
-  bench.expect_ignored(bench.motion(0))
+  var session = Session(plain, :budgeting_handle)
+  session.expect_ignored(session.motion(0))
 }
 
 test "one device's ticket doesn't work for the other" {
-  var bench = Bench()
-  expect bench.send(:handle(bench.sample(arm_ticket, 0), 1, none)) == :unseated(arm_ticket)
-  expect bench.send(:arm(bench.sample(handle_ticket, 0))) == :unseated(handle_ticket)
+  var session = Session()
+  expect session.send(:handle(session.sample(arm_ticket, 0), 1, none)) == :unseated(arm_ticket)
+  expect session.send(:arm(session.sample(handle_ticket, 0))) == :unseated(handle_ticket)
 }
 
 test "a step that would take the goal out of range leaves it where it is" {
-  var bench = Bench()
-  bench.move_through([-1, i32.max_value()])
-  expect bench.target() == 0
+  var session = Session()
+  session.move_through([-1, i32.max_value()])
+  expect session.target() == 0
 }
 
 test "a wall gives back what the hand put in and the allowance, and no more" {
-  var bench = Bench()
-  _ = bench.target(force: -100)
-  expect bench.force(0) == (-100, :unchanged)
-  expect bench.force(10, felt: -100) == (-100, :unchanged)
+  var session = Session()
+  _ = session.target(force: -100)
+  expect session.force(0) == (-100, :unchanged)
+  expect session.force(10, felt: -100) == (-100, :unchanged)
 
   // The arm's force arrives late, so it's stronger on the way out than it was on the way in.
   // The hand takes 500 from the force that it already had, which leaves 1,500 for the new one.
-  _ = bench.target(force: -400)
-  expect bench.force(5, felt: -100) == (-300, :softened)
-  expect bench.force(0, felt: -300) == (0, :softened)
-  expect bench.link.accounts.from_handle == 1000 and bench.link.accounts.to_handle == 2000
-  expect bench.force(0) == (-400, :unchanged)
+  _ = session.target(force: -400)
+  expect session.force(5, felt: -100) == (-300, :softened)
+  expect session.force(0, felt: -300) == (0, :softened)
+  expect session.link.accounts.from_handle == 1000 and session.link.accounts.to_handle == 2000
+  expect session.force(0) == (-400, :unchanged)
 }
 
 test "an arm that's pushed can push the hand, by the same energy at any scale" {
-  var bench = Bench(Settings { ..plain, motion_percent: 10, force_percent: 300, allowance: 0 })
-  _ = bench.force(0)
-  _ = bench.target(5, force: 20)
-  expect bench.link.accounts.from_arm == 3000
-  expect bench.force(50) == (60, :unchanged)
-  expect bench.force(51) == (0, :softened)
+  var session = Session(Settings { ..plain, motion_percent: 10, force_percent: 300, allowance: 0 })
+  _ = session.force(0)
+  _ = session.target(5, force: 20)
+  expect session.link.accounts.from_arm == 3000
+  expect session.force(50) == (60, :unchanged)
+  expect session.force(51) == (0, :softened)
 }
 
 test "work that the arm does isn't there to be given back" {
-  var bench = Bench()
-  _ = bench.force(0)
-  _ = bench.target(8, force: -100)
-  expect bench.link.accounts.to_arm == 800
-  expect bench.force(-4) == (-50, :softened)
+  var session = Session()
+  _ = session.force(0)
+  _ = session.target(8, force: -100)
+  expect session.link.accounts.to_arm == 800
+  expect session.force(-4) == (-50, :softened)
 }
 
 test "a disengaged handle feels nothing, and nor does one whose arm has gone silent" {
-  var bench = Bench()
-  _ = bench.target(force: 40)
-  expect bench.force(0, grip: disengaged) == (0, :disengaged)
-  bench.now = 1000
-  expect bench.force(0) == (40, :unchanged)
-  bench.now = 1001
-  expect bench.force(0) == (0, :no_arm)
+  var session = Session()
+  _ = session.target(force: 40)
+  expect session.force(0, grip: disengaged) == (0, :disengaged)
+  session.now = 1000
+  expect session.force(0) == (40, :unchanged)
+  session.now = 1001
+  expect session.force(0) == (0, :no_arm)
 }
 
 test "repositioning doesn't spend the allowance, even if its samples are lost" {
-  var bench = Bench()
-  _ = bench.target(force: 100)
-  bench.move_through([0])
-  for x in 1..100 { _ = bench.motion(i32(x), disengaged) }
+  var session = Session()
+  _ = session.target(force: 100)
+  session.move_through([0])
+  for x in 1..100 { _ = session.motion(i32(x), disengaged) }
 
-  expect bench.force(100, grip: 2) == (100, :unchanged)
-  expect bench.link.accounts.to_handle == 100
+  expect session.force(100, grip: 2) == (100, :unchanged)
+  expect session.link.accounts.to_handle == 100
 }
 
 test "a motion isn't charged twice because its samples were lost" {
-  var bench = Bench()
-  _ = bench.target(force: 10)
-  bench.move_through([0])
-  for x in 1..80 { _ = bench.motion(i32(x)) }
+  var session = Session()
+  _ = session.target(force: 10)
+  session.move_through([0])
+  for x in 1..80 { _ = session.motion(i32(x)) }
 
   // The hand has taken 800 of the 1,000, and the next force costs 10.
-  expect bench.force(80, felt: 10) == (10, :unchanged)
-  expect bench.link.accounts.to_handle == 810
+  expect session.force(80, felt: 10) == (10, :unchanged)
+  expect session.link.accounts.to_handle == 810
 }
 
 test "dialing in again doesn't refill the allowance" {
-  var bench = Bench()
-  _ = bench.target(10, force: -100)
-  bench.now = 5000
-  for kind in [Kind.handle, :arm] { bench.dial(kind) }
+  var session = Session()
+  _ = session.target(10, force: -100)
+  session.now = 5000
+  for kind in [Kind.handle, :arm] { session.dial(kind) }
 
-  _ = bench.target(force: 100)
-  _ = bench.force(0)
-  expect bench.force(1) == (0, :softened)
+  _ = session.target(force: 100)
+  _ = session.force(0)
+  expect session.force(1) == (0, :softened)
 }
 
 test "a force that's too large to scale is refused" {
-  var bench = Bench(Settings { ..plain, force_percent: 200 })
-  expect bench.send(:arm(bench.sample(arm_ticket, 0, i32.max_value()))) is none
-  expect bench.force(0) == (0, :unchanged)
+  var session = Session(Settings { ..plain, force_percent: 200 })
+  expect session.send(:arm(session.sample(arm_ticket, 0, i32.max_value()))) is none
+  expect session.force(0) == (0, :unchanged)
 }
 
 test "a softened force comes with what was asked, what was sent and the energy withheld" {
-  var bench = Bench()
-  _ = bench.target(force: 400)
-  bench.move_through([0])
-  expect bench.link.receive(bench.motion(10), home, 0, 99)?.by_relay
+  var session = Session()
+  _ = session.target(force: 400)
+  session.move_through([0])
+  expect session.link.receive(session.motion(10), home, 0, 99)?.by_relay
     == Intervention { sequence: 2, asked: along_x(400), sent: along_x(100), withheld: 3000 }
 }
 
 test "a cut-out records each force that it withholds, scaled and priced over one sample" {
-  var bench = Bench(Settings { ..plain, force_percent: 50, allowance: 0, debt_limit: 0 })
-  bench.move_through([0])
-  expect bench.force(1, felt: 1) == (0, :cut_out)
+  var session = Session(Settings { ..plain, force_percent: 50, allowance: 0, debt_limit: 0 })
+  session.move_through([0])
+  expect session.force(1, felt: 1) == (0, :cut_out)
 
   // This force scales to zero.
-  _ = bench.target(force: 1)
-  expect bench.link.receive(bench.motion(10), home, 0, 99)?.by_relay is none
+  _ = session.target(force: 1)
+  expect session.link.receive(session.motion(10), home, 0, 99)?.by_relay is none
 
-  _ = bench.target(force: 400)
-  _lost = bench.motion(20)
-  expect bench.link.receive(bench.motion(30), home, 0, 99)?.by_relay
+  _ = session.target(force: 400)
+  _lost = session.motion(20)
+  expect session.link.receive(session.motion(30), home, 0, 99)?.by_relay
     == Intervention { sequence: 5, asked: along_x(200), sent: vector.zero, withheld: 2000 }
 
-  bench.outwait(waiting => waiting.move_through([30]))
-  expect bench.link.receive(bench.motion(40), home, bench.now, 99)?.by_relay is none
-  expect bench.force(40) == (0, :cut_out)
+  session.outwait(waiting => waiting.move_through([30]))
+  expect session.link.receive(session.motion(40), home, session.now, 99)?.by_relay is none
+  expect session.force(40) == (0, :cut_out)
 }
 
 test "the largest limit is passed by the largest report" {
-  var bench = Bench(Settings { ..plain, debt_limit: u64.max_value() })
+  var session = Session(Settings { ..plain, debt_limit: u64.max_value() })
   for (part, expected) in [(i32.min_value(), Feel.unchanged), (i32.max_value(), Feel.cut_out)] {
     corner = Vector { x: part, y: part, z: part }
-    sample = Sample { ..bench.sample(handle_ticket, 0), position: corner, force: corner }
-    expect bench.send(:handle(sample, 1, none)) is some(:force(_, _, feel, none))
+    sample = Sample { ..session.sample(handle_ticket, 0), position: corner, force: corner }
+    expect session.send(:handle(sample, 1, none)) is some(:force(_, _, feel, none))
       and feel == expected
   }
 }
@@ -442,12 +444,12 @@ test "whatever the network does, the arm gets only motion that was made while en
   gestures: List<Gesture>,
   arrivals: List<u8>,
 ) {
-  var bench = Bench(), requests = List<Request>(), positions = List<Int>(), grip: Grip = 0
+  var session = Session(), requests = List<Request>(), positions = List<Int>(), grip: Grip = 0
   for i, gesture in gestures {
     if gesture.is_engaged and (i == 0 or not gestures[i - 1].is_engaged) { grip += 1 }
     positions.push((positions.last() else 0) + gesture.step)
     requests.push(
-      bench.motion(i32(positions[i]), if gesture.is_engaged { grip } else { disengaged })
+      session.motion(i32(positions[i]), if gesture.is_engaged { grip } else { disengaged })
     )
   }
 
@@ -456,7 +458,7 @@ test "whatever the network does, the arm gets only motion that was made while en
   for arrival in arrivals {
     i = Int(arrival) % requests.size
     is_new = i > (newest else -1)
-    expect (bench.send(requests[i]) is not none) == is_new
+    expect (session.send(requests[i]) is not none) == is_new
     if is_new {
       if newest is some(last) and gestures[last..i + 1].all(gesture => gesture.is_engaged) {
         expected += positions[i] - positions[last]
@@ -465,7 +467,7 @@ test "whatever the network does, the arm gets only motion that was made while en
       newest = i
     }
 
-    expect bench.target() == expected
+    expect session.target() == expected
   }
 }
 
@@ -473,15 +475,15 @@ data Tick { hand_step: Small, felt: Small, arm_step: Small, arm_force: Small }
 
 // The handle is charged what its forces cost or what it says that it took, whichever is more.
 test "forces and balances agree with a plain tally" (ticks: List<Tick>) {
-  var bench = Bench(), hand = 0, arm = 0, funds = 1000, costs = 0, taken = 0
-  bench.move_through([0])
+  var session = Session(), hand = 0, arm = 0, funds = 1000, costs = 0, taken = 0
+  session.move_through([0])
   for tick in ticks {
     arm += tick.arm_step
-    _ = bench.target(i32(arm), i32(tick.arm_force))
+    _ = session.target(i32(arm), i32(tick.arm_force))
     funds += tick.arm_force * tick.arm_step
 
     hand += tick.hand_step
-    (sent, feel) = bench.force(i32(hand), i32(tick.felt))
+    (sent, feel) = session.force(i32(hand), i32(tick.felt))
     funds += max(-tick.felt * tick.hand_step, 0)
     costs = max(costs, taken + max(tick.felt * tick.hand_step, 0))
     taken += max(tick.felt * tick.hand_step, 0)
@@ -491,7 +493,7 @@ test "forces and balances agree with a plain tally" (ticks: List<Tick>) {
     expect sent == expected and (feel is :softened) == (expected != tick.arm_force)
 
     costs += max(expected * tick.hand_step, 0)
-    expect bench.link.accounts.balance() - bench.link.accounts.owed() == funds - costs
+    expect session.link.accounts.balance() - session.link.accounts.owed() == funds - costs
   }
 }
 
@@ -506,24 +508,24 @@ test "whichever samples are lost, a hand is charged what it took and one sample 
 ) {
   pushed = stepped(vector.zero, push)
   cost = max(speed[0] * push[0] + speed[1] * push[1] + speed[2] * push[2], 0)
-  var bench = Bench(Settings { ..plain, allowance: u64(cost * (beats.size + 1)) })
-  _ = bench.send(:arm(Sample { ..bench.sample(arm_ticket, 0), force: pushed }))
-  bench.move_through([0], disengaged)
+  var session = Session(Settings { ..plain, allowance: u64(cost * (beats.size + 1)) })
+  _ = session.send(:arm(Sample { ..session.sample(arm_ticket, 0), force: pushed }))
+  session.move_through([0], disengaged)
 
   var position = vector.zero, held = vector.zero, grip: Grip = 1, taken = 0
   for beat in beats {
     position = stepped(position, speed)
     if held == pushed { taken += cost }
     if not beat.is_engaged { grip += 1 }
-    sample = Sample { ..bench.sample(handle_ticket, 0), position, force: held }
+    sample = Sample { ..session.sample(handle_ticket, 0), position, force: held }
     if beat.is_lost { continue }
 
-    some(:force(_, sent, _, none)) = bench.send(
+    some(:force(_, sent, _, none)) = session.send(
       :handle(sample, if beat.is_engaged { grip } else { disengaged }, none)
     ) else panic("no force")
     held = sent
     expect sent == if beat.is_engaged { pushed } else { vector.zero }
-    expect bench.link.accounts.to_handle == taken + if beat.is_engaged { cost } else { 0 }
+    expect session.link.accounts.to_handle == taken + if beat.is_engaged { cost } else { 0 }
   }
 }
 
@@ -551,21 +553,21 @@ test "a grip is cut out exactly when its debt has ever grown by more than the li
   limit: TinyLimit,
   spells: List<(Event, List<Stroke>)>,
 ) {
-  var bench = Bench(Settings { ..plain, allowance: 2, debt_limit: u64(limit) })
+  var session = Session(Settings { ..plain, allowance: 2, debt_limit: u64(limit) })
   for (event, strokes) in spells {
-    bench.play(event)
+    session.play(event)
     for stroke in strokes {
-      if bench.has_arm {
-        _ = bench.target(bench.arm + i32(stroke.arm_step), i32(stroke.arm_force))
+      if session.has_arm {
+        _ = session.target(session.arm + i32(stroke.arm_step), i32(stroke.arm_force))
       }
 
-      bench.push_hand(i32(stroke.hand_step), i32(stroke.felt))
-      bench.play(:arm_reports)
+      session.push_hand(i32(stroke.hand_step), i32(stroke.felt))
+      session.play(:arm_reports)
     }
   }
 
   var booked = List<(Grip, Energy)>(), last_x: i32? = none, goal: i32 = 0, told: i32 = 0
-  for seen in bench.seen {
+  for seen in session.seen {
     match seen {
       :handle_dialed => if not ends_in_cut_out(booked, limit) { booked.clear() }
       :hand(x, grip, force, feel, debt) => {
@@ -594,32 +596,32 @@ test "a grip is cut out exactly when its debt has ever grown by more than the li
 // ## Budgets
 
 // A step with no motion and no force.
-fn Bench.report(edit self, totals: Totals) -> Request {
+fn Session.report(edit self, totals: Totals) -> Request {
   :handle(@sample(handle_ticket, 0), 1, Report { asked: vector.zero, totals })
 }
 
 test "a budgeting sample from a plain handle changes nothing" {
-  var bench = Bench()
-  bench.expect_ignored(bench.report(Totals {}))
+  var session = Session()
+  session.expect_ignored(session.report(Totals {}))
 }
 
 test "a sample changes nothing if any one total has gone back" {
-  var bench = Bench(plain, :budgeting_handle)
+  var session = Session(plain, :budgeting_handle)
   totals = Totals { given: 5, taken: 5, softened: 5 }
-  expect bench.send(bench.report(totals)) is not none
+  expect session.send(session.report(totals)) is not none
 
   // An ignored sample doesn't keep the seat either.
-  bench.now = 1
+  session.now = 1
   lower = each(
     Totals { ..totals, given: 4 },
     Totals { ..totals, taken: 4 },
     Totals { ..totals, softened: 4 },
   )
-  bench.expect_ignored(bench.report(lower))
+  session.expect_ignored(session.report(lower))
 }
 
 test "a sample changes nothing if its force is stronger than asked, or opposite, on any axis" {
-  var bench = Bench(plain, :budgeting_handle)
+  var session = Session(plain, :budgeting_handle)
   force = each(
     Vector { x: 6 },
     Vector { x: -1 },
@@ -628,8 +630,8 @@ test "a sample changes nothing if its force is stronger than asked, or opposite,
     Vector { z: 1 },
     Vector { z: -1 },
   )
-  sample = Sample { ..bench.sample(handle_ticket, 0), force }
-  bench.expect_ignored(:handle(sample, 1, Report {
+  sample = Sample { ..session.sample(handle_ticket, 0), force }
+  session.expect_ignored(:handle(sample, 1, Report {
     asked: Vector { x: 5, y: -5 },
     totals: Totals {},
   }))
@@ -637,18 +639,18 @@ test "a sample changes nothing if its force is stronger than asked, or opposite,
 
 test "the largest totals are booked exactly, ticket after ticket" {
   most = u64.max_value()
-  var bench = Bench(Settings { ..plain, reserve: most }, :budgeting_handle)
+  var session = Session(Settings { ..plain, reserve: most }, :budgeting_handle)
   for _ in 0..3 {
-    _ = bench.send(bench.report(Totals {}))
-    expect bench.send(bench.report(Totals { given: most, taken: most, softened: most }))
+    _ = session.send(session.report(Totals {}))
+    expect session.send(session.report(Totals { given: most, taken: most, softened: most }))
         is some(:force(_, _, _, some(budget)))
       and budget == most
-    bench.outwait(waiting => { _ = waiting.target() })
-    bench.dial(:budgeting_handle)
+    session.outwait(waiting => { _ = waiting.target() })
+    session.dial(:budgeting_handle)
   }
 
-  expect bench.link.accounts.from_handle == 3 * i128(most)
-  expect bench.link.unreported == 3 * i128(most)
+  expect session.link.accounts.from_handle == 3 * i128(most)
+  expect session.link.unreported == 3 * i128(most)
 }
 
 type Little = Int where 0 <= it <= 20
@@ -663,7 +665,8 @@ test "whatever the network does, budgets and reports agree with a plain tally" (
   reserve: Little,
   visits: List<Visit>,
 ) {
-  var bench = Bench(Settings { ..plain, allowance: 30, reserve: u64(reserve) }, :budgeting_handle)
+  var session =
+    Session(Settings { ..plain, allowance: 30, reserve: u64(reserve) }, :budgeting_handle)
   var totals = Totals {}, funds: i128 = 30, given: i128 = 0, softened: i128 = 0, recorded = 0
   for visit in visits {
     var requests = List<Request>(), history = List<Totals>()
@@ -674,7 +677,7 @@ test "whatever the network does, budgets and reports agree with a plain tally" (
       history.push(totals)
       report = Report { asked: along_x(if effort.is_softened { 1 } else { 0 }), totals }
       grip: Grip = if effort.is_engaged { 1 } else { disengaged }
-      requests.push(:handle(bench.sample(handle_ticket, 0), grip, report))
+      requests.push(:handle(session.sample(handle_ticket, 0), grip, report))
     }
 
     if requests.is_empty() { continue }
@@ -682,11 +685,11 @@ test "whatever the network does, budgets and reports agree with a plain tally" (
     for arrival in visit.arrivals {
       i = Int(arrival) % requests.size
       if i <= (newest else -1) {
-        bench.expect_ignored(requests[i])
+        session.expect_ignored(requests[i])
         continue
       }
 
-      answer = bench.link.receive(requests[i], home, bench.now, 99) else panic("no answer")
+      answer = session.link.receive(requests[i], home, session.now, 99) else panic("no answer")
       (latest, effort) = (history[i], visit.efforts[i])
       expect (answer.by_handle is not none) == effort.is_softened
       if newest is some(last) {
@@ -702,14 +705,14 @@ test "whatever the network does, budgets and reports agree with a plain tally" (
       }
 
       expect answer.reply is :force(_, _, _, some(budget)) and budget == offer
-      expect bench.link.accounts.balance() - bench.link.accounts.owed() == funds
-      expect bench.link.accounts.from_handle == given
-      expect recorded + bench.link.unreported == softened
+      expect session.link.accounts.balance() - session.link.accounts.owed() == funds
+      expect session.link.accounts.from_handle == given
+      expect recorded + session.link.unreported == softened
     }
 
-    bench.outwait(waiting => { _ = waiting.target() })
-    expect bench.link.unspent(bench.now) == 0
-    bench.dial(:budgeting_handle)
+    session.outwait(waiting => { _ = waiting.target() })
+    expect session.link.unspent(session.now) == 0
+    session.dial(:budgeting_handle)
   }
 }
 
@@ -718,66 +721,66 @@ test "whatever the network does, budgets and reports agree with a plain tally" (
 const paced = Settings { ..plain, allowance: 0, debt_limit: 0, max_step: 100 }
 
 // The hand has leapt to 350, and the arm has been sent the first 100 of that.
-fn Bench.after_leap() -> Bench {
-  var bench = Bench(paced)
-  bench.move_through([0, 350])
-  expect bench.target() == 100
-  bench
+fn Session.after_leap() -> Session {
+  var session = Session(paced)
+  session.move_through([0, 350])
+  expect session.target() == 100
+  session
 }
 
-fn Bench.targets(edit self, count: Size) -> List<i32> { List.filled_by(count, _ => @target()) }
+fn Session.targets(edit self, count: Size) -> List<i32> { List.filled_by(count, _ => @target()) }
 
 test "a sample of the arm that gets no target makes up no motion" {
-  var bench = Bench(Settings { ..paced, force_percent: 200 })
-  bench.move_through([0, 350])
-  (overtaken, latest) = (bench.sample(arm_ticket, 0), bench.sample(arm_ticket, 0))
-  expect bench.send(:arm(latest)) is some(:target(_, target)) and target.x == 100
+  var session = Session(Settings { ..paced, force_percent: 200 })
+  session.move_through([0, 350])
+  (overtaken, latest) = (session.sample(arm_ticket, 0), session.sample(arm_ticket, 0))
+  expect session.send(:arm(latest)) is some(:target(_, target)) and target.x == 100
 
-  too_strong = bench.sample(arm_ticket, 0, i32.max_value())
-  stale = Sample { ..bench.sample(arm_ticket, 0), echo: 1 }
-  for sample in [latest, overtaken, too_strong, stale] { bench.expect_ignored(:arm(sample)) }
+  too_strong = session.sample(arm_ticket, 0, i32.max_value())
+  stale = Sample { ..session.sample(arm_ticket, 0), echo: 1 }
+  for sample in [latest, overtaken, too_strong, stale] { session.expect_ignored(:arm(sample)) }
 
-  expect bench.targets(4) == [200, 300, 350, 350]
+  expect session.targets(4) == [200, 300, 350, 350]
 }
 
 test "a move arrives whole after the hand lets go, and repositioning adds nothing to it" {
-  var bench = Bench.after_leap()
-  bench.move_through([350, -5000], disengaged)
-  expect bench.targets(4) == [200, 300, 350, 350]
+  var session = Session.after_leap()
+  session.move_through([350, -5000], disengaged)
+  expect session.targets(4) == [200, 300, 350, 350]
 }
 
 test "whether a step is out of range goes by the whole motion, and not by what was sent" {
-  var bench = Bench(paced)
-  bench.move_through([-1, i32.max_value() - 1])
-  expect bench.target() == 100
+  var session = Session(paced)
+  session.move_through([-1, i32.max_value() - 1])
+  expect session.target() == 100
 
   // The first of these is dropped, so the second takes the goal back to 149.
-  bench.move_through([i32.max_value(), 149])
-  expect bench.targets(2) == [149, 149]
+  session.move_through([i32.max_value(), 149])
+  expect session.targets(2) == [149, 149]
 }
 
 test "a cut-out drops held-back motion, however the handle leaves that grip" {
-  var bench = Bench.after_leap()
-  expect bench.force(351, felt: 1) == (0, :cut_out)
-  expect bench.targets(2) == [100, 100]
+  var session = Session.after_leap()
+  expect session.force(351, felt: 1) == (0, :cut_out)
+  expect session.targets(2) == [100, 100]
 
-  if each(false, true) { bench.move_through([351, 9000], disengaged) }
+  if each(false, true) { session.move_through([351, 9000], disengaged) }
   if each(false, true) {
-    bench.outwait(waiting => { expect waiting.target() == 100 })
-    bench.dial(:handle)
-    if each(false, true) { bench.move_through([9000], disengaged) }
+    session.outwait(waiting => { expect waiting.target() == 100 })
+    session.dial(:handle)
+    if each(false, true) { session.move_through([9000], disengaged) }
   }
 
-  expect bench.targets(2) == [100, 100]
-  bench.move_through([-700], 2)
-  expect bench.targets(4) == [100, 100, 100, 100]
+  expect session.targets(2) == [100, 100]
+  session.move_through([-700], 2)
+  expect session.targets(4) == [100, 100, 100, 100]
 }
 
 test "a cut-out makes up nothing, even if what's left would fit" {
-  var bench = Bench.after_leap()
-  expect bench.targets(2) == [200, 300]
-  expect bench.force(351, felt: 1) == (0, :cut_out)
-  expect bench.targets(2) == [300, 300]
+  var session = Session.after_leap()
+  expect session.targets(2) == [200, 300]
+  expect session.force(351, felt: 1) == (0, :cut_out)
+  expect session.targets(2) == [300, 300]
 }
 
 test "motion from just before a cut-out is dropped, even if the hand grips again at once" {
@@ -786,30 +789,30 @@ test "motion from just before a cut-out is dropped, even if the hand grips again
     (paced, i32(100)),
     (paced, i32(101)),
   )
-  var bench = Bench(settings)
-  bench.move_through([0, x])
-  expect bench.force(x + 1, felt: 1) == (0, :cut_out)
-  if each(false, true) { bench.move_through([x + 1], 2) }
-  expect bench.targets(2) == [0, 0]
+  var session = Session(settings)
+  session.move_through([0, x])
+  expect session.force(x + 1, felt: 1) == (0, :cut_out)
+  if each(false, true) { session.move_through([x + 1], 2) }
+  expect session.targets(2) == [0, 0]
 }
 
 test "a cut-out drops the last part of a micrometer too" {
-  var bench = Bench(Settings { ..paced, motion_percent: 50 })
-  bench.move_through([0, 3])
-  expect bench.target() == 1 and bench.force(4, felt: 1) == (0, :cut_out)
-  bench.move_through([4, 5], 2)
-  expect bench.target() == 1
+  var session = Session(Settings { ..paced, motion_percent: 50 })
+  session.move_through([0, 3])
+  expect session.target() == 1 and session.force(4, felt: 1) == (0, :cut_out)
+  session.move_through([4, 5], 2)
+  expect session.target() == 1
 }
 
 test "an arm that dials in during a cut-out has nothing to make up afterward" {
-  var bench = Bench.after_leap()
-  expect bench.force(351, felt: 1) == (0, :cut_out)
-  bench.outwait(waiting => waiting.move_through([351]))
-  bench.dial(:arm)
-  expect bench.target(5000) == 5000
+  var session = Session.after_leap()
+  expect session.force(351, felt: 1) == (0, :cut_out)
+  session.outwait(waiting => waiting.move_through([351]))
+  session.dial(:arm)
+  expect session.target(5000) == 5000
 
-  bench.move_through([0], 2)
-  expect bench.targets(2) == [5000, 5000]
+  session.move_through([0], 2)
+  expect session.targets(2) == [5000, 5000]
 }
 
 type SmallStep = Int where 1 <= it <= 30
@@ -820,11 +823,11 @@ test "whatever the hand and the arm do, targets agree with a plain tally of what
   limit: SmallStep,
   events: List<Event>,
 ) {
-  var bench = Bench(Settings { ..paced, motion_percent: 200, max_step: limit })
+  var session = Session(Settings { ..paced, motion_percent: 200, max_step: limit })
   var grip: Grip = 1, is_stopped = false, told = [0, 0, 0], unsent = [0, 0, 0], held_back = 0
-  bench.move_through([0])
+  session.move_through([0])
   for event in events.filter(drawn => drawn is not :handle_redials(_) | :arm_leaves) {
-    bench.play(event)
+    session.play(event)
     match event {
       :hand_moves(step) | :loses_hand_sample(step) => if grip != disengaged and not is_stopped {
         for axis in 0..3 { unsent[axis] += 2 * step[axis] }
@@ -839,30 +842,30 @@ test "whatever the hand and the arm do, targets agree with a plain tally of what
         }
 
         held_back = unsent.map(part => part.abs()).max() else 0
-        expect bench.seen.last() is some(:arm_told(target))
+        expect session.seen.last() is some(:arm_told(target))
           and [Int(target.x), Int(target.y), Int(target.z)] == told
       }
       :arm_redials => {
-        expect bench.target(bench.arm) == bench.arm
-        (told, unsent, held_back) = ([Int(bench.arm), 0, 0], [0, 0, 0], 0)
+        expect session.target(session.arm) == session.arm
+        (told, unsent, held_back) = ([Int(session.arm), 0, 0], [0, 0, 0], 0)
       }
       :loses_arm_sample | :arm_repeats_hello | :handle_redials(_) | :arm_leaves => {}
     }
 
     // The arm may report twice with nothing from the handle in between.
-    if event is not :arm_reports { _ = bench.report_hand() }
-    expect bench.link.held_back(bench.now) == held_back
+    if event is not :arm_reports { _ = session.report_hand() }
+    expect session.link.held_back(session.now) == held_back
   }
 }
 
 // ## Outages
 
-fn Bench.after(settings: Settings, events: [Event]) -> Bench {
-  var bench = Bench(settings)
-  for event in events { bench.play(event) }
+fn Session.after(settings: Settings, events: [Event]) -> Session {
+  var session = Session(settings)
+  for event in events { session.play(event) }
 
-  bench.play(:arm_reports)
-  bench
+  session.play(:arm_reports)
+  session
 }
 
 // An arm knows nothing of the hand from before it joined, so the model forgets that too. Its goal
@@ -873,7 +876,7 @@ test "whoever comes and goes, an arm gets just the motion since it joined that n
 ) {
   max_step: MaxStep = limit else pacing.no_limit
   var last_hand: (i32, Grip)? = none, goal = 0, told = 0
-  for seen in Bench.after(Settings { ..paced, motion_percent: 150, max_step }, events).seen {
+  for seen in Session.after(Settings { ..paced, motion_percent: 150, max_step }, events).seen {
     match seen {
       :handle_dialed => last_hand = none
       :hand(x, grip, _, feel, _) => {
@@ -905,9 +908,9 @@ test "whoever comes and goes, an arm gets just the motion since it joined that n
 test "whoever comes and goes, a cut-out lasts just as long as its grip number, and counts once" (
   events: List<Event>,
 ) {
-  bench = Bench.after(paced, events)
+  session = Session.after(paced, events)
   var last_grip = disengaged, has_overdrawn = false, cut_outs = 0, was_cut_out = false
-  for seen in bench.seen {
+  for seen in session.seen {
     if seen is :overdrawing { has_overdrawn = true }
     :hand(_, grip, force, feel, _) = seen else continue
     if grip != last_grip { (has_overdrawn, was_cut_out) = (false, false) }
@@ -919,5 +922,5 @@ test "whoever comes and goes, a cut-out lasts just as long as its grip number, a
     (last_grip, was_cut_out) = (grip, is_cut_out)
   }
 
-  expect bench.link.cut_outs == cut_outs
+  expect session.link.cut_outs == cut_outs
 }
