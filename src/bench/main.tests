@@ -1,17 +1,6 @@
-import net
 import system { FakeStdout }
-import /src/link { Link, Settings }
-
-const home = net.fake_sender([127, 0, 0, 1], 1)
-
-const defaults = Settings {
-  motion_percent: 100,
-  force_percent: 100,
-  allowance: 2_000_000,
-  reserve: 50_000_000,
-  debt_limit: 250_000_000,
-  stale_after: 500_000,
-}
+import /src/link { Link }
+import ./helpers { defaults, home }
 
 test "the bench says once that it's cut out, and only if it is" with Console = FakeStdout.new() {
   (kind, handle, expected) =

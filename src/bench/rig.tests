@@ -1,15 +1,9 @@
-import net
-
 // These tests close the loop around the real link, to see whether the accounts stop the shaking.
 import random
 import /src/link { Link, Settings }
 import /src/protocol { Stamp }
 import /src/vector { Percent }
-
-const home = net.fake_sender([127, 0, 0, 1], 1)
-const usual_allowance: u64 = 2_000_000
-const usual_reserve: u64 = 50_000_000
-const usual_debt_limit: u64 = 250_000_000
+import ./helpers { defaults, home }
 
 data Outcome { shake: F64, mean_force: F64, wall_force: F64, interventions: Int, cut_outs: Int }
 
@@ -31,26 +25,21 @@ fn Lane.carry<T: Copy + Owned>(edit self, packet: T, faults: Faults, edit dice: 
 
 type Line { requests: Lane<Request> = Lane {}, replies: Lane<Reply> = Lane {} }
 
-fn usual_relay(allowance: u64 = usual_allowance, scales: Scales = Scales {}) -> Link {
-  Link(Settings {
-    motion_percent: scales.motion,
-    force_percent: scales.force,
-    allowance,
-    reserve: usual_reserve,
-    debt_limit: usual_debt_limit,
-    stale_after: 500_000,
-  })
-}
-
-// Runs for five seconds, and measures the last.
-fn press_wall(
+// Presses the wall for five seconds, and measures the last.
+fn measure_press(
   delays: Delays,
   allowance: u64,
   scales: Scales = Scales {},
   faults: Faults = Faults {},
   kind: Kind = :handle,
 ) -> Outcome {
-  var relay = usual_relay(allowance, scales)
+  var relay = Link(Settings {
+    ..defaults,
+    motion_percent: scales.motion,
+    force_percent: scales.force,
+    allowance,
+  })
+
   var handle_line = Line {}, arm_line = Line {}, dice = random.new(faults.seed)
   var rig = Rig(kind, delays, request => relay.receive(request, home, 0, 1)?.reply)
   var readings = List<Reading>(), wall_forces = List<F64>(), interventions = 0
@@ -77,34 +66,34 @@ fn press_wall(
 }
 
 test "with no delay, nothing is softened" {
-  outcome = press_wall(Delays { handle: 0, arm: 0 }, usual_allowance)
+  outcome = measure_press(Delays { handle: 0, arm: 0 }, defaults.allowance)
   expect outcome.interventions == 0 and outcome.shake < 1.0
 }
 
 test "a delay that would shake the handle doesn't, and the wall is still felt" {
   (handle, arm) = each((0, 5), (0, 20), (0, 50), (0, 100), (2, 20), (5, 20), (10, 10))
   delays = Delays { handle, arm }
-  expect press_wall(delays, u64.max_value()).shake > 10.0
+  expect measure_press(delays, u64.max_value()).shake > 10.0
 
   // At rest against the wall, the hand would feel 1.65 N. Softening lets it sink in a little,
   // which relaxes its push, but it should keep four fifths of that.
-  outcome = press_wall(delays, usual_allowance)
+  outcome = measure_press(delays, defaults.allowance)
   expect outcome.shake < 1.0 and -1.7 < outcome.mean_force < -1.32
 }
 
 test "a handle that's too far away to be steadied doesn't run away" {
-  outcome = press_wall(Delays { handle: 30, arm: 20 }, usual_allowance)
+  outcome = measure_press(Delays { handle: 30, arm: 20 }, defaults.allowance)
   expect outcome.shake < 2.0 and outcome.cut_outs == 1
 }
 
 test "a handle that can be steadied isn't cut out" {
   delays = each(Delays { handle: 10, arm: 20 }, Delays { handle: 0, arm: 100 })
-  expect press_wall(delays, usual_allowance).cut_outs == 0
+  expect measure_press(delays, defaults.allowance).cut_outs == 0
 }
 
 test "a budgeting handle is steady far from the relay, and still feels the wall" {
   (handle, arm) = each((30, 20), (50, 50), (100, 20))
-  outcome = press_wall(Delays { handle, arm }, usual_allowance, kind: :budgeting_handle)
+  outcome = measure_press(Delays { handle, arm }, defaults.allowance, kind: :budgeting_handle)
   expect outcome.cut_outs == 0 and outcome.interventions > 0
   expect outcome.shake < 1.0 and -1.7 < outcome.mean_force < -1.3
 }
@@ -113,7 +102,7 @@ test "a budgeting handle is steady when packets are lost, reordered and repeated
   (lost, late, repeated) = each((20, 0, 0), (0, 20, 0), (10, 10, 10))
   faults = Faults { lost, late, repeated, seed: u64(each(0..3)) }
   delays = Delays { handle: each(30, 100), arm: 20 }
-  outcome = press_wall(delays, usual_allowance, faults: faults, kind: :budgeting_handle)
+  outcome = measure_press(delays, defaults.allowance, faults: faults, kind: :budgeting_handle)
   expect outcome.cut_outs == 0
   outcome.expect_steady_at(Scales {})
 }
@@ -139,7 +128,7 @@ test "scaling alone isn't mistaken for making energy" {
     Scales { motion: 50 },
     Scales { force: 25 },
   )
-  outcome = press_wall(Delays { handle: 0, arm: 0 }, usual_allowance, scales)
+  outcome = measure_press(Delays { handle: 0, arm: 0 }, defaults.allowance, scales)
   expect outcome.interventions == 0
   outcome.expect_steady_at(scales)
 }
@@ -149,8 +138,8 @@ test "the shaking stops at other scales too" {
     each((50, 200), (200, 50), (1000, 10), (50, 100), (200, 100), (100, 25), (100, 300))
   scales = Scales { motion: Percent(motion), force: Percent(force) }
   delays = Delays { handle: 0, arm: each(20, 50) }
-  expect press_wall(delays, u64.max_value(), scales).shake > 10.0
-  press_wall(delays, usual_allowance, scales).expect_steady_at(scales)
+  expect measure_press(delays, u64.max_value(), scales).shake > 10.0
+  measure_press(delays, defaults.allowance, scales).expect_steady_at(scales)
 }
 
 test "the shaking stops when packets are lost, reordered and repeated" {
@@ -159,8 +148,8 @@ test "the shaking stops when packets are lost, reordered and repeated" {
   (handle, arm) = each((0, 20), (0, 100), (5, 20))
   delays = Delays { handle, arm }
   scales = each(Scales {}, Scales { motion: 200, force: 50 })
-  expect press_wall(delays, u64.max_value(), scales, faults).shake > 10.0
-  press_wall(delays, usual_allowance, scales, faults).expect_steady_at(scales)
+  expect measure_press(delays, u64.max_value(), scales, faults).shake > 10.0
+  measure_press(delays, defaults.allowance, scales, faults).expect_steady_at(scales)
 }
 
 test "a client ignores a reply that was overtaken, or is for another ticket" {
@@ -185,7 +174,7 @@ type Sensor = steps(micrometers: F64) | each_twice | noisy(deviation: F64)
 // Runs until the grip is cut out, or for 40 seconds. Returns how many that took, and the shake in
 // the last.
 fn hold_wall(sensor: Sensor) -> (F64, F64) {
-  var relay = usual_relay(), dice = random.new(0), measured = 0.0, readings = List<Reading>()
+  var relay = Link(defaults), dice = random.new(0), measured = 0.0, readings = List<Reading>()
   var rig = Rig(
     :handle,
     Delays { handle: 0, arm: 20 },
@@ -228,6 +217,7 @@ test "10 micrometers of noise cut a steady grip out in about half a minute" {
 }
 
 test "a budgeting handle that's 100 ms away feels 1.5 N of the wall's 2.3" {
-  outcome = press_wall(Delays { handle: 100, arm: 20 }, usual_allowance, kind: :budgeting_handle)
+  outcome =
+    measure_press(Delays { handle: 100, arm: 20 }, defaults.allowance, kind: :budgeting_handle)
   expect outcome.mean_force.to_fixed(1) == "-1.5" and outcome.wall_force.to_fixed(1) == "-2.3"
 }
