@@ -1,17 +1,12 @@
 // Runs the simulated bench through the built relay, over real sockets, and then reads the record.
-import settings
-import tasks
 import /src/bench/main as bench
 import /src/bench/rig { Delays }
-import ./support/driver { ask, start_relay, stop_relay }
+import ./support/devices { open_socket }
+import ./support/driver { count_rows, start_relay, status_has, stop_relay, wait_until_saved }
 
 fn main() {
-  port = settings.port("PORT") else panic("PORT isn't set")
-
-  // A busy machine may pause the bench for longer than a real one would be allowed.
-  relay = start_relay(port, "30s")
-
-  :ok(socket) = Udp.connect("127.0.0.1", port) else panic("can't open a socket")
+  relay = start_relay(stale_after: "30s")
+  socket = open_socket()
   shake = bench.press_wall(
     :handle,
     Delays { handle: 0, arm: 20 },
@@ -19,11 +14,9 @@ fn main() {
   )
   if shake >= 1.0 { panic("the handle shakes") }
 
-  while not ask(port, "status").contains("\nunsaved 0\n") { _ = tasks.sleep(100ms) }
-  rows = ask(port, "records").lines().size - 1
-  if rows == 0 or not ask(port, "status").contains("\ninterventions {rows}\n") {
-    panic("the record isn't complete")
-  }
+  wait_until_saved()
+  rows = count_rows()
+  if rows == 0 or not status_has("interventions {rows}") { panic("the record isn't complete") }
 
   stop_relay(relay, 10s)
 }

@@ -1,10 +1,10 @@
 // Has the handle leap across the whole range on every axis, and checks each reply in which the
 // built relay makes that up.
-import settings
 import /src/bench/main as bench
 import /src/protocol { Sample }
 import /src/vector { Vector }
-import ./support/driver { ask, first_sample, start_relay, stop_relay }
+import ./support/devices { first_sample, open_socket }
+import ./support/driver { ask, start_relay, stop_relay }
 
 const span = 4_294_967_295
 
@@ -15,10 +15,9 @@ fn along(distance: Int) -> Vector {
 }
 
 fn main() {
-  port = settings.port("PORT") else panic("PORT isn't set")
   for limit in [span, span - 1, 100_000] {
-    relay = start_relay(port, "1h", ["--max-step", "{limit}"])
-    :ok(socket) = Udp.connect("127.0.0.1", port) else panic("can't open a socket")
+    relay = start_relay(more_options: ["--max-step", "{limit}"])
+    socket = open_socket()
 
     var arm = Sample { ..first_sample(socket, :arm), position: along(0) }
     _ = bench.exchange(socket, :arm(arm))
@@ -31,7 +30,7 @@ fn main() {
       arm.sequence += 1
       some(:target(_, target)) = bench.exchange(socket, :arm(arm)) else panic("no target")
       if target != along(min(step * limit, span)) { panic("a wrong target") }
-      if step == 1 and not ask(port, "status").ends_with("\nheld_back_um {span - limit}\n") {
+      if step == 1 and not ask("status").ends_with("\nheld_back_um {span - limit}\n") {
         panic("a wrong status")
       }
     }
