@@ -1,7 +1,8 @@
 // The energy that has crossed the link, and what a force may cost.
 //
 // Delay makes a link give out more energy than it was given, and that's what shakes a handle. So
-// each force is paid for before it's sent, out of what the link has received.
+// a plain handle's force, or a budgeting one's budget, is paid for before it's sent, out of what
+// the link has received.
 import ./protocol { Role }
 import ./tally { Tally }
 import ./vector { Energy, Gain, Vector, axis_distance, full_gain, work }

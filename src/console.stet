@@ -7,7 +7,8 @@ import ./run { Current }
 
 const max_line_size = 64
 
-// The relay waits while a page is read and formatted, so each is kept small.
+// Saves and other connections share this core, and wait while a page is read and formatted. So each
+// is kept small.
 const page_size = 100
 
 const csv_header = "run,number,time,sequence,asked_x,asked_y,asked_z,sent_x,sent_y,sent_z,"

@@ -5,7 +5,7 @@ pub data Intervention {
   sequence: u64,  // Of the handle's sample that it answered, or that reported it.
   asked: Vector,  // The arm's force, at the handle's scale.
   sent: Vector,
-  withheld: Energy,  // How much less work the force does over the handle's step, or 0 if free.
+  withheld: Energy,  // How much less work the force does over the handle's step, if any.
 }
 
 // Returns none if the force was sent whole. `step` is the handle's, which the force is priced over.

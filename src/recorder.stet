@@ -6,7 +6,7 @@ import ./run { Current }
 
 const interval = 100ms
 
-// The relay waits while a batch is put together, so each is kept small.
+// A reply waits while a batch is copied from the backlog, so each is kept small.
 const batch_size = 250
 
 // Runs until it's canceled. What can't be saved stays in the backlog, and is tried again.

@@ -1,5 +1,5 @@
 // The relay has one seat for the handle and one for the arm. A device keeps its seat for as long as
-// it keeps talking.
+// its samples keep being accepted.
 import net { Peer }
 import ./protocol { Kind, Micros, Sample }
 
