@@ -50,11 +50,8 @@ These use README.md's words. The *goal* is where the hand has asked for the arm 
 - One balance serves both directions, as well as all three axes. One for each axis would shake a hand
   that slides along a slanted wall.
 - What's owed counts as delivered once later receipts have paid for it.
-- A plain handle is charged what its forces cost, topped up whenever it reports having taken more.
-  Nothing is refunded if its motor couldn't produce a force. What was paid is still there for the next
-  plain handle, even if a budgeting one comes between them.
-- A plain handle's reported force is taken to have acted over all the motion since the last accepted
-  sample.
+- Nothing is refunded if a plain handle's motor couldn't produce a force. What was paid is set against
+  later reports, even those of the next plain handle, and even if a budgeting one comes between them.
 - Scaled forces round toward zero, and the arm's energy, which is worked out from them, rounds
   against the balance. An average step rounds away from zero.
 
