@@ -172,6 +172,9 @@ spec fn Ledger.with_record(self, made: Intervention?, made_by: Softener, time: M
 // A reply never waits for the disk, since delay is what makes a handle shake. If the disk has been
 // failing for so long that the backlog is full, an intervention is only counted.
 fn Run.add(edit self, record: Record) {
+  claim ledger(self)
+    == ledger(old self).with_record(record.intervention, record.made_by, record.time)
+
   @interventions += 1
   if @backlog.size < @max_backlog {
     @backlog.push_back(((@number, @interventions), record))
